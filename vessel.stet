@@ -1,0 +1,82 @@
+// One vessel, and the rules for what may happen to it next.
+
+// A validated hold time. For a Duration that comes from outside, use `HoldTime.of`.
+pub type HoldTime = Duration where it >= 0s
+
+pub data HoldTimes { clean: HoldTime, dirty: HoldTime }
+
+// An extended cleaning does all that a full one does, and also recovers a vessel that was left
+// dirty past its dirty-hold time.
+pub type Cleaning = full | extended
+
+// What the latest cleaning, entry or exit left behind. `until` is the last instant of the
+// clean-hold or dirty-hold time, and may have passed.
+pub type Condition = never_cleaned | clean(until: Moment) | in_use | dirty(until: Moment)
+
+pub type Refusal =
+  | out_of_order(latest: Moment)
+  | never_cleaned
+  | in_use
+  | clean_hold_expired(until: Moment)
+  | needs_cleaning
+  | needs_extended_cleaning(until: Moment)
+  | already_exited
+
+pub type Verdict = yes | no(Refusal)
+
+pub type Vessel {
+  pub readonly holds: HoldTimes,
+  pub readonly condition: Condition = :never_cleaned,
+  // The product of the latest batch to enter. A cleaning doesn't erase it.
+  pub readonly last_product: Text? = none,
+  latest: Moment? = none,
+}
+
+internal fn Vessel.new(holds: HoldTimes) -> Vessel { Vessel { holds } }
+
+internal fn Vessel.check_entry(self, at: Moment) -> Verdict {
+  if @order_refusal(at) is some(reason) { return :no(reason) }
+
+  match @condition {
+    :never_cleaned => :no(:never_cleaned)
+    :in_use => :no(:in_use)
+    :clean(until) if at > until => :no(:clean_hold_expired(until))
+    :clean(_) => :yes
+    :dirty(until) if at > until => :no(:needs_extended_cleaning(until))
+    :dirty(_) => :no(:needs_cleaning)
+  }
+}
+
+internal fn Vessel.clean(edit self, kind: Cleaning, at: Moment) fails Refusal {
+  if @order_refusal(at) is some(reason) { fail reason }
+  if @condition is :in_use { fail :in_use }
+  if @condition is :dirty(until) and at > until and kind is not :extended {
+    fail :needs_extended_cleaning(until)
+  }
+
+  @condition = :clean(at + @holds.clean)
+  @latest = at
+}
+
+internal fn Vessel.enter(edit self, product: Str, at: Moment) fails Refusal {
+  if @check_entry(at) is :no(reason) { fail reason }
+
+  @condition = :in_use
+  @last_product = product
+  @latest = at
+}
+
+internal fn Vessel.exit(edit self, at: Moment) fails Refusal {
+  if @condition is not :in_use { fail :already_exited }
+  if @order_refusal(at) is some(reason) { fail reason }
+
+  @condition = :dirty(at + @holds.dirty)
+  @latest = at
+}
+
+// The condition only describes the vessel from its latest record on, so an earlier time can't be
+// judged by it.
+fn Vessel.order_refusal(self, at: Moment) -> Refusal? {
+  latest = try @latest
+  if at < latest { :out_of_order(latest) } else { none }
+}

@@ -1,0 +1,72 @@
+const holds = HoldTimes { clean: 72h, dirty: 24h }
+
+fn hour(n: Int) -> Moment { Moment.epoch() + n * 1h }
+
+// It was emptied at hour 2, so its dirty-hold time ends at hour 26.
+fn dirty_vessel() -> Vessel {
+  var vessel = Vessel.new(holds)
+  vessel.clean(:full, hour(0))
+  vessel.enter("aspirin", hour(1))
+  vessel.exit(hour(2))
+  vessel
+}
+
+test "a vessel with no history has to be cleaned first" {
+  expect Vessel.new(holds).check_entry(hour(0)) == :no(:never_cleaned)
+}
+
+test "the clean-hold time includes its last instant" {
+  var vessel = Vessel.new(holds)
+  vessel.clean(each(Cleaning.all), hour(0))
+  expect vessel.check_entry(hour(72)) == :yes
+  expect vessel.check_entry(hour(72) + 1us) == :no(:clean_hold_expired(hour(72)))
+}
+
+test "a vessel that was dirty for too long needs an extended cleaning" {
+  var vessel = dirty_vessel()
+  late = hour(26) + 1us
+  expect vessel.check_entry(hour(26)) == :no(:needs_cleaning)
+  expect vessel.clean(:full, late) fails :needs_extended_cleaning(hour(26))
+  expect vessel.check_entry(late) == :no(:needs_extended_cleaning(hour(26)))
+  vessel.clean(:extended, late)
+  expect vessel.check_entry(late) == :yes
+}
+
+test "a full cleaning is enough up to the last instant of the dirty-hold time" {
+  var vessel = dirty_vessel()
+  vessel.clean(:full, hour(26))
+  expect vessel.condition == :clean(hour(98)) and vessel.last_product == "aspirin"
+}
+
+test "a vessel whose clean-hold time has run out needs only a full cleaning" {
+  var vessel = Vessel.new(holds)
+  vessel.clean(:full, hour(0))
+  expect vessel.enter("aspirin", hour(500)) fails :clean_hold_expired(hour(72))
+  vessel.clean(:full, hour(500))
+  vessel.enter("aspirin", hour(500))
+}
+
+test "a vessel with a batch in it can't take another, or be cleaned" {
+  var vessel = Vessel.new(holds)
+  vessel.clean(:full, hour(0))
+  vessel.enter("aspirin", hour(1))
+  expect vessel.enter("aspirin", hour(2)) fails :in_use
+  expect vessel.clean(each(Cleaning.all), hour(2)) fails :in_use
+}
+
+test "nothing can be dated before the vessel's latest record" {
+  var vessel = Vessel.new(holds)
+  vessel.clean(:full, hour(5))
+  expect vessel.check_entry(hour(4)) == :no(:out_of_order(hour(5)))
+  expect vessel.clean(:full, hour(4)) fails :out_of_order(hour(5))
+  vessel.enter("aspirin", hour(6))
+  expect vessel.exit(hour(5)) fails :out_of_order(hour(6))
+}
+
+test "a hold time can't be negative, and a huge one doesn't wrap around" {
+  expect HoldTime.of(-1us) is none
+  forever = Duration.from_ms(Int.max_value())
+  var vessel = Vessel.new(HoldTimes { clean: forever, dirty: forever })
+  vessel.clean(:full, hour(0))
+  expect vessel.check_entry(hour(0) + forever) == :yes
+}
