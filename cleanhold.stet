@@ -2,6 +2,7 @@
 
 pub module
 
+import idmap { Groups, Id, IdMap, NamedIdMap }
 import ./vessel
 
 pub type Cleaning = vessel.Cleaning
@@ -11,3 +12,71 @@ pub type HoldTimes = vessel.HoldTimes
 pub type Refusal = vessel.Refusal
 pub type Verdict = vessel.Verdict
 pub type Vessel = vessel.Vessel
+
+// An id stays valid for as long as its ledger does. Use it only with that ledger, since in another
+// it may find an unrelated vessel or batch.
+pub type VesselId = Id<Vessel>
+pub type BatchId = Id<Batch>
+
+// One batch's stay in one vessel.
+pub data Batch { product: Text, entered_at: Moment, exited_at: Moment? = none }
+
+pub type Ledger {
+  vessels: NamedIdMap<Text, Vessel>,
+  batches: IdMap<Batch>,
+  stays: Groups<Vessel, Batch>,
+}
+
+pub fn Ledger.new() -> Ledger {
+  Ledger { vessels: NamedIdMap.new(), batches: IdMap.new(), stays: Groups.new() }
+}
+
+// Adds a vessel, which has to be cleaned before its first batch. A name can't be used twice, or a
+// dirty vessel could be given a second, blank history.
+pub fn Ledger.add_vessel(edit self, name: Str, holds: HoldTimes) -> VesselId fails Refusal {
+  @vessels.add(name, Vessel.new(holds)) else fail :name_taken
+}
+
+// Says whether a batch may enter the vessel at this time, or why not.
+pub fn Ledger.check_entry(self, id: VesselId, at: Moment) -> Verdict {
+  found = @vessels.get(id) else return :no(:unknown_vessel)
+  found.check_entry(at)
+}
+
+// Records a cleaning that was finished at this time.
+pub fn Ledger.record_cleaning(edit self, id: VesselId, kind: Cleaning, at: Moment) fails Refusal {
+  if not @vessels.has(id) { fail :unknown_vessel }
+  @vessels.at(id).clean(kind, at)
+}
+
+// Records that a batch entered the vessel, or fails for the reason that `check_entry` would give.
+pub fn Ledger.record_entry(edit self, id: VesselId, product: Str, at: Moment) -> BatchId
+    fails Refusal {
+  if not @vessels.has(id) { fail :unknown_vessel }
+  @vessels.at(id).enter(product, at)
+  batch = @batches.add(Batch { product, entered_at: at })
+  @stays.put(id, batch)
+  batch
+}
+
+// Records that a batch left its vessel, which starts the dirty-hold time.
+pub fn Ledger.record_exit(edit self, batch: BatchId, at: Moment) fails Refusal {
+  id = @stays.owner_of(batch) else fail :unknown_batch
+  if @batches.at(batch).exited_at is not none { fail :already_exited }
+  @vessels.at(id).exit(at)
+  @batches.at(batch).exited_at = at
+}
+
+pub fn Ledger.find_vessel(self, name: Str) -> VesselId? { @vessels.find(name) }
+
+// Lists the vessels in the order they were added.
+pub fn Ledger.vessel_ids(self) -> List<VesselId> { @vessels.by_id.ids() }
+
+pub fn Ledger.vessel(self, id: VesselId) -> read Vessel? { @vessels.get(id) }
+
+pub fn Ledger.batch(self, id: BatchId) -> read Batch? { @batches.get(id) }
+
+pub fn Ledger.vessel_of(self, batch: BatchId) -> VesselId? { @stays.owner_of(batch) }
+
+// Lists the batches that have entered a vessel, oldest first.
+pub fn Ledger.batches_of(self, id: VesselId) -> [BatchId] { @stays.members_of(id) }

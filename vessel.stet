@@ -21,6 +21,28 @@ pub type Refusal =
   | needs_cleaning
   | needs_extended_cleaning(until: Moment)
   | already_exited
+  | unknown_vessel
+  | unknown_batch
+  | name_taken
+
+Refusal is Shown {
+  fn text(self) -> Text {
+    match self {
+      :out_of_order(latest) => "the vessel already has a later record, at {latest}"
+      :never_cleaned => "no cleaning of the vessel has been recorded"
+      :in_use => "a batch is still in the vessel"
+      :clean_hold_expired(until) =>
+        "the clean-hold time ended at {until}, so clean the vessel again"
+      :needs_cleaning => "the vessel hasn't been cleaned since its last batch"
+      :needs_extended_cleaning(until) =>
+        "the dirty-hold time ended at {until}, so the vessel needs an extended cleaning"
+      :already_exited => "the batch has already left its vessel"
+      :unknown_vessel => "the ledger has no such vessel"
+      :unknown_batch => "the ledger has no such batch"
+      :name_taken => "the ledger already has a vessel of that name"
+    }
+  }
+}
 
 pub type Verdict = yes | no(Refusal)
 

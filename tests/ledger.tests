@@ -1,0 +1,61 @@
+import cleanhold { Batch, BatchId, Ledger, VesselId }
+import ./plant { holds, hour }
+
+test "a batch's record stays linked to its vessel" {
+  var ledger = Ledger.new()
+  mixer = ledger.add_vessel("mixer", holds)
+  ledger.record_cleaning(mixer, :full, hour(0))
+  batch = ledger.record_entry(mixer, "aspirin", hour(1))
+  expect ledger.batch(batch) == Batch { product: "aspirin", entered_at: hour(1) }
+
+  ledger.record_exit(batch, hour(2))
+  ledger.record_cleaning(mixer, :full, hour(3))
+  next = ledger.record_entry(mixer, "ibuprofen", hour(4))
+  expect ledger.batch(batch)
+    == Batch { product: "aspirin", entered_at: hour(1), exited_at: hour(2) }
+  expect ledger.vessel_of(batch) == mixer and ledger.batches_of(mixer) == [batch, next]
+}
+
+test "cleaning one vessel does nothing for another" {
+  var ledger = Ledger.new()
+  mixer = ledger.add_vessel("mixer", holds)
+  dryer = ledger.add_vessel("dryer", holds)
+  ledger.record_cleaning(mixer, :full, hour(10))
+  expect ledger.check_entry(dryer, hour(10)) == :no(:never_cleaned)
+
+  // Nor do its records hold back the other's earlier ones.
+  ledger.record_cleaning(dryer, :full, hour(1))
+  expect ledger.check_entry(dryer, hour(1)) == :yes
+}
+
+test "a name finds one vessel, and can't be used again" {
+  var ledger = Ledger.new()
+  mixer = ledger.add_vessel("mixer", holds)
+  expect ledger.add_vessel("mixer", holds) fails :name_taken
+  expect ledger.find_vessel("mixer") == mixer and ledger.find_vessel("dryer") is none
+  expect ledger.vessel_ids() == [mixer]
+}
+
+test "repeating an old batch's exit doesn't empty the vessel of a new one" {
+  var ledger = Ledger.new()
+  mixer = ledger.add_vessel("mixer", holds)
+  ledger.record_cleaning(mixer, :full, hour(0))
+  first = ledger.record_entry(mixer, "aspirin", hour(1))
+  ledger.record_exit(first, hour(2))
+  ledger.record_cleaning(mixer, :full, hour(3))
+  _ = ledger.record_entry(mixer, "aspirin", hour(4))
+  expect ledger.record_exit(first, hour(5)) fails :already_exited
+  expect ledger.vessel(mixer)?.condition == :in_use
+}
+
+test "a made-up id is refused" (number: u64) {
+  var ledger = Ledger.new()
+  vessel = VesselId.from_number(number)
+  batch = BatchId.from_number(number)
+  expect ledger.check_entry(vessel, hour(0)) == :no(:unknown_vessel)
+  expect ledger.record_cleaning(vessel, :full, hour(0)) fails :unknown_vessel
+  expect ledger.record_entry(vessel, "aspirin", hour(0)) fails :unknown_vessel
+  expect ledger.record_exit(batch, hour(0)) fails :unknown_batch
+  expect ledger.vessel(vessel) is none and ledger.batches_of(vessel).is_empty()
+  expect ledger.batch(batch) is none and ledger.vessel_of(batch) is none
+}
