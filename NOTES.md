@@ -23,3 +23,4 @@
 - A vessel holds one batch at a time, and can't be cleaned with a batch in it.
 - A vessel's records go in time order, and may share a time. A record or a question that is dated before the vessel's latest record is refused. Different vessels need no order between them.
 - Names of products and vessels are compared exactly, so "Aspirin" and "aspirin" are two products.
+- Batches that entered before the opt-in, since the latest cleaning, count toward its limit.

@@ -5,6 +5,7 @@ pub module
 import idmap { Groups, Id, IdMap, NamedIdMap }
 import ./vessel
 
+pub type BatchLimit = vessel.BatchLimit
 pub type Cleaning = vessel.Cleaning
 pub type Condition = vessel.Condition
 pub type HoldTime = vessel.HoldTime
@@ -37,10 +38,10 @@ pub fn Ledger.add_vessel(edit self, name: Str, holds: HoldTimes) -> VesselId fai
   @vessels.add(name, Vessel.new(holds)) else fail :name_taken
 }
 
-// Says whether a batch may enter the vessel at this time, or why not.
-pub fn Ledger.check_entry(self, id: VesselId, at: Moment) -> Verdict {
+// Says whether a batch of this product may enter the vessel at this time, or why not.
+pub fn Ledger.check_entry(self, id: VesselId, product: Str, at: Moment) -> Verdict {
   found = @vessels.get(id) else return :no(:unknown_vessel)
-  found.check_entry(at)
+  found.check_entry(product, at)
 }
 
 // Records a cleaning that was finished at this time.
@@ -65,6 +66,24 @@ pub fn Ledger.record_exit(edit self, batch: BatchId, at: Moment) fails Refusal {
   if @batches.at(batch).exited_at is not none { fail :already_exited }
   @vessels.at(id).exit(at)
   @batches.at(batch).exited_at = at
+}
+
+// Lets up to `limit` consecutive batches of this product use this vessel on one cleaning, from this
+// time on. Call it only for a product and a vessel that are validated for campaign manufacturing.
+//
+// Calling it again replaces the limit and leaves the campaign count as it is, so a limit of 1 turns
+// reuse off.
+pub restricted fn Ledger.allow_campaign_reuse(
+  edit self,
+  id: VesselId,
+  product: Str,
+  limit: BatchLimit,
+  at: Moment,
+) fails Refusal {
+  weakens "Batches of this product may follow one another in the vessel without a cleaning."
+
+  if not @vessels.has(id) { fail :unknown_vessel }
+  @vessels.at(id).set_campaign_limit(product, limit, at)
 }
 
 pub fn Ledger.find_vessel(self, name: Str) -> VesselId? { @vessels.find(name) }

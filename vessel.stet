@@ -5,6 +5,9 @@ pub type HoldTime = Duration where it >= 0s
 
 pub data HoldTimes { clean: HoldTime, dirty: HoldTime }
 
+// The most batches that may enter between two cleanings, including the first.
+pub type BatchLimit = Int where it >= 1
+
 // An extended cleaning does all that a full one does, and also recovers a vessel that was left
 // dirty past its dirty-hold time.
 pub type Cleaning = full | extended
@@ -19,6 +22,7 @@ pub type Refusal =
   | in_use
   | clean_hold_expired(until: Moment)
   | needs_cleaning
+  | campaign_limit_reached(limit: BatchLimit)
   | needs_extended_cleaning(until: Moment)
   | already_exited
   | unknown_vessel
@@ -34,6 +38,7 @@ Refusal is Shown {
       :clean_hold_expired(until) =>
         "the clean-hold time ended at {until}, so clean the vessel again"
       :needs_cleaning => "the vessel hasn't been cleaned since its last batch"
+      :campaign_limit_reached(limit) => "the campaign has reached its limit of {limit.with_noun("batch", "batches")}, so clean the vessel"
       :needs_extended_cleaning(until) =>
         "the dirty-hold time ended at {until}, so the vessel needs an extended cleaning"
       :already_exited => "the batch has already left its vessel"
@@ -51,12 +56,18 @@ pub type Vessel {
   pub readonly condition: Condition = :never_cleaned,
   // The product of the latest batch to enter. A cleaning doesn't erase it.
   pub readonly last_product: Text? = none,
+  // The campaign count, which is how many batches have entered since the latest cleaning.
+  pub readonly batch_count: Size = 0,
+  campaign_limits: Map<Text, BatchLimit> = Map(),
   latest: Moment? = none,
 }
 
 internal fn Vessel.new(holds: HoldTimes) -> Vessel { Vessel { holds } }
 
-internal fn Vessel.check_entry(self, at: Moment) -> Verdict {
+// Returns none if campaign reuse has never been allowed for this product.
+pub fn Vessel.campaign_limit(self, product: Str) -> BatchLimit? { @campaign_limits.get(product) }
+
+internal fn Vessel.check_entry(self, product: Str, at: Moment) -> Verdict {
   if @order_refusal(at) is some(reason) { return :no(reason) }
 
   match @condition {
@@ -65,8 +76,15 @@ internal fn Vessel.check_entry(self, at: Moment) -> Verdict {
     :clean(until) if at > until => :no(:clean_hold_expired(until))
     :clean(_) => :yes
     :dirty(until) if at > until => :no(:needs_extended_cleaning(until))
-    :dirty(_) => :no(:needs_cleaning)
+    :dirty(_) => @check_reuse(product)
   }
+}
+
+// Says whether a vessel that's dirty, and within its dirty-hold time, may continue a campaign.
+fn Vessel.check_reuse(self, product: Str) -> Verdict {
+  if @last_product != product { return :no(:needs_cleaning) }
+  limit = @campaign_limit(product) else return :no(:needs_cleaning)
+  if @batch_count < limit { :yes } else { :no(:campaign_limit_reached(limit)) }
 }
 
 internal fn Vessel.clean(edit self, kind: Cleaning, at: Moment) fails Refusal {
@@ -77,14 +95,16 @@ internal fn Vessel.clean(edit self, kind: Cleaning, at: Moment) fails Refusal {
   }
 
   @condition = :clean(at + @holds.clean)
+  @batch_count = 0
   @latest = at
 }
 
 internal fn Vessel.enter(edit self, product: Str, at: Moment) fails Refusal {
-  if @check_entry(at) is :no(reason) { fail reason }
+  if @check_entry(product, at) is :no(reason) { fail reason }
 
   @condition = :in_use
   @last_product = product
+  @batch_count += 1
   @latest = at
 }
 
@@ -93,6 +113,14 @@ internal fn Vessel.exit(edit self, at: Moment) fails Refusal {
   if @order_refusal(at) is some(reason) { fail reason }
 
   @condition = :dirty(at + @holds.dirty)
+  @latest = at
+}
+
+internal fn Vessel.set_campaign_limit(edit self, product: Str, limit: BatchLimit, at: Moment)
+    fails Refusal {
+  if @order_refusal(at) is some(reason) { fail reason }
+
+  @campaign_limits[product] = limit
   @latest = at
 }
 

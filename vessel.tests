@@ -12,24 +12,24 @@ fn dirty_vessel() -> Vessel {
 }
 
 test "a vessel with no history has to be cleaned first" {
-  expect Vessel.new(holds).check_entry(hour(0)) == :no(:never_cleaned)
+  expect Vessel.new(holds).check_entry("aspirin", hour(0)) == :no(:never_cleaned)
 }
 
 test "the clean-hold time includes its last instant" {
   var vessel = Vessel.new(holds)
   vessel.clean(each(Cleaning.all), hour(0))
-  expect vessel.check_entry(hour(72)) == :yes
-  expect vessel.check_entry(hour(72) + 1us) == :no(:clean_hold_expired(hour(72)))
+  expect vessel.check_entry("aspirin", hour(72)) == :yes
+  expect vessel.check_entry("aspirin", hour(72) + 1us) == :no(:clean_hold_expired(hour(72)))
 }
 
 test "a vessel that was dirty for too long needs an extended cleaning" {
   var vessel = dirty_vessel()
   late = hour(26) + 1us
-  expect vessel.check_entry(hour(26)) == :no(:needs_cleaning)
+  expect vessel.check_entry("aspirin", hour(26)) == :no(:needs_cleaning)
   expect vessel.clean(:full, late) fails :needs_extended_cleaning(hour(26))
-  expect vessel.check_entry(late) == :no(:needs_extended_cleaning(hour(26)))
+  expect vessel.check_entry("aspirin", late) == :no(:needs_extended_cleaning(hour(26)))
   vessel.clean(:extended, late)
-  expect vessel.check_entry(late) == :yes
+  expect vessel.check_entry("aspirin", late) == :yes
 }
 
 test "a full cleaning is enough up to the last instant of the dirty-hold time" {
@@ -57,7 +57,7 @@ test "a vessel with a batch in it can't take another, or be cleaned" {
 test "nothing can be dated before the vessel's latest record" {
   var vessel = Vessel.new(holds)
   vessel.clean(:full, hour(5))
-  expect vessel.check_entry(hour(4)) == :no(:out_of_order(hour(5)))
+  expect vessel.check_entry("aspirin", hour(4)) == :no(:out_of_order(hour(5)))
   expect vessel.clean(:full, hour(4)) fails :out_of_order(hour(5))
   vessel.enter("aspirin", hour(6))
   expect vessel.exit(hour(5)) fails :out_of_order(hour(6))
@@ -68,5 +68,5 @@ test "a hold time can't be negative, and a huge one doesn't wrap around" {
   forever = Duration.from_ms(Int.max_value())
   var vessel = Vessel.new(HoldTimes { clean: forever, dirty: forever })
   vessel.clean(:full, hour(0))
-  expect vessel.check_entry(hour(0) + forever) == :yes
+  expect vessel.check_entry("aspirin", hour(0) + forever) == :yes
 }

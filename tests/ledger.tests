@@ -21,11 +21,11 @@ test "cleaning one vessel does nothing for another" {
   mixer = ledger.add_vessel("mixer", holds)
   dryer = ledger.add_vessel("dryer", holds)
   ledger.record_cleaning(mixer, :full, hour(10))
-  expect ledger.check_entry(dryer, hour(10)) == :no(:never_cleaned)
+  expect ledger.check_entry(dryer, "aspirin", hour(10)) == :no(:never_cleaned)
 
   // Nor do its records hold back the other's earlier ones.
   ledger.record_cleaning(dryer, :full, hour(1))
-  expect ledger.check_entry(dryer, hour(1)) == :yes
+  expect ledger.check_entry(dryer, "aspirin", hour(1)) == :yes
 }
 
 test "a name finds one vessel, and can't be used again" {
@@ -52,9 +52,10 @@ test "a made-up id is refused" (number: u64) {
   var ledger = Ledger.new()
   vessel = VesselId.from_number(number)
   batch = BatchId.from_number(number)
-  expect ledger.check_entry(vessel, hour(0)) == :no(:unknown_vessel)
+  expect ledger.check_entry(vessel, "aspirin", hour(0)) == :no(:unknown_vessel)
   expect ledger.record_cleaning(vessel, :full, hour(0)) fails :unknown_vessel
   expect ledger.record_entry(vessel, "aspirin", hour(0)) fails :unknown_vessel
+  expect ledger.allow_campaign_reuse(vessel, "aspirin", 2, hour(0)) fails :unknown_vessel
   expect ledger.record_exit(batch, hour(0)) fails :unknown_batch
   expect ledger.vessel(vessel) is none and ledger.batches_of(vessel).is_empty()
   expect ledger.batch(batch) is none and ledger.vessel_of(batch) is none
