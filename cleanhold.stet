@@ -2,25 +2,22 @@
 
 pub module
 
-import idmap { Groups, Id, IdMap, NamedIdMap }
+import idmap { Groups, IdMap, NamedIdMap }
 import ./vessel
 
+pub type Batch = vessel.Batch
+pub type BatchId = vessel.BatchId
 pub type BatchLimit = vessel.BatchLimit
 pub type Cleaning = vessel.Cleaning
 pub type Condition = vessel.Condition
+pub type Event = vessel.Event
 pub type HoldTime = vessel.HoldTime
 pub type HoldTimes = vessel.HoldTimes
+pub type Record = vessel.Record
 pub type Refusal = vessel.Refusal
 pub type Verdict = vessel.Verdict
 pub type Vessel = vessel.Vessel
-
-// An id stays valid for as long as its ledger does. Use it only with that ledger, since in another
-// it may find an unrelated vessel or batch.
-pub type VesselId = Id<Vessel>
-pub type BatchId = Id<Batch>
-
-// One batch's stay in one vessel.
-pub data Batch { product: Text, entered_at: Moment, exited_at: Moment? = none }
+pub type VesselId = vessel.VesselId
 
 pub type Ledger {
   vessels: NamedIdMap<Text, Vessel>,
@@ -35,7 +32,8 @@ pub fn Ledger.new() -> Ledger {
 // Adds a vessel, which has to be cleaned before its first batch. A name can't be used twice, or a
 // dirty vessel could be given a second, blank history.
 pub fn Ledger.add_vessel(edit self, name: Str, holds: HoldTimes) -> VesselId fails Refusal {
-  @vessels.add(name, Vessel.new(holds)) else fail :name_taken
+  if @vessels.find(name) is not none { fail :name_taken }
+  @vessels.find_or_add_by(name, id => Vessel.new(id, name, holds))
 }
 
 // Says whether a batch of this product may enter the vessel at this time, or why not.
@@ -54,8 +52,13 @@ pub fn Ledger.record_cleaning(edit self, id: VesselId, kind: Cleaning, at: Momen
 pub fn Ledger.record_entry(edit self, id: VesselId, product: Str, at: Moment) -> BatchId
     fails Refusal {
   if not @vessels.has(id) { fail :unknown_vessel }
-  @vessels.at(id).enter(product, at)
-  batch = @batches.add(Batch { product, entered_at: at })
+
+  // If the vessel refuses it, the batch isn't added.
+  batch = @batches.add_by(new_batch => {
+    @vessels.at(id).enter(new_batch, product, at)
+    Batch { product, entered_at: at }
+  })
+
   @stays.put(id, batch)
   batch
 }
@@ -63,8 +66,7 @@ pub fn Ledger.record_entry(edit self, id: VesselId, product: Str, at: Moment) ->
 // Records that a batch left its vessel, which starts the dirty-hold time.
 pub fn Ledger.record_exit(edit self, batch: BatchId, at: Moment) fails Refusal {
   id = @stays.owner_of(batch) else fail :unknown_batch
-  if @batches.at(batch).exited_at is not none { fail :already_exited }
-  @vessels.at(id).exit(at)
+  @vessels.at(id).exit(batch, at)
   @batches.at(batch).exited_at = at
 }
 

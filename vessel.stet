@@ -1,5 +1,15 @@
 // One vessel, and the rules for what may happen to it next.
 
+import idmap { Id }
+
+// An id stays valid for as long as its ledger does. Use it only with that ledger, since in another
+// it may find an unrelated vessel or batch.
+pub type VesselId = Id<Vessel>
+pub type BatchId = Id<Batch>
+
+// One batch's stay in one vessel.
+pub data Batch { product: Text, entered_at: Moment, exited_at: Moment? = none }
+
 // A validated hold time. For a Duration that comes from outside, use `HoldTime.of`.
 pub type HoldTime = Duration where it >= 0s
 
@@ -12,9 +22,15 @@ pub type BatchLimit = Int where it >= 1
 // dirty past its dirty-hold time.
 pub type Cleaning = full | extended
 
+pub type Event = cleaned(Cleaning) | entered(BatchId) | exited(BatchId) | reuse_allowed(BatchLimit)
+
+// One line of a vessel's history. A cleaning's product is the vessel's last contents, which is none
+// before its first batch. Every other record has a product.
+pub data Record { at: Moment, vessel: VesselId, product: Text?, event: Event }
+
 // What the latest cleaning, entry or exit left behind. `until` is the last instant of the
 // clean-hold or dirty-hold time, and may have passed.
-pub type Condition = never_cleaned | clean(until: Moment) | in_use | dirty(until: Moment)
+pub type Condition = never_cleaned | clean(until: Moment) | in_use(BatchId) | dirty(until: Moment)
 
 pub type Refusal =
   | out_of_order(latest: Moment)
@@ -52,17 +68,22 @@ Refusal is Shown {
 pub type Verdict = yes | no(Refusal)
 
 pub type Vessel {
+  pub readonly id: VesselId,
+  pub readonly name: Text,
   pub readonly holds: HoldTimes,
+  // Oldest first. The fields below sum it up, so that no decision has to search it.
+  pub readonly history: List<Record> = [],
   pub readonly condition: Condition = :never_cleaned,
   // The product of the latest batch to enter. A cleaning doesn't erase it.
   pub readonly last_product: Text? = none,
   // The campaign count, which is how many batches have entered since the latest cleaning.
   pub readonly batch_count: Size = 0,
   campaign_limits: Map<Text, BatchLimit> = Map(),
-  latest: Moment? = none,
 }
 
-internal fn Vessel.new(holds: HoldTimes) -> Vessel { Vessel { holds } }
+internal fn Vessel.new(id: VesselId, name: Str, holds: HoldTimes) -> Vessel {
+  Vessel { id, name, holds }
+}
 
 // Returns none if campaign reuse has never been allowed for this product.
 pub fn Vessel.campaign_limit(self, product: Str) -> BatchLimit? { @campaign_limits.get(product) }
@@ -72,7 +93,7 @@ internal fn Vessel.check_entry(self, product: Str, at: Moment) -> Verdict {
 
   match @condition {
     :never_cleaned => :no(:never_cleaned)
-    :in_use => :no(:in_use)
+    :in_use(_) => :no(:in_use)
     :clean(until) if at > until => :no(:clean_hold_expired(until))
     :clean(_) => :yes
     :dirty(until) if at > until => :no(:needs_extended_cleaning(until))
@@ -89,31 +110,31 @@ fn Vessel.check_reuse(self, product: Str) -> Verdict {
 
 internal fn Vessel.clean(edit self, kind: Cleaning, at: Moment) fails Refusal {
   if @order_refusal(at) is some(reason) { fail reason }
-  if @condition is :in_use { fail :in_use }
+  if @condition is :in_use(_) { fail :in_use }
   if @condition is :dirty(until) and at > until and kind is not :extended {
     fail :needs_extended_cleaning(until)
   }
 
   @condition = :clean(at + @holds.clean)
   @batch_count = 0
-  @latest = at
+  @history.push(Record { at, vessel: @id, product: @last_product, event: :cleaned(kind) })
 }
 
-internal fn Vessel.enter(edit self, product: Str, at: Moment) fails Refusal {
+internal fn Vessel.enter(edit self, batch: BatchId, product: Str, at: Moment) fails Refusal {
   if @check_entry(product, at) is :no(reason) { fail reason }
 
-  @condition = :in_use
+  @condition = :in_use(batch)
   @last_product = product
   @batch_count += 1
-  @latest = at
+  @history.push(Record { at, vessel: @id, product, event: :entered(batch) })
 }
 
-internal fn Vessel.exit(edit self, at: Moment) fails Refusal {
-  if @condition is not :in_use { fail :already_exited }
+internal fn Vessel.exit(edit self, batch: BatchId, at: Moment) fails Refusal {
+  if @condition != :in_use(batch) { fail :already_exited }
   if @order_refusal(at) is some(reason) { fail reason }
 
   @condition = :dirty(at + @holds.dirty)
-  @latest = at
+  @history.push(Record { at, vessel: @id, product: @last_product, event: :exited(batch) })
 }
 
 internal fn Vessel.set_campaign_limit(edit self, product: Str, limit: BatchLimit, at: Moment)
@@ -121,12 +142,12 @@ internal fn Vessel.set_campaign_limit(edit self, product: Str, limit: BatchLimit
   if @order_refusal(at) is some(reason) { fail reason }
 
   @campaign_limits[product] = limit
-  @latest = at
+  @history.push(Record { at, vessel: @id, product, event: :reuse_allowed(limit) })
 }
 
 // The condition only describes the vessel from its latest record on, so an earlier time can't be
 // judged by it.
 fn Vessel.order_refusal(self, at: Moment) -> Refusal? {
-  latest = try @latest
+  latest = try @history.last()?.at
   if at < latest { :out_of_order(latest) } else { none }
 }

@@ -1,22 +1,25 @@
 const holds = HoldTimes { clean: 72h, dirty: 24h }
+const batch = BatchId.from_number(0)
 
 fn hour(n: Int) -> Moment { Moment.epoch() + n * 1h }
 
+fn new_vessel(times: HoldTimes) -> Vessel { Vessel.new(VesselId.from_number(0), "mixer", times) }
+
 // It was emptied at hour 2, so its dirty-hold time ends at hour 26.
 fn dirty_vessel() -> Vessel {
-  var vessel = Vessel.new(holds)
+  var vessel = new_vessel(holds)
   vessel.clean(:full, hour(0))
-  vessel.enter("aspirin", hour(1))
-  vessel.exit(hour(2))
+  vessel.enter(batch, "aspirin", hour(1))
+  vessel.exit(batch, hour(2))
   vessel
 }
 
 test "a vessel with no history has to be cleaned first" {
-  expect Vessel.new(holds).check_entry("aspirin", hour(0)) == :no(:never_cleaned)
+  expect new_vessel(holds).check_entry("aspirin", hour(0)) == :no(:never_cleaned)
 }
 
 test "the clean-hold time includes its last instant" {
-  var vessel = Vessel.new(holds)
+  var vessel = new_vessel(holds)
   vessel.clean(each(Cleaning.all), hour(0))
   expect vessel.check_entry("aspirin", hour(72)) == :yes
   expect vessel.check_entry("aspirin", hour(72) + 1us) == :no(:clean_hold_expired(hour(72)))
@@ -39,34 +42,34 @@ test "a full cleaning is enough up to the last instant of the dirty-hold time" {
 }
 
 test "a vessel whose clean-hold time has run out needs only a full cleaning" {
-  var vessel = Vessel.new(holds)
+  var vessel = new_vessel(holds)
   vessel.clean(:full, hour(0))
-  expect vessel.enter("aspirin", hour(500)) fails :clean_hold_expired(hour(72))
+  expect vessel.enter(batch, "aspirin", hour(500)) fails :clean_hold_expired(hour(72))
   vessel.clean(:full, hour(500))
-  vessel.enter("aspirin", hour(500))
+  vessel.enter(batch, "aspirin", hour(500))
 }
 
 test "a vessel with a batch in it can't take another, or be cleaned" {
-  var vessel = Vessel.new(holds)
+  var vessel = new_vessel(holds)
   vessel.clean(:full, hour(0))
-  vessel.enter("aspirin", hour(1))
-  expect vessel.enter("aspirin", hour(2)) fails :in_use
+  vessel.enter(batch, "aspirin", hour(1))
+  expect vessel.enter(batch, "aspirin", hour(2)) fails :in_use
   expect vessel.clean(each(Cleaning.all), hour(2)) fails :in_use
 }
 
 test "nothing can be dated before the vessel's latest record" {
-  var vessel = Vessel.new(holds)
+  var vessel = new_vessel(holds)
   vessel.clean(:full, hour(5))
   expect vessel.check_entry("aspirin", hour(4)) == :no(:out_of_order(hour(5)))
   expect vessel.clean(:full, hour(4)) fails :out_of_order(hour(5))
-  vessel.enter("aspirin", hour(6))
-  expect vessel.exit(hour(5)) fails :out_of_order(hour(6))
+  vessel.enter(batch, "aspirin", hour(6))
+  expect vessel.exit(batch, hour(5)) fails :out_of_order(hour(6))
 }
 
 test "a hold time can't be negative, and a huge one doesn't wrap around" {
   expect HoldTime.of(-1us) is none
   forever = Duration.from_ms(Int.max_value())
-  var vessel = Vessel.new(HoldTimes { clean: forever, dirty: forever })
+  var vessel = new_vessel(HoldTimes { clean: forever, dirty: forever })
   vessel.clean(:full, hour(0))
   expect vessel.check_entry("aspirin", hour(0) + forever) == :yes
 }

@@ -1,4 +1,4 @@
-import cleanhold { Batch, BatchId, Ledger, VesselId }
+import cleanhold { Batch, BatchId, Ledger, Record, VesselId }
 import ./plant { holds, hour }
 
 test "a batch's record stays linked to its vessel" {
@@ -43,9 +43,9 @@ test "repeating an old batch's exit doesn't empty the vessel of a new one" {
   first = ledger.record_entry(mixer, "aspirin", hour(1))
   ledger.record_exit(first, hour(2))
   ledger.record_cleaning(mixer, :full, hour(3))
-  _ = ledger.record_entry(mixer, "aspirin", hour(4))
+  second = ledger.record_entry(mixer, "aspirin", hour(4))
   expect ledger.record_exit(first, hour(5)) fails :already_exited
-  expect ledger.vessel(mixer)?.condition == :in_use
+  expect ledger.vessel(mixer)?.condition == :in_use(second)
 }
 
 test "a made-up id is refused" (number: u64) {
@@ -59,4 +59,26 @@ test "a made-up id is refused" (number: u64) {
   expect ledger.record_exit(batch, hour(0)) fails :unknown_batch
   expect ledger.vessel(vessel) is none and ledger.batches_of(vessel).is_empty()
   expect ledger.batch(batch) is none and ledger.vessel_of(batch) is none
+}
+
+test "the history has each record's time, vessel and product, and nothing that was refused" {
+  var ledger = Ledger.new()
+  _ = ledger.add_vessel("dryer", holds)
+  vessel = ledger.add_vessel("mixer", holds)
+  ledger.record_cleaning(vessel, :full, hour(0))
+  ledger.allow_campaign_reuse(vessel, "aspirin", 3, hour(0))
+  batch = ledger.record_entry(vessel, "aspirin", hour(1))
+  ledger.record_exit(batch, hour(2))
+  expect ledger.record_entry(vessel, "ibuprofen", hour(3)) fails :needs_cleaning
+  ledger.record_cleaning(vessel, :extended, hour(40))
+
+  expect ledger.vessel(vessel) is some(mixer)
+    and mixer.name == "mixer"
+    and mixer.history == [
+      Record { at: hour(0), vessel, product: none, event: :cleaned(:full) },
+      Record { at: hour(0), vessel, product: "aspirin", event: :reuse_allowed(3) },
+      Record { at: hour(1), vessel, product: "aspirin", event: :entered(batch) },
+      Record { at: hour(2), vessel, product: "aspirin", event: :exited(batch) },
+      Record { at: hour(40), vessel, product: "aspirin", event: :cleaned(:extended) },
+    ]
 }
