@@ -1,0 +1,127 @@
+// Compares the ledger with a slow model, which keeps one list of what it has accepted and searches
+// that for every decision.
+import cleanhold { BatchId, Cleaning, HoldTimes, Ledger, Refusal, VesselId }
+import ./plant { hour }
+
+// There are few of each thing, and the hold times are short, so that random steps meet every rule.
+type Place = mixer | dryer
+type Product = aspirin | ibuprofen
+type Limit = Int where 1 <= it <= 4
+type Wait = Int where -1 <= it <= 4
+
+table clean_hours(place: Place) -> Int {
+  :mixer => 3
+  :dryer => 1
+}
+
+table dirty_hours(place: Place) -> Int {
+  :mixer => 2
+  :dryer => 3
+}
+
+type Action = clean(Cleaning) | enter(Product) | exit | allow(Product, Limit)
+data Step { place: Place, wait: Wait, action: Action }
+data Done { place: Place, at: Int, action: Action }
+
+// Returns what the ledger should say to `next`, or none if it should accept it.
+fn expected_refusal(log: [Done], next: Done) -> Refusal? {
+  own = log.filter(done => done.place == next.place)
+  work = own.filter(done => done.action is not :allow(_, _))
+  is_occupied = work.last()?.action is some(:enter(_))
+  if next.action is :exit and not is_occupied { return :already_exited }
+  if own.last() is some(latest) and next.at < latest.at { return :out_of_order(hour(latest.at)) }
+
+  match next.action {
+    :exit | :allow(_, _) => none
+    _ if is_occupied => :in_use
+    :clean(:extended) => none
+    :clean(:full) => overdue(work, next)
+    :enter(product) => overdue(work, next) else entry_refusal(own, work, next, product)
+  }
+}
+
+fn overdue(work: [Done], next: Done) -> Refusal? {
+  last = try work.last()
+  deadline = last.at + dirty_hours(next.place)
+  if last.action is :exit and next.at > deadline {
+    :needs_extended_cleaning(hour(deadline))
+  } else {
+    none
+  }
+}
+
+fn entry_refusal(own: [Done], work: [Done], next: Done, product: Product) -> Refusal? {
+  cleaning = work.find_last_where(done => done.action is :clean(_)) else return :never_cleaned
+  entries = work[cleaning..].filter(done => done.action is :enter(_))
+  if entries.is_empty() {
+    deadline = work[cleaning].at + clean_hours(next.place)
+    return if next.at > deadline { :clean_hold_expired(hour(deadline)) } else { none }
+  }
+
+  if entries.any(done => done.action != :enter(product)) { return :needs_cleaning }
+  opt_in = own.last_where(done => done.action is :allow(allowed, _) and allowed == product)
+  some(:allow(_, limit)) = opt_in?.action else return :needs_cleaning
+  if entries.size + 1 > limit { :campaign_limit_reached(limit) } else { none }
+}
+
+fn perform(edit ledger: Ledger, id: VesselId, batch: BatchId?, next: Done) {
+  at = hour(next.at)
+  match next.action {
+    :clean(kind) => ledger.record_cleaning(id, kind, at)
+    :enter(product) => _ = ledger.record_entry(id, product.name, at)
+    :exit => ledger.record_exit(batch else fail Refusal.already_exited, at)
+    :allow(product, limit) => ledger.allow_campaign_reuse(id, product.name, limit, at)
+  }
+}
+
+fn actual_refusal(edit ledger: Ledger, id: VesselId, next: Done) -> Refusal? {
+  batch: BatchId? = ledger.batches_of(id).last()
+  perform(edit ledger, id, batch, next) catch reason { return reason }
+  none
+}
+
+fn compare(steps: [Step]) {
+  var ledger = Ledger.new(), log = List<Done>()
+  ids = Place.all.map(place => {
+    holds = HoldTimes { clean: clean_hours(place) * 1h, dirty: dirty_hours(place) * 1h }
+    ledger.add_vessel(place.name, holds)
+  })
+
+  for Step { place, wait, action } in steps {
+    id = ids[Int(place)]
+    at = (log.last_where(done => done.place == place)?.at else 0) + wait
+    for product in Product.all {
+      refusal = expected_refusal(log, Done { place, at, action: :enter(product) })
+      verdict = ledger.check_entry(id, product.name, hour(at))
+      expect verdict == if refusal is some(reason) { :no(reason) } else { :yes }
+    }
+
+    next = Done { place, at, action }
+    refusal = expected_refusal(log, next)
+    expect actual_refusal(edit ledger, id, next) == refusal
+    if refusal is none { log.push(next) }
+
+    own = log.filter(done => done.place == place)
+    expect ledger.vessel(id) is some(vessel)
+      and vessel.history.map(record => record.at) == own.map(done => hour(done.at))
+    expect ledger.batches_of(id).size == own.count(done => done.action is :enter(_))
+  }
+}
+
+test "the ledger agrees with the model" (steps: List<Step>) { compare(steps) }
+
+// Steps that are wholly random seldom get far into a campaign.
+test "the ledger agrees with the model in a campaign" (limit: Limit, runs: List<(Wait, Step?)>) {
+  var steps: List<Step> = [
+    Step { place: :mixer, wait: 0, action: :allow(:aspirin, limit) },
+    Step { place: :mixer, wait: 0, action: :clean(:full) },
+  ]
+
+  for (wait, interruption) in runs {
+    steps.push(Step { place: :mixer, wait, action: :enter(:aspirin) })
+    steps.push(Step { place: :mixer, wait: 1, action: :exit })
+    if interruption is some(step) { steps.push(step) }
+  }
+
+  compare(steps)
+}
