@@ -1,6 +1,7 @@
 // One vessel, and the rules for what may happen to it next.
 
 import idmap { Id }
+import ./rules
 
 // An id stays valid for as long as its ledger does. Use it only with that ledger, since in another
 // it may find an unrelated vessel or batch.
@@ -80,6 +81,24 @@ pub type Vessel {
   pub readonly batch_count: Size = 0,
   campaign_limits: Map<Text, BatchLimit> = Map(),
 }
+  claim rules.follows_rules(@holds, @history)
+  claim every record in @history { record.vessel == @id }
+
+  // The summary is never out of step with the history.
+  claim @last_product == rules.last_contents(@history)
+  claim @batch_count == rules.entries_since_cleaning(@history)
+  claim every product: Text {
+    @campaign_limits.get(product) == rules.allowed_limit(@history, product)
+  }
+  claim match rules.last_work(@history) {
+    none => @condition is :never_cleaned
+    some(last) => match last.event {
+      :cleaned(_) => @condition == :clean(last.at + @holds.clean)
+      :entered(batch) => @condition == :in_use(batch)
+      :exited(_) => @condition == :dirty(last.at + @holds.dirty)
+      :reuse_allowed(_) => false
+    }
+  }
 
 internal fn Vessel.new(id: VesselId, name: Str, holds: HoldTimes) -> Vessel {
   Vessel { id, name, holds }
@@ -89,6 +108,8 @@ internal fn Vessel.new(id: VesselId, name: Str, holds: HoldTimes) -> Vessel {
 pub fn Vessel.campaign_limit(self, product: Str) -> BatchLimit? { @campaign_limits.get(product) }
 
 internal fn Vessel.check_entry(self, product: Str, at: Moment) -> Verdict {
+  claim (result is :yes) == rules.may_enter(@holds, @history, product, at)
+
   if @order_refusal(at) is some(reason) { return :no(reason) }
 
   match @condition {

@@ -1,0 +1,80 @@
+// The rules in SPEC.md, stated over a vessel's history alone. Only claims use them. They share no
+// code with the decisions in vessel.stet, so that one slip can't change both.
+
+import ./vessel { BatchId, BatchLimit, Cleaning, HoldTimes, Record }
+
+internal spec fn may_enter(holds: HoldTimes, history: [Record], product: Str, at: Moment) -> Bool {
+  last = last_work(history) else return false
+  is_in_order(history, at) and match last.event {
+    :cleaned(_) => at - last.at <= holds.clean
+    :exited(_) => at - last.at <= holds.dirty and continues_campaign(history, product)
+    :entered(_) | :reuse_allowed(_) => false
+  }
+}
+
+spec fn continues_campaign(history: [Record], product: Str) -> Bool {
+  last_contents(history) == product
+    and allowed_limit(history, product) is some(limit)
+    and entries_since_cleaning(history) + 1 <= limit
+}
+
+internal spec fn may_clean(
+  holds: HoldTimes,
+  history: [Record],
+  kind: Cleaning,
+  at: Moment,
+) -> Bool {
+  last = last_work(history) else return is_in_order(history, at)
+  is_in_order(history, at) and match last.event {
+    :entered(_) => false
+    :exited(_) => kind is :extended or at - last.at <= holds.dirty
+    :cleaned(_) | :reuse_allowed(_) => true
+  }
+}
+
+internal spec fn may_exit(history: [Record], batch: BatchId, at: Moment) -> Bool {
+  is_in_order(history, at) and last_work(history) is some(last) and last.event == :entered(batch)
+}
+
+internal spec fn is_in_order(history: [Record], at: Moment) -> Bool {
+  history.size == 0 or history[history.size - 1].at <= at
+}
+
+// Whether the rules allowed each record, given those before it.
+internal spec fn follows_rules(holds: HoldTimes, history: [Record]) -> Bool {
+  last = history.last() else return true
+  earlier = history[..history.size - 1]
+  follows_rules(holds, earlier) and match last.event {
+    :cleaned(kind) =>
+      may_clean(holds, earlier, kind, last.at) and last.product == last_contents(earlier)
+    :entered(_) => last.product is some(product) and may_enter(holds, earlier, product, last.at)
+    :exited(batch) => may_exit(earlier, batch, last.at) and last.product == last_contents(earlier)
+    :reuse_allowed(_) => is_in_order(earlier, last.at)
+  }
+}
+
+// The latest cleaning, entry or exit.
+internal spec fn last_work(history: [Record]) -> Record? {
+  last = try history.last()
+  if last.event is :reuse_allowed(_) { last_work(history[..history.size - 1]) } else { last }
+}
+
+internal spec fn last_contents(history: [Record]) -> Text? {
+  last = try history.last()
+  if last.event is :entered(_) { last.product } else { last_contents(history[..history.size - 1]) }
+}
+
+internal spec fn entries_since_cleaning(history: [Record]) -> Int {
+  claim 0 <= result <= history.size
+
+  last = history.last() else return 0
+  if last.event is :cleaned(_) { return 0 }
+  entries_since_cleaning(history[..history.size - 1]) + Int(last.event is :entered(_))
+}
+
+// The limit of the latest opt-in for this product.
+internal spec fn allowed_limit(history: [Record], product: Str) -> BatchLimit? {
+  last = try history.last()
+  if last.event is :reuse_allowed(limit) and last.product == product { return limit }
+  allowed_limit(history[..history.size - 1], product)
+}
