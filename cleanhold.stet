@@ -2,7 +2,10 @@
 
 pub module
 
+must not panic
+
 import idmap { Groups, IdMap, NamedIdMap }
+import ./rules
 import ./vessel
 
 pub type Batch = vessel.Batch
@@ -24,26 +27,81 @@ pub type Ledger {
   batches: IdMap<Batch>,
   stays: Groups<Vessel, Batch>,
 }
+  claim @stays.joins(@vessels.by_id, @batches)
+  claim every id: VesselId {
+    if @vessel(id) is some(found) { found.id == id }
+  }
+  claim every batch: BatchId { @batches.has(batch) == (@stays.owner_of(batch) is not none) }
+
+  // A batch has no exit time exactly while it's in its vessel.
+  claim every batch: BatchId {
+    if @batch(batch) is some(found) and @vessel_of(batch) is some(id) {
+      (found.exited_at is none) == (@vessel(id)?.condition == :in_use(batch))
+    }
+  }
+
+  // No record is lost or rewritten.
+  claim every pub method {
+    @keeps_histories_of(old self) and @keeps_batches_of(old self)
+  }
+
+  // Only the marked function can turn campaign reuse on, or change its limit.
+  claim every pub method except [allow_campaign_reuse] {
+    every id: VesselId {
+      every product: Text {
+        @vessel(id)?.campaign_limit(product) == (old self).vessel(id)?.campaign_limit(product)
+      }
+    }
+  }
+
+  // Only a cleaning can lower a campaign count.
+  claim every pub method except [record_cleaning] {
+    every id: VesselId {
+      if (old self).vessel(id) is some(was) {
+        @vessel(id) is some(now) and now.batch_count >= was.batch_count
+      }
+    }
+  }
 
 pub fn Ledger.new() -> Ledger {
+  claim every id: VesselId { result.vessel(id) is none }
+
   Ledger { vessels: NamedIdMap.new(), batches: IdMap.new(), stays: Groups.new() }
 }
 
 // Adds a vessel, which has to be cleaned before its first batch. A name can't be used twice, or a
 // dirty vessel could be given a second, blank history.
 pub fn Ledger.add_vessel(edit self, name: Str, holds: HoldTimes) -> VesselId fails Refusal {
+  claim fails == ((old self).find_vessel(name) is not none)
+  claim if fails { identical(self, old self) }
+  claim if succeeds {
+    (old self).vessel(result) is none
+      and @vessel(result) is some(added)
+      and added.holds == holds
+      and added.history.size == 0
+      and @matches_apart_from(old self, result)
+  }
+
   if @vessels.find(name) is not none { fail :name_taken }
   @vessels.find_or_add_by(name, id => Vessel.new(id, name, holds))
 }
 
 // Says whether a batch of this product may enter the vessel at this time, or why not.
 pub fn Ledger.check_entry(self, id: VesselId, product: Str, at: Moment) -> Verdict {
+  claim (result is :yes)
+    == (@vessel(id) is some(asked) and rules.may_enter(asked.holds, asked.history, product, at))
+
   found = @vessels.get(id) else return :no(:unknown_vessel)
   found.check_entry(product, at)
 }
 
 // Records a cleaning that was finished at this time.
 pub fn Ledger.record_cleaning(edit self, id: VesselId, kind: Cleaning, at: Moment) fails Refusal {
+  claim succeeds
+    == ((old self).vessel(id) is some(was) and rules.may_clean(was.holds, was.history, kind, at))
+  claim if fails { identical(self, old self) }
+  claim if succeeds { @adds_record(old self, id, at, :cleaned(kind)) }
+
   if not @vessels.has(id) { fail :unknown_vessel }
   @vessels.at(id).clean(kind, at)
 }
@@ -51,6 +109,22 @@ pub fn Ledger.record_cleaning(edit self, id: VesselId, kind: Cleaning, at: Momen
 // Records that a batch entered the vessel, or fails for the reason that `check_entry` would give.
 pub fn Ledger.record_entry(edit self, id: VesselId, product: Str, at: Moment) -> BatchId
     fails Refusal {
+  claim match (old self).check_entry(id, product, at) {
+    :yes => succeeds
+    :no(reason) => fails reason
+  }
+
+  claim if fails { identical(self, old self) }
+  claim if succeeds {
+    @adds_record(old self, id, at, :entered(result)) and @vessel(id)?.last_product == product
+  }
+
+  claim if succeeds {
+    (old self).batch(result) is none
+      and @vessel_of(result) == id
+      and @batch(result) == Batch { product, entered_at: at }
+  }
+
   if not @vessels.has(id) { fail :unknown_vessel }
 
   // If the vessel refuses it, the batch isn't added.
@@ -65,6 +139,17 @@ pub fn Ledger.record_entry(edit self, id: VesselId, product: Str, at: Moment) ->
 
 // Records that a batch left its vessel, which starts the dirty-hold time.
 pub fn Ledger.record_exit(edit self, batch: BatchId, at: Moment) fails Refusal {
+  claim succeeds
+    == ((old self).vessel_of(batch) is some(owner)
+      and (old self).vessel(owner) is some(was)
+      and rules.may_exit(was.history, batch, at))
+  claim if fails { identical(self, old self) }
+  claim if succeeds {
+    @vessel_of(batch) is some(owner)
+      and @adds_record(old self, owner, at, :exited(batch))
+      and @batch(batch)?.exited_at == at
+  }
+
   id = @stays.owner_of(batch) else fail :unknown_batch
   @vessels.at(id).exit(batch, at)
   @batches.at(batch).exited_at = at
@@ -83,6 +168,13 @@ pub restricted fn Ledger.allow_campaign_reuse(
   at: Moment,
 ) fails Refusal {
   weakens "Batches of this product may follow one another in the vessel without a cleaning."
+  claim succeeds == ((old self).vessel(id) is some(was) and rules.is_in_order(was.history, at))
+  claim if fails { identical(self, old self) }
+  claim if succeeds {
+    @adds_record(old self, id, at, :reuse_allowed(limit))
+      and @vessel(id) is some(now)
+      and now.history.last()?.product == product
+  }
 
   if not @vessels.has(id) { fail :unknown_vessel }
   @vessels.at(id).set_campaign_limit(product, limit, at)
@@ -101,3 +193,47 @@ pub fn Ledger.vessel_of(self, batch: BatchId) -> VesselId? { @stays.owner_of(bat
 
 // Lists the batches that have entered a vessel, oldest first.
 pub fn Ledger.batches_of(self, id: VesselId) -> [BatchId] { @stays.members_of(id) }
+
+// The claims above are written in terms of these.
+
+// One vessel's history has gained one record, and the other vessels are as they were.
+spec fn Ledger.adds_record(self, before: Ledger, id: VesselId, at: Moment, event: Event) -> Bool {
+  was = before.vessel(id) else return false
+  now = @vessel(id) else return false
+  added = now.history.last() else return false
+  now.history == was.history + [added]
+    and added.at == at
+    and added.event == event
+    and @matches_apart_from(before, id)
+}
+
+spec fn Ledger.matches_apart_from(self, before: Ledger, id: VesselId) -> Bool {
+  every other: VesselId {
+    other == id or identical(@vessel(other), before.vessel(other))
+  }
+}
+
+spec fn Ledger.keeps_histories_of(self, before: Ledger) -> Bool {
+  every id: VesselId {
+    if before.vessel(id) is some(was) {
+      @vessel(id) is some(now)
+        and now.name == was.name
+        and now.holds == was.holds
+        and now.history.size >= was.history.size
+        and now.history[..was.history.size] == was.history
+    }
+  }
+}
+
+// A batch's record can gain its exit time, and nothing else about it can change.
+spec fn Ledger.keeps_batches_of(self, before: Ledger) -> Bool {
+  every id: BatchId {
+    if before.batch(id) is some(was) {
+      @batch(id) is some(now)
+        and @vessel_of(id) == before.vessel_of(id)
+        and now.product == was.product
+        and now.entered_at == was.entered_at
+        and (was.exited_at is none or now.exited_at == was.exited_at)
+    }
+  }
+}
