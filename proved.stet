@@ -1,0 +1,122 @@
+// The harms that a plant can't afford, and proofs that no vessel's history shows one. They're
+// worded from the records as an auditor reads them, and not from the rules, so they'd expose a bad
+// rule.
+
+import ./cleanhold { HoldTimes, Record, Vessel }
+import ./rules { allowed_limit, entries_since_cleaning, follows_rules, last_contents, last_work }
+
+spec fn is_entry(record: Record) -> Bool { record.event is :entered(_) }
+spec fn is_cleaning(record: Record) -> Bool { record.event is :cleaned(_) }
+
+// No batch picks up another product's residue.
+pub proof fn products_never_mix(vessel: Vessel, first: Int, second: Int) {
+  spec history = vessel.history
+
+  require 0 <= first < second < history.size
+  require is_entry(history[first]), is_entry(history[second])
+  require every i in first..second { not is_cleaning(history[i]) }
+
+  claim history[first].product == history[second].product
+
+  prefix_follows_rules(vessel.holds, history, second + 1)
+  residue_stays(vessel.holds, history[..second + 1], first)
+}
+
+// However the opt-ins and batches are interleaved, a stretch with no cleaning has no more batches
+// than the highest limit that was ever allowed. With no opt-in, it has at most one.
+pub proof fn campaigns_are_capped(vessel: Vessel, start: Int, end: Int, cap: Int) {
+  spec history = vessel.history
+
+  require 0 <= start <= end <= history.size, cap >= 1
+  require every i in start..end { not is_cleaning(history[i]) }
+  require every record in history {
+    if record.event is :reuse_allowed(limit) { limit <= cap }
+  }
+
+  claim history[start..end].count(record => is_entry(record)) <= cap
+
+  prefix_follows_rules(vessel.holds, history, end)
+  count_is_capped(vessel.holds, history[..end], cap)
+  count_covers(history[..end], start)
+}
+
+// If nobody cleaned or refilled a vessel within the dirty-hold time of an exit, no later batch
+// entered without an extended cleaning in between.
+pub proof fn dried_residue_is_removed(vessel: Vessel, exit: Int, entry: Int) {
+  spec history = vessel.history
+
+  require 0 <= exit < entry < history.size
+  require history[exit].event is :exited(_), is_entry(history[entry])
+  require every i in exit + 1..entry + 1 {
+    if is_cleaning(history[i]) or is_entry(history[i]) {
+      history[i].at - history[exit].at > vessel.holds.dirty
+    }
+  }
+
+  claim any i in exit + 1..entry { history[i].event == :cleaned(:extended) }
+
+  prefix_follows_rules(vessel.holds, history, entry + 1)
+  if every i in exit + 1..entry { history[i].event != :cleaned(:extended) } {
+    stays_overdue(vessel.holds, history[..entry], exit)
+  }
+}
+
+// The rest are the inductions that those need.
+
+proof fn prefix_follows_rules(holds: HoldTimes, history: [Record], size: Int) {
+  require follows_rules(holds, history), 0 <= size <= history.size
+  claim follows_rules(holds, history[..size])
+
+  if size < history.size {
+    prefix_follows_rules(holds, history[..history.size - 1], size)
+  }
+}
+
+proof fn residue_stays(holds: HoldTimes, history: [Record], entry: Int) {
+  require follows_rules(holds, history), 0 <= entry < history.size, is_entry(history[entry])
+  require every i in entry..history.size { not is_cleaning(history[i]) }
+  claim last_contents(history) == history[entry].product
+  claim last_work(history) is some(last) and not is_cleaning(last)
+
+  if entry < history.size - 1 { residue_stays(holds, history[..history.size - 1], entry) }
+}
+
+proof fn count_is_capped(holds: HoldTimes, history: [Record], cap: Int) {
+  require follows_rules(holds, history), cap >= 1
+  require every record in history {
+    if record.event is :reuse_allowed(limit) { limit <= cap }
+  }
+
+  claim entries_since_cleaning(history) <= cap
+  claim if last_work(history) is some(last) and is_cleaning(last) {
+    entries_since_cleaning(history) == 0
+  }
+
+  claim every product: Text {
+    if allowed_limit(history, product) is some(limit) { limit <= cap }
+  }
+
+  if history.size > 0 { count_is_capped(holds, history[..history.size - 1], cap) }
+}
+
+proof fn count_covers(history: [Record], start: Int) {
+  require 0 <= start <= history.size
+  require every i in start..history.size { not is_cleaning(history[i]) }
+  claim history[start..].count(record => is_entry(record)) <= entries_since_cleaning(history)
+
+  if start < history.size { count_covers(history[..history.size - 1], start) }
+}
+
+proof fn stays_overdue(holds: HoldTimes, history: [Record], exit: Int) {
+  require follows_rules(holds, history), 0 <= exit < history.size, history[exit].event is :exited(_)
+  require every i in exit + 1..history.size {
+    history[i].event != :cleaned(:extended)
+      and if is_cleaning(history[i]) or is_entry(history[i]) {
+        history[i].at - history[exit].at > holds.dirty
+      }
+  }
+
+  claim last_work(history) == history[exit]
+
+  if exit < history.size - 1 { stays_overdue(holds, history[..history.size - 1], exit) }
+}
