@@ -18,7 +18,6 @@ pub proof fn products_never_mix(vessel: Vessel, first: Int, second: Int) {
 
   claim history[first].product == history[second].product
 
-  prefix_follows_rules(vessel.holds, history, second + 1)
   residue_stays(vessel.holds, history[..second + 1], first)
 }
 
@@ -35,7 +34,6 @@ pub proof fn campaigns_are_capped(vessel: Vessel, start: Int, end: Int, cap: Int
 
   claim history[start..end].count(record => is_entry(record)) <= cap
 
-  prefix_follows_rules(vessel.holds, history, end)
   count_is_capped(vessel.holds, history[..end], cap)
   count_covers(history[..end], start)
 }
