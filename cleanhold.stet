@@ -77,6 +77,8 @@ pub fn Ledger.add_vessel(edit self, name: Str, holds: HoldTimes) -> VesselId fai
   claim if succeeds {
     (old self).vessel(result) is none
       and @vessel(result) is some(added)
+      and @find_vessel(name) == result
+      and added.name == name
       and added.holds == holds
       and added.history.size == 0
       and @matches_apart_from(old self, result)

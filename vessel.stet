@@ -105,7 +105,11 @@ internal fn Vessel.new(id: VesselId, name: Str, holds: HoldTimes) -> Vessel {
 }
 
 // Returns none if campaign reuse has never been allowed for this product.
-pub fn Vessel.campaign_limit(self, product: Str) -> BatchLimit? { @campaign_limits.get(product) }
+pub fn Vessel.campaign_limit(self, product: Str) -> BatchLimit? {
+  claim result == rules.allowed_limit(@history, product)
+
+  @campaign_limits.get(product)
+}
 
 internal fn Vessel.check_entry(self, product: Str, at: Moment) -> Verdict {
   claim (result is :yes) == rules.may_enter(@holds, @history, product, at)
