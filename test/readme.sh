@@ -1,0 +1,42 @@
+#!/bin/sh
+# Follows README.md as a new user would, in a project of their own. The code and what it should
+# print are both read from README.md, so that neither can go stale.
+set -eu
+
+package=$PWD
+readme=$package/README.md
+project=$(mktemp -d)
+trap 'rm -r "$project"' EXIT
+
+fail() {
+  echo "README.md: $1" >&2
+  exit 1
+}
+
+# Prints the Nth code block.
+block() {
+  awk -v wanted="$1" '/^```/ { fences++; next } fences == 2 * wanted - 1' "$readme" | grep '' ||
+    fail "there is no code block $1"
+}
+
+# Runs the program, and compares its output with the Nth place that says "prints `...`".
+expect_output() {
+  promised=$(sed -n 's/.* prints `\([^`]*\)`.*/\1/p' "$readme" | sed -n "$1p")
+  [ -n "$promised" ] || fail "it doesn't say what example $1 prints"
+  printed=$(stet run src/main.stet)
+  [ "$printed" = "$promised" ] || fail "example $1 printed '$printed', and not '$promised'"
+}
+
+cd "$project"
+mkdir src
+head -n 1 "$package/package.stet" > package.stet
+stet add "$package" plant/cleanhold
+
+block 1 > example.txt
+cp example.txt src/main.stet
+expect_output 1
+
+block 2 > opt_in.txt
+awk '/^  match / { while ((getline line < "opt_in.txt") > 0) print line } 1' example.txt \
+  > src/main.stet
+expect_output 2
