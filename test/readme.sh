@@ -40,3 +40,12 @@ block 2 > opt_in.txt
 awk '/^  match / { while ((getline line < "opt_in.txt") > 0) print line } 1' example.txt \
   > src/main.stet
 expect_output 2
+
+# The ban refuses the program that opts in, and only that one.
+{ echo limits; block 3; } >> package.stet
+if stet check > report.txt 2>&1; then fail "its limits don't ban the opt-in"; fi
+grep 'error: over-limits: .*Ledger\.allow_campaign_reuse' report.txt ||
+  fail "the opt-in was refused, but not by the ban: $(cat report.txt)"
+
+cp example.txt src/main.stet
+expect_output 1

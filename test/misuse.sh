@@ -1,0 +1,52 @@
+#!/bin/sh
+# Checks that a program which imports the package can't hide its use of the campaign opt-in, or get
+# around it. readme.sh checks that its limits can ban the opt-in.
+set -eu
+
+package=$PWD
+project=$(mktemp -d)
+trap 'rm -r "$project"' EXIT
+
+cd "$project"
+mkdir src
+head -n 1 "$package/package.stet" > package.stet
+stet add "$package" plant/cleanhold
+
+# Checks a program with these declarations, and leaves the compiler's answer in report.txt.
+check() {
+  printf 'import plant/cleanhold { Ledger, Vessel, VesselId }\n%s\nfn main() {}\n' "$1" \
+    > src/main.stet
+  stet check > report.txt 2>&1
+}
+
+fail() {
+  printf '%s\n' "$1" | cat - src/main.stet report.txt >&2
+  exit 1
+}
+
+expect_accepted() {
+  check "$1" || fail "This should compile:"
+}
+
+# The error's code is checked too, or a slip in the sample would pass for a refusal.
+expect_refused() {
+  if check "$2"; then fail "This shouldn't compile:"; fi
+  grep -q "error: $1: " report.txt || fail "This should be refused with $1:"
+}
+
+# The opt-in is restricted, so a function that lists what it uses has to name it.
+set_up='pub fn set_up(edit ledger: Ledger, id: VesselId, at: Moment)'
+opt_in='ledger.allow_campaign_reuse(id, "aspirin", 2, at)'
+expect_accepted "$set_up uses Ledger.allow_campaign_reuse { $opt_in }"
+expect_accepted "$set_up uses nothing { ledger.record_cleaning(id, :full, at) }"
+expect_refused missing-uses "$set_up uses nothing { $opt_in }"
+
+# A limit can't be set on a vessel directly.
+expect_refused not-public \
+  'pub fn set_up(edit vessel: Vessel, at: Moment) { vessel.set_campaign_limit("aspirin", 2, at) }'
+
+# Nor can one be read from outside, as part of a ledger.
+expect_refused unmet-trait 'import json
+pub fn load(text: Str) -> Ledger { json.decode<Ledger>(text) }'
+expect_refused unmet-trait 'import bytes
+pub fn load(saved: [u8]) -> Ledger? { bytes.try_decode<Ledger>(saved) }'
