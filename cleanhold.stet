@@ -63,6 +63,11 @@ pub type Ledger {
     }
   }
 
+// Those three claims only cover methods. These stop any other function from setting a limit, or
+// from losing a history by replacing its vessel with a blank one.
+claim never uses Vessel.set_campaign_limit except [Ledger.allow_campaign_reuse]
+claim never uses Vessel.new except [Ledger.add_vessel]
+
 pub fn Ledger.new() -> Ledger {
   claim every id: VesselId { result.vessel(id) is none }
 

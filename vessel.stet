@@ -100,6 +100,15 @@ pub type Vessel {
     }
   }
 
+  // cleanhold.stet limits who may call `set_campaign_limit`, so no other method may do its job.
+  claim every method except [set_campaign_limit] { @campaign_limits == old @campaign_limits }
+
+  // A history only grows. With the summary's claims, that leaves a cleaning's record as the one way
+  // to lower the campaign count.
+  claim every method {
+    @history.size >= old @history.size and @history[..old @history.size] == old @history
+  }
+
 internal fn Vessel.new(id: VesselId, name: Str, holds: HoldTimes) -> Vessel {
   Vessel { id, name, holds }
 }
