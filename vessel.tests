@@ -73,3 +73,21 @@ test "a hold time can't be negative, and a huge one doesn't wrap around" {
   vessel.clean(:full, hour(0))
   expect vessel.check_entry("aspirin", hour(0) + forever) == :yes
 }
+
+fn wording(reason: Refusal) -> Text { "{reason}" }
+
+// An operator acts on these words.
+test wording {
+  :out_of_order(hour(5))             => "the vessel already has a later record, at 1970-01-01T05:00:00.000Z"
+  :never_cleaned                     => "no cleaning of the vessel has been recorded"
+  :in_use                            => "a batch is still in the vessel"
+  :clean_hold_expired(hour(72))      => "the clean-hold time ended at 1970-01-04T00:00:00.000Z, so clean the vessel again"
+  :needs_cleaning                    => "the vessel hasn't been cleaned since its last batch"
+  :campaign_limit_reached(1)         => "the campaign has reached its limit of 1 batch, so clean the vessel"
+  :campaign_limit_reached(3)         => "the campaign has reached its limit of 3 batches, so clean the vessel"
+  :needs_extended_cleaning(hour(26)) => "the dirty-hold time ended at 1970-01-02T02:00:00.000Z, so the vessel needs an extended cleaning"
+  :already_exited                    => "the batch has already left its vessel"
+  :unknown_vessel                    => "the ledger has no such vessel"
+  :unknown_batch                     => "the ledger has no such batch"
+  :name_taken                        => "the ledger already has a vessel of that name"
+}
