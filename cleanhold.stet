@@ -33,6 +33,14 @@ pub type Ledger {
   }
   claim every batch: BatchId { @batches.has(batch) == (@stays.owner_of(batch) is not none) }
 
+  // A name finds the one vessel that has it.
+  claim every id: VesselId {
+    if @vessel(id) is some(found) { @find_vessel(found.name) == id }
+  }
+  claim every name: Text {
+    if @find_vessel(name) is some(id) { @vessel(id)?.name == name }
+  }
+
   // A batch has no exit time exactly while it's in its vessel.
   claim every batch: BatchId {
     if @batch(batch) is some(found) and @vessel_of(batch) is some(id) {
@@ -54,6 +62,9 @@ pub type Ledger {
     }
   }
 
+  // The list of vessels keeps its order, and `add_vessel` puts each new one last.
+  claim every pub method except [add_vessel] { @vessel_ids() == (old self).vessel_ids() }
+
   // Only a cleaning can lower a campaign count.
   claim every pub method except [record_cleaning] {
     every id: VesselId {
@@ -63,13 +74,14 @@ pub type Ledger {
     }
   }
 
-// Those three claims only cover methods. These stop any other function from setting a limit, or
+// Those claims only cover methods. These stop any other function from setting a limit, or
 // from losing a history by replacing its vessel with a blank one.
 claim never uses Vessel.set_campaign_limit except [Ledger.allow_campaign_reuse]
 claim never uses Vessel.new except [Ledger.add_vessel]
 
 pub fn Ledger.new() -> Ledger {
   claim every id: VesselId { result.vessel(id) is none }
+  claim result.vessel_ids().is_empty()
 
   Ledger { vessels: NamedIdMap.new(), batches: IdMap.new(), stays: Groups.new() }
 }
@@ -88,6 +100,8 @@ pub fn Ledger.add_vessel(edit self, name: Str, holds: HoldTimes) -> VesselId fai
       and added.history.size == 0
       and @matches_apart_from(old self, result)
   }
+
+  claim if succeeds { @vessel_ids() == (old self).vessel_ids() + [result] }
 
   if @vessels.find(name) is not none { fail :name_taken }
   @vessels.find_or_add_by(name, id => Vessel.new(id, name, holds))

@@ -36,6 +36,24 @@ test "a name finds one vessel, and can't be used again" {
   expect ledger.vessel_ids() == [mixer]
 }
 
+test "vessels are listed in the order they were added, and each keeps its name" {
+  var ledger = Ledger.new()
+  expect ledger.vessel_ids().is_empty()
+
+  // These aren't in alphabetical order, and names that differ at all are different vessels.
+  names: List<Text> = ["mixer", "dryer", "Mixer", "mixer ", "", "tank"]
+  ids = names.map(name => ledger.add_vessel(name, holds))
+  ledger.record_cleaning(ids[1], :full, hour(0))
+  _ = ledger.record_entry(ids[1], "aspirin", hour(1))
+
+  for position, name in names {
+    expect ledger.add_vessel(name, holds) fails :name_taken
+    expect ledger.find_vessel(name) == ids[position]
+  }
+
+  expect ledger.vessel_ids() == ids
+}
+
 test "repeating an old batch's exit doesn't empty the vessel of a new one" {
   var ledger = Ledger.new()
   mixer = ledger.add_vessel("mixer", holds)
