@@ -48,6 +48,13 @@ pub type Ledger {
     }
   }
 
+  // A batch's own record never disagrees with its vessel's history.
+  claim every id: VesselId {
+    if @vessel(id) is some(found) {
+      every record in found.history { @agrees_with_batch(record) }
+    }
+  }
+
   // No record is lost or rewritten.
   claim every pub method {
     @keeps_histories_of(old self) and @keeps_batches_of(old self)
@@ -65,6 +72,11 @@ pub type Ledger {
   // The list of vessels keeps its order, and `add_vessel` puts each new one last.
   claim every pub method except [add_vessel] { @vessel_ids() == (old self).vessel_ids() }
 
+  // So does each vessel's list of batches, where `record_entry` puts each new one last.
+  claim every pub method except [record_entry] {
+    every id: VesselId { @batches_of(id) == (old self).batches_of(id) }
+  }
+
   // Only a cleaning can lower a campaign count.
   claim every pub method except [record_cleaning] {
     every id: VesselId {
@@ -80,7 +92,10 @@ claim never uses Vessel.set_campaign_limit except [Ledger.allow_campaign_reuse]
 claim never uses Vessel.new except [Ledger.add_vessel]
 
 pub fn Ledger.new() -> Ledger {
-  claim every id: VesselId { result.vessel(id) is none }
+  claim every id: VesselId {
+    result.vessel(id) is none and result.batches_of(id).is_empty()
+  }
+
   claim result.vessel_ids().is_empty()
 
   Ledger { vessels: NamedIdMap.new(), batches: IdMap.new(), stays: Groups.new() }
@@ -144,6 +159,12 @@ pub fn Ledger.record_entry(edit self, id: VesselId, product: Str, at: Moment) ->
     (old self).batch(result) is none
       and @vessel_of(result) == id
       and @batch(result) == Batch { product, entered_at: at }
+  }
+
+  claim if succeeds {
+    @batches_of(id) == (old self).batches_of(id) + [result] and every other: VesselId {
+      other == id or @batches_of(other) == (old self).batches_of(other)
+    }
   }
 
   if not @vessels.has(id) { fail :unknown_vessel }
@@ -231,6 +252,17 @@ spec fn Ledger.adds_record(self, before: Ledger, id: VesselId, at: Moment, event
 spec fn Ledger.matches_apart_from(self, before: Ledger, id: VesselId) -> Bool {
   every other: VesselId {
     other == id or identical(@vessel(other), before.vessel(other))
+  }
+}
+
+spec fn Ledger.agrees_with_batch(self, record: Record) -> Bool {
+  match record.event {
+    :entered(id) => @vessel_of(id) == record.vessel
+      and @batch(id) is some(batch)
+      and batch.product == record.product
+      and batch.entered_at == record.at
+    :exited(id) => @vessel_of(id) == record.vessel and @batch(id)?.exited_at == record.at
+    :cleaned(_) | :reuse_allowed(_) => true
   }
 }
 

@@ -16,6 +16,21 @@ test "a batch's record stays linked to its vessel" {
   expect ledger.vessel_of(batch) == mixer and ledger.batches_of(mixer) == [batch, next]
 }
 
+test "each vessel lists its own batches, oldest first" {
+  var ledger = Ledger.new(), batches = List<BatchId>()
+  mixer = ledger.add_vessel("mixer", holds)
+  dryer = ledger.add_vessel("dryer", holds)
+  for n, vessel in [mixer, dryer, dryer, mixer, mixer] {
+    ledger.record_cleaning(vessel, :full, hour(n))
+    batch = ledger.record_entry(vessel, "aspirin", hour(n))
+    ledger.record_exit(batch, hour(n + 1))
+    batches.push(batch)
+  }
+
+  expect ledger.batches_of(mixer) == [batches[0], batches[3], batches[4]]
+  expect ledger.batches_of(dryer) == [batches[1], batches[2]]
+}
+
 test "cleaning one vessel does nothing for another" {
   var ledger = Ledger.new()
   mixer = ledger.add_vessel("mixer", holds)
