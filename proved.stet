@@ -2,7 +2,7 @@
 // worded from the records as an auditor reads them, and not from the rules, so they'd expose a bad
 // rule.
 
-import ./cleanhold { HoldTimes, Record, Vessel }
+import ./cleanhold { BatchId, HoldTimes, Record, Vessel }
 import ./rules { allowed_limit, entries_since_cleaning, follows_rules, last_contents, last_work }
 
 spec fn is_entry(record: Record) -> Bool { record.event is :entered(_) }
@@ -19,6 +19,50 @@ pub proof fn products_never_mix(vessel: Vessel, first: Int, second: Int) {
   claim history[first].product == history[second].product
 
   residue_stays(vessel.holds, history[..second + 1], first)
+}
+
+// No batch enters a vessel that was never cleaned.
+pub proof fn first_batch_follows_a_cleaning(vessel: Vessel, entry: Int) {
+  spec history = vessel.history
+
+  require 0 <= entry < history.size, is_entry(history[entry])
+
+  claim any i in 0..entry { is_cleaning(history[i]) }
+
+  prefix_follows_rules(vessel.holds, history, entry + 1)
+  if every i in 0..entry { not is_cleaning(history[i]) } {
+    nothing_starts(vessel.holds, history[..entry])
+  }
+}
+
+// The first batch after a cleaning never finds that the vessel has stood too long. No opt-in
+// changes that.
+pub proof fn cleaning_is_fresh(vessel: Vessel, cleaning: Int, entry: Int) {
+  spec history = vessel.history
+
+  require 0 <= cleaning < entry < history.size
+  require is_cleaning(history[cleaning]), is_entry(history[entry])
+  require every i in cleaning + 1..entry {
+    not is_cleaning(history[i]) and not is_entry(history[i])
+  }
+
+  claim history[entry].at - history[cleaning].at <= vessel.holds.clean
+
+  prefix_follows_rules(vessel.holds, history, entry + 1)
+  stays_clean(vessel.holds, history[..entry], cleaning)
+}
+
+// Until a batch has left, no other joins it, and no cleaning is credited to its vessel.
+pub proof fn batch_has_the_vessel_to_itself(vessel: Vessel, entry: Int, next: Int, batch: BatchId) {
+  spec history = vessel.history
+
+  require 0 <= entry < next < history.size, history[entry].event == :entered(batch)
+  require every i in entry..next { history[i].event != :exited(batch) }
+
+  claim not is_entry(history[next]) and not is_cleaning(history[next])
+
+  prefix_follows_rules(vessel.holds, history, next + 1)
+  stays_occupied(vessel.holds, history[..next], entry, batch)
 }
 
 // However the opt-ins and batches are interleaved, a stretch with no cleaning has no more batches
@@ -77,6 +121,37 @@ proof fn residue_stays(holds: HoldTimes, history: [Record], entry: Int) {
   claim last_work(history) is some(last) and not is_cleaning(last)
 
   if entry < history.size - 1 { residue_stays(holds, history[..history.size - 1], entry) }
+}
+
+proof fn nothing_starts(holds: HoldTimes, history: [Record]) {
+  require follows_rules(holds, history), every record in history { not is_cleaning(record) }
+  claim last_work(history) is none
+
+  if history.size > 0 { nothing_starts(holds, history[..history.size - 1]) }
+}
+
+proof fn stays_clean(holds: HoldTimes, history: [Record], cleaning: Int) {
+  require follows_rules(holds, history),
+    0 <= cleaning < history.size,
+    is_cleaning(history[cleaning])
+  require every i in cleaning + 1..history.size {
+    not is_cleaning(history[i]) and not is_entry(history[i])
+  }
+
+  claim last_work(history) == history[cleaning]
+
+  if cleaning < history.size - 1 { stays_clean(holds, history[..history.size - 1], cleaning) }
+}
+
+proof fn stays_occupied(holds: HoldTimes, history: [Record], entry: Int, batch: BatchId) {
+  require follows_rules(holds, history), 0 <= entry < history.size
+  require history[entry].event == :entered(batch)
+  require every i in entry..history.size { history[i].event != :exited(batch) }
+  claim last_work(history) == history[entry]
+
+  if entry < history.size - 1 {
+    stays_occupied(holds, history[..history.size - 1], entry, batch)
+  }
 }
 
 proof fn count_is_capped(holds: HoldTimes, history: [Record], cap: Int) {
