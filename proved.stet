@@ -8,6 +8,10 @@ import ./rules { allowed_limit, entries_since_cleaning, follows_rules, last_cont
 spec fn is_entry(record: Record) -> Bool { record.event is :entered(_) }
 spec fn is_cleaning(record: Record) -> Bool { record.event is :cleaned(_) }
 
+spec fn is_opt_in(record: Record, product: Text?) -> Bool {
+  record.event is :reuse_allowed(_) and record.product == product
+}
+
 // No batch picks up another product's residue.
 pub proof fn products_never_mix(vessel: Vessel, first: Int, second: Int) {
   spec history = vessel.history
@@ -80,6 +84,27 @@ pub proof fn campaigns_are_capped(vessel: Vessel, start: Int, end: Int, cap: Int
 
   count_is_capped(vessel.holds, history[..end], cap)
   count_covers(history[..end], start)
+}
+
+// A batch that follows another with no cleaning was covered by the latest opt-in for its product
+// when it entered. One for another product, one that was replaced or one that came later won't do.
+pub proof fn reuse_was_allowed(vessel: Vessel, first: Int, entry: Int) {
+  spec history = vessel.history
+
+  require 0 <= first < entry < history.size, is_entry(history[first]), is_entry(history[entry])
+  require every i in first..entry { not is_cleaning(history[i]) }
+
+  claim any i in 0..entry {
+    history[i].event is :reuse_allowed(limit)
+      and history[i].product == history[entry].product
+      and history[first..=entry].count(record => is_entry(record)) <= limit
+      and every later in i + 1..entry { not is_opt_in(history[later], history[entry].product) }
+  }
+
+  prefix_follows_rules(vessel.holds, history, entry + 1)
+  residue_stays(vessel.holds, history[..entry], first)
+  count_covers(history[..entry + 1], first)
+  if history[entry].product is some(product) { limit_has_a_record(history[..entry], product) }
 }
 
 // If nobody cleaned or refilled a vessel within the dirty-hold time of an exit, no later batch
@@ -170,6 +195,18 @@ proof fn count_is_capped(holds: HoldTimes, history: [Record], cap: Int) {
   }
 
   if history.size > 0 { count_is_capped(holds, history[..history.size - 1], cap) }
+}
+
+proof fn limit_has_a_record(history: [Record], product: Str) {
+  claim if allowed_limit(history, product) is some(limit) {
+    any i in 0..history.size {
+      history[i].event == :reuse_allowed(limit)
+        and history[i].product == product
+        and every later in i + 1..history.size { not is_opt_in(history[later], product) }
+    }
+  }
+
+  if history.size > 0 { limit_has_a_record(history[..history.size - 1], product) }
 }
 
 proof fn count_covers(history: [Record], start: Int) {
