@@ -126,6 +126,12 @@ pub fn Ledger.add_vessel(edit self, name: Str, holds: HoldTimes) -> VesselId fai
 pub fn Ledger.check_entry(self, id: VesselId, product: Str, at: Moment) -> Verdict {
   claim (result is :yes)
     == (@vessel(id) is some(asked) and rules.may_enter(asked.holds, asked.history, product, at))
+  claim if result is :no(reason) {
+    match @vessel(id) {
+      none => reason is :unknown_vessel
+      some(asked) => rules.explains_refusal(asked.holds, asked.history, product, at, reason)
+    }
+  }
 
   found = @vessels.get(id) else return :no(:unknown_vessel)
   found.check_entry(product, at)

@@ -1,7 +1,7 @@
 // The rules in SPEC.md, stated over a vessel's history alone. Only claims use them. They share no
 // code with the decisions in vessel.stet, so that one slip can't change both.
 
-import ./vessel { BatchId, BatchLimit, Cleaning, HoldTimes, Record }
+import ./vessel { BatchId, BatchLimit, Cleaning, HoldTimes, Record, Refusal }
 
 internal spec fn may_enter(holds: HoldTimes, history: [Record], product: Str, at: Moment) -> Bool {
   last = last_work(history) else return false
@@ -16,6 +16,40 @@ spec fn continues_campaign(history: [Record], product: Str) -> Bool {
   last_contents(history) == product
     and allowed_limit(history, product) is some(limit)
     and entries_since_cleaning(history) + 1 <= limit
+}
+
+// Whether a reason for refusing an entry tells the operator the truth. In particular, it never asks
+// for a plain cleaning when only an extended one will do.
+internal spec fn explains_refusal(
+  holds: HoldTimes,
+  history: [Record],
+  product: Str,
+  at: Moment,
+  reason: Refusal,
+) -> Bool {
+  if not is_in_order(history, at) {
+    return reason is :out_of_order(latest) and history.last()?.at == latest
+  }
+
+  last = last_work(history) else return reason is :never_cleaned
+  is_freshly_dirty = last.event is :exited(_) and at - last.at <= holds.dirty
+  limit_in_force = if last_contents(history) == product {
+    allowed_limit(history, product)
+  } else {
+    none
+  }
+
+  match reason {
+    :in_use => last.event is :entered(_)
+    :clean_hold_expired(until) =>
+      last.event is :cleaned(_) and until - last.at == holds.clean and until < at
+    :needs_extended_cleaning(until) =>
+      last.event is :exited(_) and until - last.at == holds.dirty and until < at
+    :needs_cleaning => is_freshly_dirty and limit_in_force is none
+    :campaign_limit_reached(limit) =>
+      is_freshly_dirty and limit_in_force == limit and entries_since_cleaning(history) >= limit
+    else => false
+  }
 }
 
 internal spec fn may_clean(

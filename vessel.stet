@@ -122,6 +122,9 @@ pub fn Vessel.campaign_limit(self, product: Str) -> BatchLimit? {
 
 internal fn Vessel.check_entry(self, product: Str, at: Moment) -> Verdict {
   claim (result is :yes) == rules.may_enter(@holds, @history, product, at)
+  claim if result is :no(reason) {
+    rules.explains_refusal(@holds, @history, product, at, reason)
+  }
 
   if @order_refusal(at) is some(reason) { return :no(reason) }
 
