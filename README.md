@@ -34,7 +34,7 @@ This prints `Stop: the vessel hasn't been cleaned since its last batch.` demo/ma
 | `allow_campaign_reuse(vessel, product, limit, at)` | Opts in to campaigns (below). |
 | `vessel(id)` | Returns the vessel, with its `name`, `holds`, `last_product`, `batch_count`, `campaign_limit(product)` and `history`. Its `condition`, such as `:clean(until)` or `:dirty(until)`, has the expiry. |
 | `batch(id)` | Returns a batch's `product`, `entered_at` and `exited_at`. |
-| `find_vessel(name)`, `vessel_ids()`, `batches_of(vessel)`, `vessel_of(batch)` | Find ids. |
+| `find_vessel(name)`, `vessel_ids()`, `batches_of(vessel)`, `vessel_of(batch)` | Find ids. Both lists are oldest first. |
 
 A call that's refused fails with a `Refusal`, which you can match on or print. vessel.stet lists them. For a hold time or a limit that comes from outside, use `HoldTime.of` or `BatchLimit.of`, which return none for a negative time or a limit under 1.
 
@@ -56,15 +56,32 @@ The function is `restricted`, and has a `weakens` clause, so it shows up as an o
 ```
 
 ## What's proved
-For any sequence of calls, and going by the times and products that you pass in:
+For any sequence of calls on one ledger:
 - The answer is yes exactly when the time isn't before the vessel's latest record, and the vessel is either clean and within its clean-hold time, or is empty, within its dirty-hold time and continuing a same-product campaign under its limit. `record_entry` does what the answer says.
+- When the answer is no, its reason is true of the vessel's history, and so is the time or limit that it quotes. It never asks for a plain cleaning when only an extended one will do.
+- No batch enters a vessel that was never cleaned, and the first batch after a cleaning enters within the clean-hold time. Until a batch has left, no other enters and no cleaning is recorded.
 - Only `allow_campaign_reuse` sets or changes a campaign limit.
+- Two different products always have a cleaning between them. A batch that follows another with no cleaning is within the limit that was last set, before it entered, for its own product in that vessel.
 - The campaign count is the number of batches since the latest cleaning, and only a cleaning lowers it.
 - After a missed dirty-hold time, no batch enters until an extended cleaning is recorded.
-- Two different products always have a cleaning between them. No run of batches between cleanings is longer than the highest limit that the vessel was given, or than one batch if it was given none.
 - Each accepted cleaning, entry, exit or opt-in adds one record to one vessel's history. No record is lost or rewritten, an id keeps finding its vessel or batch, and a refused call changes nothing.
+- A batch's vessel, product and times match its records in the history.
+- A name keeps finding its vessel, and can't be used again. `vessel_ids` lists every vessel, and `batches_of` each of a vessel's batches, oldest first.
 - No call panics.
 
-rules.stet states the rules, and proved.stet the harms that they prevent.
+The claims are in cleanhold.stet and vessel.stet. rules.stet states the rules that they use, and proved.stet the harms that those prevent.
 
-Only tested: which reason a refusal gives and how it's worded, the lists from `vessel_ids` and `batches_of`, that a vessel's name stays taken, and speed. An optimized build records half a million batches in about 0.2 s and 140 MB. In a development build, each entry gets slower as the ledger grows, which shows at tens of thousands of batches.
+### Where the proofs stop
+- They go by the times, products and hold times that you pass in, and can't tell whether those are true.
+- They're about one `Ledger` value. A program that starts a new ledger, goes back to an earlier copy or repeats only some of its saved calls loses records, and an id from another ledger may find the wrong vessel or batch.
+- What a call may change is proved of the Ledger's methods. The compiler checks that only `allow_campaign_reuse` reaches the method that sets a vessel's limit. That no other public function takes or returns a ledger, apart from `Ledger.new`, is only tested.
+- They assume that Stet's standard library, including idmap, keeps its own claims, and that memory doesn't run out.
+
+### Checked at run time
+A negative hold time or a limit under 1 panics in your code, before it reaches the ledger, unless you make it with `HoldTime.of` or `BatchLimit.of`.
+
+### Only tested
+- Which reason is given for refusing a cleaning, an exit, an opt-in or a new vessel, and how each of the eleven reasons is worded.
+- That the opt-in is marked: a program's limits can ban it, and a `uses` list has to name it. A program also can't read a ledger from JSON or bytes.
+- The examples on this page, which test/readme.sh runs as they're written here, and the demo.
+- Speed. An optimized build has to record half a million batches within 30 s. Measured by hand, that takes about 0.2 s and 140 MB. In a development build, each entry gets slower as the ledger grows, which shows at tens of thousands of batches.
