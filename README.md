@@ -59,7 +59,7 @@ The function is `restricted`, and has a `weakens` clause, so it shows up as an o
 For any sequence of calls on one ledger:
 - The answer is yes exactly when the time isn't before the vessel's latest record, and the vessel is either clean and within its clean-hold time, or is empty, within its dirty-hold time and continuing a same-product campaign under its limit. `record_entry` does what the answer says.
 - When the answer is no, its reason is true of the vessel's history, and so is the time or limit that it quotes. It never asks for a plain cleaning when only an extended one will do.
-- No batch enters a vessel that was never cleaned, and the first batch after a cleaning enters within the clean-hold time. Until a batch has left, no other enters and no cleaning is recorded.
+- No batch enters a vessel that was never cleaned, and the first batch after a cleaning enters within the clean-hold time. Until a batch has left a vessel, no other enters it and no cleaning of it is recorded.
 - Only `allow_campaign_reuse` sets or changes a campaign limit.
 - Two different products always have a cleaning between them. A batch that follows another with no cleaning is within the limit that was last set, before it entered, for its own product in that vessel.
 - The campaign count is the number of batches since the latest cleaning, and only a cleaning lowers it.
