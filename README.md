@@ -38,7 +38,9 @@ This prints `Stop: the vessel hasn't been cleaned since its last batch.` demo/ma
 
 A call that's refused fails with a `Refusal`, which you can match on or print. vessel.stet lists them. For a hold time or a limit that comes from outside, use `HoldTime.of` or `BatchLimit.of`, which return none for a negative time or a limit under 1.
 
-The package reads no clock and saves nothing. Keep each accepted call in your own database, and make the same calls again after a restart. An id is only meaningful to the ledger that gave it out. NOTES.md has the finer rules, and the questions that the spec left open.
+The package reads no clock and saves nothing. Keep each accepted call in your own database, and after a restart, make the same calls again **in the order that you first made them**. The new ledger then gives out the same ids, which you can save with `id.number()` and get back with `VesselId.from_number` or `BatchId.from_number`. Don't sort the calls by their times or by vessel, or a saved id may find the wrong vessel or batch, with no error. An id means nothing to any other ledger.
+
+NOTES.md has the finer rules, and the questions that the spec left open.
 
 ## Campaigns
 If your plant has validated a campaign, say so for that vessel and product. With this line before the `match`, the example prints `Go ahead.`
@@ -83,5 +85,6 @@ A negative hold time or a limit under 1 panics in your code, before it reaches t
 ### Only tested
 - Which reason is given for refusing a cleaning, an exit, an opt-in or a new vessel, and how each of the eleven reasons is worded.
 - That the opt-in is marked: a program's limits can ban it, and a `uses` list has to name it. A program also can't read a ledger from JSON or bytes.
+- That repeating the accepted calls in order gives the same records and ids.
 - The examples on this page, which test/readme.sh runs as they're written here, and the demo.
 - Speed. An optimized build has to record half a million batches within 30 s. Measured by hand, that takes about 0.2 s and 140 MB. In a development build, each entry gets slower as the ledger grows, which shows at tens of thousands of batches.

@@ -80,12 +80,34 @@ fn actual_refusal(edit ledger: Ledger, id: VesselId, next: Done) -> Refusal? {
   none
 }
 
-fn compare(steps: [Step]) {
-  var ledger = Ledger.new(), log = List<Done>()
-  ids = Place.all.map(place => {
+fn add_vessels(edit ledger: Ledger) -> List<VesselId> {
+  Place.all.map(place => {
     holds = HoldTimes { clean: clean_hours(place) * 1h, dirty: dirty_hours(place) * 1h }
     ledger.add_vessel(place.name, holds)
   })
+}
+
+// Repeats just the accepted calls on a new ledger, as README.md says to after a restart. Each id
+// that a caller has stored has to find what it did before.
+fn check_replay(original: Ledger, log: [Done]) {
+  var restored = Ledger.new()
+  ids = add_vessels(edit restored)
+  expect ids == original.vessel_ids()
+  for done in log {
+    expect actual_refusal(edit restored, ids[Int(done.place)], done) is none
+  }
+
+  for id in ids {
+    expect restored.vessel(id)?.history == original.vessel(id)?.history
+    for batch in original.batches_of(id) {
+      expect restored.vessel_of(batch) == id and restored.batch(batch) == original.batch(batch)
+    }
+  }
+}
+
+fn compare(steps: [Step]) {
+  var ledger = Ledger.new(), log = List<Done>()
+  ids = add_vessels(edit ledger)
 
   for Step { place, wait, action } in steps {
     id = ids[Int(place)]
@@ -106,6 +128,8 @@ fn compare(steps: [Step]) {
       and vessel.history.map(record => record.at) == own.map(done => hour(done.at))
     expect ledger.batches_of(id).size == own.count(done => done.action is :enter(_))
   }
+
+  check_replay(ledger, log)
 }
 
 test "the ledger agrees with the model" (steps: List<Step>) { compare(steps) }
