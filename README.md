@@ -60,7 +60,7 @@ The function is `restricted`, and has a `weakens` clause, so it shows up as an o
 ## What's proved
 For any sequence of calls on one ledger:
 - The answer is yes exactly when the time isn't before the vessel's latest record, and the vessel is either clean and within its clean-hold time, or is empty, within its dirty-hold time and continuing a same-product campaign under its limit. `record_entry` does what the answer says.
-- When the answer is no, its reason is true of the vessel's history, and so is the time or limit that it quotes. It never asks for a plain cleaning when only an extended one will do.
+- When the answer is no, or any call is refused, the reason is true of the ledger's records, and so is the time or limit that it quotes. It never asks for a plain cleaning when only an extended one will do.
 - No batch enters a vessel that was never cleaned, and the first batch after a cleaning enters within the clean-hold time. Until a batch has left a vessel, no other enters it and no cleaning of it is recorded.
 - Only `allow_campaign_reuse` sets or changes a campaign limit.
 - Two different products always have a cleaning between them. A batch that follows another with no cleaning is within the limit that was last set, before it entered, for its own product in that vessel.
@@ -83,7 +83,7 @@ The claims are in cleanhold.stet and vessel.stet. rules.stet states the rules th
 A negative hold time or a limit under 1 panics in your code, before it reaches the ledger, unless you make it with `HoldTime.of` or `BatchLimit.of`.
 
 ### Only tested
-- Which reason is given for refusing a cleaning, an exit, an opt-in or a new vessel, and how each of the eleven reasons is worded.
+- How each of the eleven reasons is worded.
 - That the opt-in is marked: a program's limits can ban it, and a `uses` list has to name it. A program also can't read a ledger from JSON or bytes.
 - That repeating the accepted calls in order gives the same records and ids.
 - The examples on this page, which test/readme.sh runs as they're written here, and the demo.

@@ -104,7 +104,7 @@ pub fn Ledger.new() -> Ledger {
 // Adds a vessel, which has to be cleaned before its first batch. A name can't be used twice, or a
 // dirty vessel could be given a second, blank history.
 pub fn Ledger.add_vessel(edit self, name: Str, holds: HoldTimes) -> VesselId fails Refusal {
-  claim fails == ((old self).find_vessel(name) is not none)
+  claim if (old self).find_vessel(name) is none { succeeds } else { fails :name_taken }
   claim if fails { identical(self, old self) }
   claim if succeeds {
     (old self).vessel(result) is none
@@ -143,6 +143,12 @@ pub fn Ledger.record_cleaning(edit self, id: VesselId, kind: Cleaning, at: Momen
     == ((old self).vessel(id) is some(was) and rules.may_clean(was.holds, was.history, kind, at))
   claim if fails { identical(self, old self) }
   claim if succeeds { @adds_record(old self, id, at, :cleaned(kind)) }
+  claim if fails reason {
+    match (old self).vessel(id) {
+      none => reason is :unknown_vessel
+      some(was) => rules.explains_refused_cleaning(was.holds, was.history, at, reason)
+    }
+  }
 
   if not @vessels.has(id) { fail :unknown_vessel }
   @vessels.at(id).clean(kind, at)
@@ -198,6 +204,17 @@ pub fn Ledger.record_exit(edit self, batch: BatchId, at: Moment) fails Refusal {
       and @batch(batch)?.exited_at == at
   }
 
+  // A caller that retries an exit takes `already_exited` to mean that it was recorded.
+  claim if fails reason {
+    match (old self).batch(batch) {
+      none => reason is :unknown_batch
+      some(found) if found.exited_at is not none => reason is :already_exited
+      some(_) => (old self).vessel_of(batch) is some(owner)
+        and (old self).vessel(owner) is some(was)
+        and rules.quotes_latest_record(was.history, reason)
+    }
+  }
+
   id = @stays.owner_of(batch) else fail :unknown_batch
   @vessels.at(id).exit(batch, at)
   @batches.at(batch).exited_at = at
@@ -222,6 +239,13 @@ pub restricted fn Ledger.allow_campaign_reuse(
     @adds_record(old self, id, at, :reuse_allowed(limit))
       and @vessel(id) is some(now)
       and now.history.last()?.product == product
+  }
+
+  claim if fails reason {
+    match (old self).vessel(id) {
+      none => reason is :unknown_vessel
+      some(was) => rules.quotes_latest_record(was.history, reason)
+    }
   }
 
   if not @vessels.has(id) { fail :unknown_vessel }

@@ -27,9 +27,7 @@ internal spec fn explains_refusal(
   at: Moment,
   reason: Refusal,
 ) -> Bool {
-  if not is_in_order(history, at) {
-    return reason is :out_of_order(latest) and history.last()?.at == latest
-  }
+  if not is_in_order(history, at) { return quotes_latest_record(history, reason) }
 
   last = last_work(history) else return reason is :never_cleaned
   is_freshly_dirty = last.event is :exited(_) and at - last.at <= holds.dirty
@@ -66,8 +64,31 @@ internal spec fn may_clean(
   }
 }
 
+// Whether a reason for refusing a cleaning tells the operator the truth.
+internal spec fn explains_refused_cleaning(
+  holds: HoldTimes,
+  history: [Record],
+  at: Moment,
+  reason: Refusal,
+) -> Bool {
+  if not is_in_order(history, at) { return quotes_latest_record(history, reason) }
+
+  last = last_work(history) else return false
+  match reason {
+    :in_use => last.event is :entered(_)
+    :needs_extended_cleaning(until) =>
+      last.event is :exited(_) and until - last.at == holds.dirty and until < at
+    else => false
+  }
+}
+
 internal spec fn may_exit(history: [Record], batch: BatchId, at: Moment) -> Bool {
   is_in_order(history, at) and last_work(history) is some(last) and last.event == :entered(batch)
+}
+
+// Whether a reason says that a call is out of order, and gives the time of the latest record.
+internal spec fn quotes_latest_record(history: [Record], reason: Refusal) -> Bool {
+  reason is :out_of_order(latest) and history.last()?.at == latest
 }
 
 internal spec fn is_in_order(history: [Record], at: Moment) -> Bool {
