@@ -3,12 +3,25 @@
 # plain functions. So this checks that callers have no other way to make a ledger or change one.
 set -eu
 
-# Lists the public functions whose signatures have a Ledger in any place but `self` or `edit self`.
-others=$(stet doc ./cleanhold.stet --quiet |
-  sed -E 's/fn Ledger\.([a-z0-9_]+)\((edit )?self/fn \1(/' | grep -E 'fn .*Ledger' || true)
+# The listing below wouldn't show a second public module.
+modules=$(grep -l '^pub module' -- *.stet */*.stet)
+if [ "$modules" != cleanhold.stet ]; then
+  printf 'Only cleanhold.stet may be a pub module:\n%s\n' "$modules" >&2
+  exit 1
+fi
 
-# Expecting `new` also shows that the listing is still being read.
-if [ "$others" != 'pub fn Ledger.new() -> Ledger' ]; then
-  printf 'Apart from Ledger.new, make each of these a method of Ledger:\n%s\n' "$others" >&2
+# Lists the public functions, apart from Ledger's methods whose only Ledger is `self` or
+# `edit self`. Those that don't name a Ledger count too, since an alias or a record could hide one.
+others=$(stet doc ./cleanhold.stet --quiet | grep 'fn ' |
+  sed -E '/fn Ledger\.[a-z0-9_]+\((edit )?self[,)]/ { /\(.*Ledger/!d; }')
+
+allowed='pub fn Ledger.new() -> Ledger
+pub fn Vessel.campaign_limit(self, product: Str) -> BatchLimit?'
+
+# Expecting these also shows that the listing is still being read.
+if [ "$others" != "$allowed" ]; then
+  printf 'Besides the methods of Ledger, the public functions are:\n%s\n' "$others" >&2
+  printf 'Make each a method of Ledger, or if it cannot reach a ledger, add it to:\n%s\n' \
+    "$allowed" >&2
   exit 1
 fi
