@@ -51,6 +51,8 @@ If your plant has validated a campaign, say so for that vessel and product. With
 
 Up to three aspirin batches can then run on one cleaning, as long as each enters within the dirty-hold time of the last one's exit. A later call replaces the limit, and a limit of 1 turns reuse off.
 
+Pass the time at which you opt in, and not a future start date. The opt-in is one of the vessel's records, so from then on the vessel refuses any cleaning, entry or exit that's dated before it, whatever the product.
+
 The function is `restricted`, and has a `weakens` clause, so it shows up as an opt-out in a review of your program. To ban it, along with any opt-out that you haven't allowed by name, add this line to your program's `limits` block in package.stet:
 
 ```

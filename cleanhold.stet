@@ -225,6 +225,9 @@ pub fn Ledger.record_exit(edit self, batch: BatchId, at: Moment) fails Refusal {
 //
 // Calling it again replaces the limit and leaves the campaign count as it is, so a limit of 1 turns
 // reuse off.
+//
+// `at` is when the opt-in is made, and can't schedule one. It goes in the vessel's history like any
+// record, so no cleaning, entry or exit that's dated before it is accepted afterward.
 pub restricted fn Ledger.allow_campaign_reuse(
   edit self,
   id: VesselId,
