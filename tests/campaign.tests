@@ -1,17 +1,5 @@
-import cleanhold { BatchLimit, Ledger, VesselId }
-import ./plant { holds, hour }
-
-// The batch enters at this hour, and leaves an hour later.
-fn run_batch(edit ledger: Ledger, vessel: VesselId, product: Str, start: Int) {
-  batch = ledger.record_entry(vessel, product, hour(start))
-  ledger.record_exit(batch, hour(start + 1))
-}
-
-fn add_clean_vessel(edit ledger: Ledger, name: Str) -> VesselId {
-  vessel = ledger.add_vessel(name, holds)
-  ledger.record_cleaning(vessel, :full, hour(0))
-  vessel
-}
+import cleanhold { BatchLimit, Ledger }
+import ./plant { add_clean_vessel, holds, hour, run_batch }
 
 test "reuse is off until it's allowed, and the batch that has already run counts" {
   var ledger = Ledger.new()
