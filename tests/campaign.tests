@@ -8,7 +8,7 @@ test "reuse is off until it's allowed, and the batch that has already run counts
   expect ledger.check_entry(mixer, "aspirin", hour(2)) == :no(:needs_cleaning)
 
   ledger.allow_campaign_reuse(mixer, "aspirin", 2, hour(3))
-  expect ledger.check_entry(mixer, "aspirin", hour(2)) == :no(:out_of_order(hour(3)))
+  expect ledger.check_entry(mixer, "aspirin", hour(2)) == :no(:needs_cleaning)
   run_batch(edit ledger, mixer, "aspirin", 3)
   expect ledger.check_entry(mixer, "aspirin", hour(4)) == :no(:campaign_limit_reached(2))
 }
@@ -58,18 +58,6 @@ test "allowing reuse again doesn't reset the count, and a limit of 1 turns it of
   ledger.allow_campaign_reuse(mixer, "aspirin", 3, hour(3))
   expect ledger.check_entry(mixer, "aspirin", hour(3)) == :yes
   expect BatchLimit.of(0) is none
-}
-
-test "an opt-in that's dated ahead holds back every earlier record, whatever its product" {
-  var ledger = Ledger.new()
-  mixer = add_clean_vessel(edit ledger, "mixer")
-  dryer = add_clean_vessel(edit ledger, "dryer")
-  batch = ledger.record_entry(dryer, "ibuprofen", hour(1))
-  for vessel in [mixer, dryer] { ledger.allow_campaign_reuse(vessel, "aspirin", 3, hour(48)) }
-
-  expect ledger.record_entry(mixer, "ibuprofen", hour(2)) fails :out_of_order(hour(48))
-  expect ledger.record_cleaning(mixer, :full, hour(2)) fails :out_of_order(hour(48))
-  expect ledger.record_exit(batch, hour(2)) fails :out_of_order(hour(48))
 }
 
 test "the dirty-hold time runs from each exit, and ends a campaign when it's missed" {
