@@ -65,6 +65,9 @@ pub type Ledger {
     every id: VesselId {
       every product: Text {
         @vessel(id)?.campaign_limit(product) == (old self).vessel(id)?.campaign_limit(product)
+          and every at: Moment {
+            @allowed_limit(id, product, at) == (old self).allowed_limit(id, product, at)
+          }
       }
     }
   }
@@ -211,7 +214,7 @@ pub fn Ledger.record_exit(edit self, batch: BatchId, at: Moment) fails Refusal {
       some(found) if found.exited_at is not none => reason is :already_exited
       some(_) => (old self).vessel_of(batch) is some(owner)
         and (old self).vessel(owner) is some(was)
-        and rules.quotes_latest_record(was.history, reason)
+        and rules.quotes_last_work(was.history, reason)
     }
   }
 
@@ -247,7 +250,7 @@ pub restricted fn Ledger.allow_campaign_reuse(
   claim if fails reason {
     match (old self).vessel(id) {
       none => reason is :unknown_vessel
-      some(was) => rules.quotes_latest_record(was.history, reason)
+      some(was) => rules.quotes_last_work(was.history, reason)
     }
   }
 
@@ -286,6 +289,11 @@ spec fn Ledger.matches_apart_from(self, before: Ledger, id: VesselId) -> Bool {
   every other: VesselId {
     other == id or identical(@vessel(other), before.vessel(other))
   }
+}
+
+spec fn Ledger.allowed_limit(self, id: VesselId, product: Str, at: Moment) -> BatchLimit? {
+  found = try @vessel(id)
+  rules.allowed_limit(found.history, product, at)
 }
 
 spec fn Ledger.agrees_with_batch(self, record: Record) -> Bool {

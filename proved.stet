@@ -2,14 +2,23 @@
 // worded from the records as an auditor reads them, and not from the rules, so they'd expose a bad
 // rule.
 
-import ./cleanhold { BatchId, HoldTimes, Record, Vessel }
+import ./cleanhold { BatchId, Cleaning, HoldTimes, Record, Vessel }
 import ./rules { allowed_limit, entries_since_cleaning, follows_rules, last_contents, last_work }
 
 spec fn is_entry(record: Record) -> Bool { record.event is :entered(_) }
 spec fn is_cleaning(record: Record) -> Bool { record.event is :cleaned(_) }
 
-spec fn is_opt_in(record: Record, product: Text?) -> Bool {
-  record.event is :reuse_allowed(_) and record.product == product
+spec fn is_opt_in(record: Record) -> Bool { record.event is :reuse_allowed(_) }
+
+// Whether this is an opt-in for the product, and its date has come.
+spec fn is_due(record: Record, product: Text?, at: Moment) -> Bool {
+  is_opt_in(record) and record.product == product and record.at <= at
+}
+
+spec fn without(history: [Record], position: Int) -> [Record] {
+  require 0 <= position < history.size
+
+  history[..position] + history[position + 1..]
 }
 
 // No batch picks up another product's residue.
@@ -86,8 +95,9 @@ pub proof fn campaigns_are_capped(vessel: Vessel, start: Int, end: Int, cap: Int
   count_covers(history[..end], start)
 }
 
-// A batch that follows another with no cleaning was covered by the latest opt-in for its product
-// when it entered. One for another product, one that was replaced or one that came later won't do.
+// A batch that follows another with no cleaning was covered by an opt-in when it entered. One for
+// another product, one that's dated or made after the entry, or one that had been replaced won't
+// do.
 pub proof fn reuse_was_allowed(vessel: Vessel, first: Int, entry: Int) {
   spec history = vessel.history
 
@@ -96,15 +106,59 @@ pub proof fn reuse_was_allowed(vessel: Vessel, first: Int, entry: Int) {
 
   claim any i in 0..entry {
     history[i].event is :reuse_allowed(limit)
-      and history[i].product == history[entry].product
+      and is_due(history[i], history[entry].product, history[entry].at)
       and history[first..=entry].count(record => is_entry(record)) <= limit
-      and every later in i + 1..entry { not is_opt_in(history[later], history[entry].product) }
+      and every later in i + 1..entry {
+        not is_due(history[later], history[entry].product, history[entry].at)
+      }
   }
 
   prefix_follows_rules(vessel.holds, history, entry + 1)
   residue_stays(vessel.holds, history[..entry], first)
   count_covers(history[..entry + 1], first)
-  if history[entry].product is some(product) { limit_has_a_record(history[..entry], product) }
+  if history[entry].product is some(product) {
+    limit_has_a_record(history[..entry], product, history[entry].at)
+  }
+}
+
+// An opt-in never gets a cleaning or an exit refused, nor an entry of another product, however long
+// ago it was made. The ledger accepts just the calls that these three rules allow, and each rule
+// would say the same if the opt-in were struck from the history.
+pub proof fn opt_in_holds_nothing_back(vessel: Vessel, opt_in: Int, at: Moment) {
+  spec history = vessel.history
+
+  require 0 <= opt_in < history.size, is_opt_in(history[opt_in])
+
+  claim every kind: Cleaning {
+    rules.may_clean(vessel.holds, history, kind, at)
+      == rules.may_clean(vessel.holds, without(history, opt_in), kind, at)
+  }
+
+  claim every batch: BatchId {
+    rules.may_exit(history, batch, at) == rules.may_exit(without(history, opt_in), batch, at)
+  }
+
+  claim every product: Text {
+    if history[opt_in].product != product {
+      rules.may_enter(vessel.holds, history, product, at)
+        == rules.may_enter(vessel.holds, without(history, opt_in), product, at)
+    }
+  }
+
+  opt_in_leaves_the_rest(history, opt_in, at)
+}
+
+// No record is dated before a cleaning, entry or exit that the vessel already had. So neither a
+// late record nor a late opt-in can slip in before a batch that has been judged.
+pub proof fn nothing_is_backdated(vessel: Vessel, work: Int, later: Int) {
+  spec history = vessel.history
+
+  require 0 <= work < later < history.size, not is_opt_in(history[work])
+
+  claim history[work].at <= history[later].at
+
+  prefix_follows_rules(vessel.holds, history, later + 1)
+  time_moves_on(vessel.holds, history[..later], work)
 }
 
 // If nobody cleaned or refilled a vessel within the dirty-hold time of an exit, no later batch
@@ -191,22 +245,47 @@ proof fn count_is_capped(holds: HoldTimes, history: [Record], cap: Int) {
   }
 
   claim every product: Text {
-    if allowed_limit(history, product) is some(limit) { limit <= cap }
+    every at: Moment {
+      if allowed_limit(history, product, at) is some(limit) { limit <= cap }
+    }
   }
 
   if history.size > 0 { count_is_capped(holds, history[..history.size - 1], cap) }
 }
 
-proof fn limit_has_a_record(history: [Record], product: Str) {
-  claim if allowed_limit(history, product) is some(limit) {
+proof fn limit_has_a_record(history: [Record], product: Str, at: Moment) {
+  claim if allowed_limit(history, product, at) is some(limit) {
     any i in 0..history.size {
       history[i].event == :reuse_allowed(limit)
-        and history[i].product == product
-        and every later in i + 1..history.size { not is_opt_in(history[later], product) }
+        and is_due(history[i], product, at)
+        and every later in i + 1..history.size { not is_due(history[later], product, at) }
     }
   }
 
-  if history.size > 0 { limit_has_a_record(history[..history.size - 1], product) }
+  if history.size > 0 { limit_has_a_record(history[..history.size - 1], product, at) }
+}
+
+proof fn opt_in_leaves_the_rest(history: [Record], opt_in: Int, at: Moment) {
+  require 0 <= opt_in < history.size, is_opt_in(history[opt_in])
+  claim last_work(history) == last_work(without(history, opt_in))
+  claim last_contents(history) == last_contents(without(history, opt_in))
+  claim entries_since_cleaning(history) == entries_since_cleaning(without(history, opt_in))
+  claim every product: Text {
+    if history[opt_in].product != product {
+      allowed_limit(history, product, at) == allowed_limit(without(history, opt_in), product, at)
+    }
+  }
+
+  if opt_in < history.size - 1 {
+    opt_in_leaves_the_rest(history[..history.size - 1], opt_in, at)
+  }
+}
+
+proof fn time_moves_on(holds: HoldTimes, history: [Record], work: Int) {
+  require follows_rules(holds, history), 0 <= work < history.size, not is_opt_in(history[work])
+  claim last_work(history) is some(last) and history[work].at <= last.at
+
+  if work < history.size - 1 { time_moves_on(holds, history[..history.size - 1], work) }
 }
 
 proof fn count_covers(history: [Record], start: Int) {

@@ -7,14 +7,14 @@ internal spec fn may_enter(holds: HoldTimes, history: [Record], product: Str, at
   last = last_work(history) else return false
   is_in_order(history, at) and match last.event {
     :cleaned(_) => at - last.at <= holds.clean
-    :exited(_) => at - last.at <= holds.dirty and continues_campaign(history, product)
+    :exited(_) => at - last.at <= holds.dirty and continues_campaign(history, product, at)
     :entered(_) | :reuse_allowed(_) => false
   }
 }
 
-spec fn continues_campaign(history: [Record], product: Str) -> Bool {
+spec fn continues_campaign(history: [Record], product: Str, at: Moment) -> Bool {
   last_contents(history) == product
-    and allowed_limit(history, product) is some(limit)
+    and allowed_limit(history, product, at) is some(limit)
     and entries_since_cleaning(history) + 1 <= limit
 }
 
@@ -27,12 +27,12 @@ internal spec fn explains_refusal(
   at: Moment,
   reason: Refusal,
 ) -> Bool {
-  if not is_in_order(history, at) { return quotes_latest_record(history, reason) }
+  if not is_in_order(history, at) { return quotes_last_work(history, reason) }
 
   last = last_work(history) else return reason is :never_cleaned
   is_freshly_dirty = last.event is :exited(_) and at - last.at <= holds.dirty
   limit_in_force = if last_contents(history) == product {
-    allowed_limit(history, product)
+    allowed_limit(history, product, at)
   } else {
     none
   }
@@ -71,7 +71,7 @@ internal spec fn explains_refused_cleaning(
   at: Moment,
   reason: Refusal,
 ) -> Bool {
-  if not is_in_order(history, at) { return quotes_latest_record(history, reason) }
+  if not is_in_order(history, at) { return quotes_last_work(history, reason) }
 
   last = last_work(history) else return false
   match reason {
@@ -86,13 +86,14 @@ internal spec fn may_exit(history: [Record], batch: BatchId, at: Moment) -> Bool
   is_in_order(history, at) and last_work(history) is some(last) and last.event == :entered(batch)
 }
 
-// Whether a reason says that a call is out of order, and gives the time of the latest record.
-internal spec fn quotes_latest_record(history: [Record], reason: Refusal) -> Bool {
-  reason is :out_of_order(latest) and history.last()?.at == latest
+// Whether a reason says that a call is out of order, and gives the time that it comes before.
+internal spec fn quotes_last_work(history: [Record], reason: Refusal) -> Bool {
+  reason is :out_of_order(latest) and last_work(history)?.at == latest
 }
 
 internal spec fn is_in_order(history: [Record], at: Moment) -> Bool {
-  history.size == 0 or history[history.size - 1].at <= at
+  last = last_work(history) else return true
+  last.at <= at
 }
 
 // Whether the rules allowed each record, given those before it.
@@ -127,9 +128,19 @@ internal spec fn entries_since_cleaning(history: [Record]) -> Int {
   entries_since_cleaning(history[..history.size - 1]) + Int(last.event is :entered(_))
 }
 
-// The limit of the latest opt-in for this product.
-internal spec fn allowed_limit(history: [Record], product: Str) -> BatchLimit? {
+// Of this product's opt-ins that are dated at or before this time, the limit of the one made last.
+internal spec fn allowed_limit(history: [Record], product: Str, at: Moment) -> BatchLimit? {
+  last = try history.last()
+  if last.event is :reuse_allowed(limit) and last.product == product and last.at <= at {
+    return limit
+  }
+
+  allowed_limit(history[..history.size - 1], product, at)
+}
+
+// The limit of the opt-in for this product that was made last, whatever its date.
+internal spec fn newest_limit(history: [Record], product: Str) -> BatchLimit? {
   last = try history.last()
   if last.event is :reuse_allowed(limit) and last.product == product { return limit }
-  allowed_limit(history[..history.size - 1], product)
+  newest_limit(history[..history.size - 1], product)
 }

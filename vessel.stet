@@ -88,7 +88,7 @@ pub type Vessel {
   claim @last_product == rules.last_contents(@history)
   claim @batch_count == rules.entries_since_cleaning(@history)
   claim every product: Text {
-    @campaign_limits.get(product) == rules.allowed_limit(@history, product)
+    @campaign_limits.get(product) == rules.newest_limit(@history, product)
   }
   claim match rules.last_work(@history) {
     none => @condition is :never_cleaned
@@ -115,7 +115,7 @@ internal fn Vessel.new(id: VesselId, name: Str, holds: HoldTimes) -> Vessel {
 
 // Returns none if campaign reuse has never been allowed for this product.
 pub fn Vessel.campaign_limit(self, product: Str) -> BatchLimit? {
-  claim result == rules.allowed_limit(@history, product)
+  claim result == rules.newest_limit(@history, product)
 
   @campaign_limits.get(product)
 }
