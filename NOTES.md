@@ -7,7 +7,6 @@
 4. **What does a vessel with no history need?** Taken to be a cleaning of either kind. The ledger can't know how long it stood dirty before it was added. So an overdue vessel that's added again under another spelling, even with just a trailing space, gets by with a full cleaning. The alternative is to ask every new vessel for an extended one.
 5. **Should the ledger record what the rules forbid, if it happened anyway?** Taken as no. A refused entry, or a full cleaning that came too late, fails and leaves no record, so the caller has to log the deviation. Later answers ignore it: if a refused penicillin batch is charged anyway during an aspirin campaign, the next aspirin batch gets a yes. The alternative is a call that records a deviation, and blocks the vessel until it's cleaned.
 6. **How is a wrong record corrected?** The spec gives no way, so there is none. The package has no clock, so a record that is dated far in the future is accepted, and blocks its vessel until then.
-7. **Should an opt-in hold back a vessel's other records?** Taken as yes, since it's one of them. An opt-in that's dated next week, or made just before an operator enters an earlier exit or cleaning, gets those true records refused. Entering the exit with a later time then starts the dirty-hold time too late. The alternative is to keep opt-ins in a time order of their own.
 8. **Does one program keep several ledgers?** Taken as no. Every ledger numbers its ids from 0, so a cleaning that's recorded with another ledger's id is credited to the wrong vessel, which then gets a yes. The alternative is to give each ledger a name that its ids carry.
 9. **May a ledger be copied?** Taken as yes, since a copy lets a caller undo a call that it then fails to save. But a batch that's recorded on a copy by mistake, such as one that a getter returned, leaves the original saying yes for an occupied vessel. The alternative is `pub unique type Ledger`, which makes any copy a compile error.
 10. **Can a vessel's hold times be revalidated?** Taken as no. New times need a new vessel under a new name, which starts with no history (see 4). The alternative is a call that records the change.
@@ -20,12 +19,15 @@
 4. A vessel left dirty past its dirty-hold time is refused until an extended cleaning is recorded.
 5. The answer that an operator gets is the one that the ledger acts on, and a batch that the rules allow is never refused.
 6. No record is lost or rewritten, an id never stops finding its record, and a refused call changes nothing.
+7. An opt-in never gets a cleaning or an exit refused, nor an entry of another product.
+8. No batch reuses a vessel under an opt-in that's dated after its entry, or that had been replaced by then.
 
 ## Other rules
 - A hold time includes its last instant: with a clean-hold time of 72 hours, a batch may enter exactly 72 hours after the cleaning.
 - A cleaning has one time, which is when it was finished. That has to be within the dirty-hold time, and it starts the clean-hold time.
 - A vessel whose clean-hold time has run out needs only a full cleaning. Cleaning a vessel that is still clean starts its clean-hold time again.
 - A vessel holds one batch at a time, and can't be cleaned with a batch in it.
-- A vessel's records go in time order, and may share a time. A record or a question that is dated before the vessel's latest record is refused. Different vessels need no order between them.
+- Different vessels' records need no time order between them.
+- An opt-in doesn't undo an entry that's already recorded, even one that shares its time.
 - Names of products and vessels are compared exactly, so "Aspirin" and "aspirin" are two products.
 - Batches that entered before the opt-in, since the latest cleaning, count toward its limit.

@@ -36,6 +36,8 @@ This prints `Stop: the vessel hasn't been cleaned since its last batch.` demo/ma
 | `batch(id)` | Returns a batch's `product`, `entered_at` and `exited_at`. |
 | `find_vessel(name)`, `vessel_ids()`, `batches_of(vessel)`, `vessel_of(batch)` | Find ids. Both lists are oldest first. |
 
+A vessel's cleanings, entries and exits go in time order. Any call or question that's dated before the latest of them is refused with `:out_of_order`, which quotes that time. `history` keeps its records in the order that the calls were made, each with the time it was given, so an opt-in may come before a record with an earlier time.
+
 A call that's refused fails with a `Refusal`, which you can match on or print. vessel.stet lists them. For a hold time or a limit that comes from outside, use `HoldTime.of` or `BatchLimit.of`, which return none for a negative time or a limit under 1.
 
 The package reads no clock and saves nothing. Keep each accepted call in your own database, and after a restart, make the same calls again **in the order that you first made them**. The new ledger then gives out the same ids, which you can save with `id.number()` and get back with `VesselId.from_number` or `BatchId.from_number`. Don't sort the calls by their times or by vessel, or a saved id may find the wrong vessel or batch, with no error. An id means nothing to any other ledger.
@@ -51,7 +53,9 @@ If your plant has validated a campaign, say so for that vessel and product. With
 
 Up to three aspirin batches can then run on one cleaning, as long as each enters within the dirty-hold time of the last one's exit. A later call replaces the limit, and a limit of 1 turns reuse off.
 
-Pass the time at which you opt in, and not a future start date. The opt-in is one of the vessel's records, so from then on the vessel refuses any cleaning, entry or exit that's dated before it, whatever the product.
+An entry or a question goes by one opt-in: of those for its vessel and product that are dated at or before it, the one that was made last. With none, there's no reuse. So an opt-in that's dated ahead waits for its time, and a later call with an earlier date replaces it for good, even if it lowered the limit. An opt-in never makes another call or question out of order.
+
+`campaign_limit(product)` gives the limit of the opt-in that was made last, whatever its date, so that limit may not be in force yet. To learn whether a batch may enter, ask `check_entry`.
 
 The function is `restricted`, and has a `weakens` clause, so it shows up as an opt-out in a review of your program. To ban it, along with any opt-out that you haven't allowed by name, add this line to your program's `limits` block in package.stet:
 
@@ -61,11 +65,13 @@ The function is `restricted`, and has a `weakens` clause, so it shows up as an o
 
 ## What's proved
 For any sequence of calls on one ledger:
-- The answer is yes exactly when the time isn't before the vessel's latest record, and the vessel is either clean and within its clean-hold time, or is empty, within its dirty-hold time and continuing a same-product campaign under its limit. `record_entry` does what the answer says.
+- The answer is yes exactly when the time isn't before the vessel's latest cleaning, entry or exit, and the vessel is either clean and within its clean-hold time, or is empty, within its dirty-hold time and continuing a same-product campaign under its limit. `record_entry` does what the answer says.
 - When the answer is no, or any call is refused, the reason is true of the ledger's records, and so is the time or limit that it quotes. It never asks for a plain cleaning when only an extended one will do.
 - No batch enters a vessel that was never cleaned, and the first batch after a cleaning enters within the clean-hold time. Until a batch has left a vessel, no other enters it and no cleaning of it is recorded.
-- Only `allow_campaign_reuse` sets or changes a campaign limit.
-- Two different products always have a cleaning between them. A batch that follows another with no cleaning is within the limit that was last set, before it entered, for its own product in that vessel.
+- No record is dated before a cleaning, entry or exit that its vessel already had. An opt-in with any other date is accepted.
+- An opt-in never gets a cleaning or an exit refused, nor an entry of another product.
+- Only `allow_campaign_reuse` sets or changes a campaign limit, for any date. `campaign_limit` gives the one that was set last.
+- Two different products always have a cleaning between them. A batch that follows another with no cleaning is within the limit of an opt-in for its own product in that vessel, which wasn't dated after its entry and hadn't been replaced by then.
 - The campaign count is the number of batches since the latest cleaning, and only a cleaning lowers it.
 - After a missed dirty-hold time, no batch enters until an extended cleaning is recorded.
 - Each accepted cleaning, entry, exit or opt-in adds one record to one vessel's history. No record is lost or rewritten, an id keeps finding its vessel or batch, and a refused call changes nothing.
@@ -73,7 +79,7 @@ For any sequence of calls on one ledger:
 - A name keeps finding its vessel, and can't be used again. `vessel_ids` lists every vessel, and `batches_of` each of a vessel's batches, oldest first.
 - No call panics.
 
-The claims are in cleanhold.stet and vessel.stet. rules.stet states the rules that they use, and proved.stet the harms that those prevent.
+The claims are in cleanhold.stet, vessel.stet and schedule.stet. rules.stet states the rules that they use, and proved.stet the harms that those prevent.
 
 ### Where the proofs stop
 - They go by the times, products and hold times that you pass in, and can't tell whether those are true.

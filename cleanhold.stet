@@ -226,11 +226,12 @@ pub fn Ledger.record_exit(edit self, batch: BatchId, at: Moment) fails Refusal {
 // Lets up to `limit` consecutive batches of this product use this vessel on one cleaning, from this
 // time on. Call it only for a product and a vessel that are validated for campaign manufacturing.
 //
-// Calling it again replaces the limit and leaves the campaign count as it is, so a limit of 1 turns
-// reuse off.
+// Calling it again replaces the limit from the new call's time on, and leaves the campaign count as
+// it is, so a limit of 1 turns reuse off.
 //
-// `at` is when the opt-in is made, and can't schedule one. It goes in the vessel's history like any
-// record, so no cleaning, entry or exit that's dated before it is accepted afterward.
+// `at` can't be before the vessel's latest cleaning, entry or exit. If it's ahead, the opt-in waits
+// for its time and holds back no other call, and a later call with an earlier date replaces it for
+// good.
 pub restricted fn Ledger.allow_campaign_reuse(
   edit self,
   id: VesselId,

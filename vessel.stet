@@ -2,6 +2,7 @@
 
 import idmap { Id }
 import ./rules
+import ./schedule { Schedule }
 
 // An id stays valid for as long as its ledger does. Use it only with that ledger, since in another
 // it may find an unrelated vessel or batch.
@@ -72,14 +73,17 @@ pub type Vessel {
   pub readonly id: VesselId,
   pub readonly name: Text,
   pub readonly holds: HoldTimes,
-  // Oldest first. The fields below sum it up, so that no decision has to search it.
+  // In the order that the calls were made, which for an opt-in may not be the order of their times.
+  // The fields below sum it up, so that no decision has to search it.
   pub readonly history: List<Record> = [],
   pub readonly condition: Condition = :never_cleaned,
   // The product of the latest batch to enter. A cleaning doesn't erase it.
   pub readonly last_product: Text? = none,
   // The campaign count, which is how many batches have entered since the latest cleaning.
   pub readonly batch_count: Size = 0,
-  campaign_limits: Map<Text, BatchLimit> = Map(),
+  // The time of the latest cleaning, entry or exit.
+  last_work_at: Moment? = none,
+  campaign_limits: Map<Text, Schedule> = Map(),
 }
   claim rules.follows_rules(@holds, @history)
   claim every record in @history { record.vessel == @id }
@@ -87,8 +91,14 @@ pub type Vessel {
   // The summary is never out of step with the history.
   claim @last_product == rules.last_contents(@history)
   claim @batch_count == rules.entries_since_cleaning(@history)
+  claim @last_work_at == rules.last_work(@history)?.at
   claim every product: Text {
-    @campaign_limits.get(product) == rules.newest_limit(@history, product)
+    @campaign_limits.get(product)?.final_limit() == rules.newest_limit(@history, product)
+  }
+  claim every product: Text {
+    every at: Moment {
+      @campaign_limits.get(product)?.limit_at(at) == rules.allowed_limit(@history, product, at)
+    }
   }
   claim match rules.last_work(@history) {
     none => @condition is :never_cleaned
@@ -113,11 +123,12 @@ internal fn Vessel.new(id: VesselId, name: Str, holds: HoldTimes) -> Vessel {
   Vessel { id, name, holds }
 }
 
-// Returns none if campaign reuse has never been allowed for this product.
+// Returns the limit of this product's opt-in that was made last, even if its date is still to come,
+// or none if there has never been one. To learn whether a batch may enter, use `check_entry`.
 pub fn Vessel.campaign_limit(self, product: Str) -> BatchLimit? {
   claim result == rules.newest_limit(@history, product)
 
-  @campaign_limits.get(product)
+  @campaign_limits.get(product)?.final_limit()
 }
 
 internal fn Vessel.check_entry(self, product: Str, at: Moment) -> Verdict {
@@ -134,14 +145,14 @@ internal fn Vessel.check_entry(self, product: Str, at: Moment) -> Verdict {
     :clean(until) if at > until => :no(:clean_hold_expired(until))
     :clean(_) => :yes
     :dirty(until) if at > until => :no(:needs_extended_cleaning(until))
-    :dirty(_) => @check_reuse(product)
+    :dirty(_) => @check_reuse(product, at)
   }
 }
 
 // Says whether a vessel that's dirty, and within its dirty-hold time, may continue a campaign.
-fn Vessel.check_reuse(self, product: Str) -> Verdict {
+fn Vessel.check_reuse(self, product: Str, at: Moment) -> Verdict {
   if @last_product != product { return :no(:needs_cleaning) }
-  limit = @campaign_limit(product) else return :no(:needs_cleaning)
+  limit = @campaign_limits.get(product)?.limit_at(at) else return :no(:needs_cleaning)
   if @batch_count < limit { :yes } else { :no(:campaign_limit_reached(limit)) }
 }
 
@@ -154,6 +165,7 @@ internal fn Vessel.clean(edit self, kind: Cleaning, at: Moment) fails Refusal {
 
   @condition = :clean(at + @holds.clean)
   @batch_count = 0
+  @last_work_at = at
   @history.push(Record { at, vessel: @id, product: @last_product, event: :cleaned(kind) })
 }
 
@@ -163,6 +175,7 @@ internal fn Vessel.enter(edit self, batch: BatchId, product: Str, at: Moment) fa
   @condition = :in_use(batch)
   @last_product = product
   @batch_count += 1
+  @last_work_at = at
   @history.push(Record { at, vessel: @id, product, event: :entered(batch) })
 }
 
@@ -171,6 +184,7 @@ internal fn Vessel.exit(edit self, batch: BatchId, at: Moment) fails Refusal {
   if @order_refusal(at) is some(reason) { fail reason }
 
   @condition = :dirty(at + @holds.dirty)
+  @last_work_at = at
   @history.push(Record { at, vessel: @id, product: @last_product, event: :exited(batch) })
 }
 
@@ -178,13 +192,13 @@ internal fn Vessel.set_campaign_limit(edit self, product: Str, limit: BatchLimit
     fails Refusal {
   if @order_refusal(at) is some(reason) { fail reason }
 
-  @campaign_limits[product] = limit
+  @campaign_limits.get_or_insert(product, Schedule.new()).set(limit, at)
   @history.push(Record { at, vessel: @id, product, event: :reuse_allowed(limit) })
 }
 
-// The condition only describes the vessel from its latest record on, so an earlier time can't be
-// judged by it.
+// The condition only describes the vessel from its latest cleaning, entry or exit on, so an earlier
+// time can't be judged by it.
 fn Vessel.order_refusal(self, at: Moment) -> Refusal? {
-  latest = try @history.last()?.at
+  latest = try @last_work_at
   if at < latest { :out_of_order(latest) } else { none }
 }

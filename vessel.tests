@@ -57,7 +57,7 @@ test "a vessel with a batch in it can't take another, or be cleaned" {
   expect vessel.clean(each(Cleaning.all), hour(2)) fails :in_use
 }
 
-test "nothing can be dated before the vessel's latest record" {
+test "nothing can be dated before the vessel's latest cleaning, entry or exit" {
   var vessel = new_vessel(holds)
   vessel.clean(:full, hour(5))
   expect vessel.check_entry("aspirin", hour(4)) == :no(:out_of_order(hour(5)))

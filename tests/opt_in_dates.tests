@@ -62,6 +62,8 @@ test "an opt-in that's dated ahead holds back no earlier record, whatever its pr
   ledger.record_cleaning(mixer, :full, hour(2))
   _ = ledger.record_entry(mixer, each("ibuprofen", "aspirin"), hour(2))
   ledger.record_exit(batch, hour(2))
+  expect ledger.vessel(mixer)?.condition is some(:in_use(_))
+  expect ledger.vessel(dryer)?.condition == :dirty(hour(26))
 }
 
 test "an opt-in that's dated ahead waits for its time" {
