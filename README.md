@@ -95,4 +95,4 @@ A negative hold time or a limit under 1 panics in your code, before it reaches t
 - That the opt-in is marked: a program's limits can ban it, and a `uses` list has to name it. A program also can't read a ledger from JSON or bytes.
 - That repeating the accepted calls in order gives the same records and ids.
 - The examples on this page, which test/readme.sh runs as they're written here, and the demo.
-- Speed. An optimized build has to record half a million batches within 30 s. Measured by hand, that takes about 0.2 s and 140 MB. In a development build, each entry gets slower as the ledger grows, which shows at tens of thousands of batches.
+- Speed. An optimized build has to record half a million batches within 30 s, and again with an opt-in dated ahead for each one. Measured by hand, the first takes about 0.2 s and 140 MB, and the second about 0.3 s and 190 MB. In a development build, each entry gets slower as the ledger grows, which shows at tens of thousands of batches.
