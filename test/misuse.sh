@@ -1,6 +1,6 @@
 #!/bin/sh
-# Checks that a program which imports the package can't hide its use of the campaign opt-in, or get
-# around it. readme.sh checks that its limits can ban the opt-in.
+# Checks that a program which imports the package can't hide its use of the campaign opt-in, get
+# around it, or copy a ledger. readme.sh checks that its limits can ban the opt-in.
 set -eu
 
 package=$PWD
@@ -50,3 +50,21 @@ expect_refused unmet-trait 'import json
 pub fn load(text: Str) -> Ledger { json.decode<Ledger>(text) }'
 expect_refused unmet-trait 'import bytes
 pub fn load(saved: [u8]) -> Ledger? { bytes.try_decode<Ledger>(saved) }'
+
+# A ledger can't be copied, or a record could land on the copy. A getter may only lend it.
+plant='pub type Plant { ledger: Ledger }'
+expect_accepted "$plant
+pub fn Plant.get_ledger(self) -> read Ledger { @ledger }"
+expect_refused take-needed "$plant
+pub fn Plant.get_ledger(self) -> Ledger { @ledger }"
+
+# A second variable takes the ledger away from the first.
+moved='pub fn clean(take first: Ledger, id: VesselId, at: Moment) -> Ledger {
+  var second = first
+  second.record_cleaning(id, :full, at)'
+expect_accepted "$moved
+  second
+}"
+expect_refused use-after-move "$moved
+  if first.vessel(id) is none { Ledger.new() } else { second }
+}"
