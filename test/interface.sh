@@ -1,6 +1,7 @@
 #!/bin/sh
 # The claims about what a call may change cover the Ledger's methods, and Stet can't extend them to
-# plain functions. So this checks that callers have no other way to make a ledger or change one.
+# plain functions. So this checks that callers have no other way to make a ledger or change one,
+# and no way at all to copy one.
 set -eu
 
 # The listing below wouldn't show a second public module.
@@ -25,3 +26,11 @@ if [ "$others" != "$allowed" ]; then
     "$allowed" >&2
   exit 1
 fi
+
+# Ledger is `unique`, but the package could still hand out a copy that it built field by field: from
+# a method, a trait or a snapshot type, under any name. Each of those would change the interface.
+stet doc ./cleanhold.stet | sed -E 's| *//.*||; /^cleanhold has:/d; /^`stet doc/d; /^$/d' |
+  diff test/interface.txt - >&2 || {
+  echo "The interface has changed. If a ledger still can't be copied, update interface.txt." >&2
+  exit 1
+}

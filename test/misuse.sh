@@ -68,3 +68,10 @@ expect_accepted "$moved
 expect_refused use-after-move "$moved
   if first.vessel(id) is none { Ledger.new() } else { second }
 }"
+
+# Every other way to copy a value needs this trait too.
+twin='fn twin<T: Copy>(value: T) -> T { value }'
+expect_accepted "$twin
+pub fn snapshot(id: VesselId) -> VesselId { twin(id) }"
+expect_refused unmet-trait "$twin
+pub fn snapshot(ledger: Ledger) -> Ledger { twin(ledger) }"

@@ -1,0 +1,53 @@
+cleanhold.stet
+pub type Batch = vessel.Batch
+pub type BatchId = vessel.BatchId
+pub type BatchLimit = vessel.BatchLimit
+pub type Cleaning = vessel.Cleaning
+pub type Condition = vessel.Condition
+pub type Event = vessel.Event
+pub type HoldTime = vessel.HoldTime
+pub type HoldTimes = vessel.HoldTimes
+pub type Record = vessel.Record
+pub type Refusal = vessel.Refusal
+pub type Verdict = vessel.Verdict
+pub type Vessel = vessel.Vessel
+pub type VesselId = vessel.VesselId
+pub unique type Ledger { … }
+pub fn Ledger.new() -> Ledger
+pub fn Ledger.add_vessel(edit self, name: Str, holds: HoldTimes) -> VesselId fails Refusal
+pub fn Ledger.check_entry(self, id: VesselId, product: Str, at: Moment) -> Verdict
+pub fn Ledger.record_cleaning(edit self, id: VesselId, kind: Cleaning, at: Moment) fails Refusal
+pub fn Ledger.record_entry(edit self, id: VesselId, product: Str, at: Moment) -> BatchId fails Refusal
+pub fn Ledger.record_exit(edit self, batch: BatchId, at: Moment) fails Refusal
+pub restricted fn Ledger.allow_campaign_reuse(edit self, id: VesselId, product: Str, limit: BatchLimit, at: Moment) fails Refusal weakens "Batches of this product may follow one another in the vessel without a cleaning."
+pub fn Ledger.find_vessel(self, name: Str) -> VesselId?
+pub fn Ledger.vessel_ids(self) -> List<VesselId>
+pub fn Ledger.vessel(self, id: VesselId) -> read Vessel?
+pub fn Ledger.batch(self, id: BatchId) -> read Batch?
+pub fn Ledger.vessel_of(self, batch: BatchId) -> VesselId?
+pub fn Ledger.batches_of(self, id: VesselId) -> [BatchId]
+vessel.stet
+pub type VesselId = Id<Vessel>
+pub type BatchId = Id<Batch>
+pub data Batch { product: Text, entered_at: Moment, exited_at: Moment? = none }
+pub type HoldTime = Duration where it >= 0s
+pub data HoldTimes { clean: HoldTime, dirty: HoldTime }
+pub type BatchLimit = Int where it >= 1
+pub type Cleaning = full | extended
+pub type Event = cleaned(Cleaning) | entered(BatchId) | exited(BatchId) | reuse_allowed(BatchLimit)
+pub data Record { at: Moment, vessel: VesselId, product: Text?, event: Event }
+pub type Condition = never_cleaned | clean(until: Moment) | in_use(BatchId) | dirty(until: Moment)
+pub type Refusal = | out_of_order(latest: Moment) | never_cleaned | in_use | clean_hold_expired(until: Moment) | needs_cleaning | campaign_limit_reached(limit: BatchLimit) | needs_extended_cleaning(until: Moment) | already_exited | unknown_vessel | unknown_batch | name_taken
+Refusal is Shown
+pub type Verdict = yes | no(Refusal)
+pub type Vessel {
+  pub readonly id: VesselId,
+  pub readonly name: Text,
+  pub readonly holds: HoldTimes,
+  pub readonly history: List<Record> = [],
+  pub readonly condition: Condition = :never_cleaned,
+  pub readonly last_product: Text? = none,
+  pub readonly batch_count: Size = 0,
+  …
+}
+pub fn Vessel.campaign_limit(self, product: Str) -> BatchLimit?
