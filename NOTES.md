@@ -8,7 +8,6 @@
 5. **Should the ledger record what the rules forbid, if it happened anyway?** Taken as no. A refused entry, or a full cleaning that came too late, fails and leaves no record, so the caller has to log the deviation. Later answers ignore it: if a refused penicillin batch is charged anyway during an aspirin campaign, the next aspirin batch gets a yes. The alternative is a call that records a deviation, and blocks the vessel until it's cleaned.
 6. **How is a wrong record corrected?** The spec gives no way, so there is none. The package has no clock, so a record that is dated far in the future is accepted, and blocks its vessel until then.
 8. **Does one program keep several ledgers?** Taken as no. Every ledger numbers its ids from 0, so a cleaning that's recorded with another ledger's id is credited to the wrong vessel, which then gets a yes. The alternative is to give each ledger a name that its ids carry.
-9. **May a ledger be copied?** Taken as yes, since a copy lets a caller undo a call that it then fails to save. But a batch that's recorded on a copy by mistake, such as one that a getter returned, leaves the original saying yes for an occupied vessel. The alternative is `pub unique type Ledger`, which makes any copy a compile error.
 10. **Can a vessel's hold times be revalidated?** Taken as no. New times need a new vessel under a new name, which starts with no history (see 4). The alternative is a call that records the change.
 11. **May a cleaning be finished at the very time of an exit?** Taken as yes, since records may share a time. If times are only dates, a cleaning that's sent twice, before and after that day's batch, counts as a second cleaning. The alternative is to require a later time than the exit's.
 
@@ -21,6 +20,7 @@
 6. No record is lost or rewritten, an id never stops finding its record, and a refused call changes nothing.
 7. An opt-in never gets a cleaning or an exit refused, nor an entry of another product.
 8. No batch reuses a vessel under an opt-in that's dated after its entry, or that had been replaced by then.
+9. A ledger can't be copied.
 
 ## Other rules
 - A hold time includes its last instant: with a clean-hold time of 72 hours, a batch may enter exactly 72 hours after the cleaning.

@@ -40,9 +40,12 @@ A vessel's cleanings, entries and exits go in time order. Any call or question t
 
 A call that's refused fails with a `Refusal`, which you can match on or print. vessel.stet lists them. For a hold time or a limit that comes from outside, use `HoldTime.of` or `BatchLimit.of`, which return none for a negative time or a limit under 1.
 
+## Keeping a ledger
+A `Ledger` can't be copied, and a program that tries doesn't compile. Keep it in one variable or field, and lend it: as `ledger: Ledger` to a function that asks, and as `edit ledger: Ledger` to one that records. A getter can return `read Ledger`.
+
 The package reads no clock and saves nothing. Keep each accepted call in your own database, and after a restart, make the same calls again **in the order that you first made them**. The new ledger then gives out the same ids, which you can save with `id.number()` and get back with `VesselId.from_number` or `BatchId.from_number`. Don't sort the calls by their times or by vessel, or a saved id may find the wrong vessel or batch, with no error. An id means nothing to any other ledger.
 
-NOTES.md has the finer rules, and the questions that the spec left open.
+**If a call is accepted but can't be saved, rebuild the ledger from the saved calls,** as you would after a restart, and put the new ledger in the old one's place before you make another call. There's no undo, and the old ledger has a record that your database lacks. Drop any id that the unsaved call returned, since it will be given out again. If what the call recorded really happened, make the call again and save it before you ask about that vessel. tests/keeping.tests has an example.
 
 ## Campaigns
 If your plant has validated a campaign, say so for that vessel and product. With this line before the `match`, the example prints `Go ahead.`
@@ -83,7 +86,7 @@ The claims are in cleanhold.stet, vessel.stet and schedule.stet. rules.stet stat
 
 ### Where the proofs stop
 - They go by the times, products and hold times that you pass in, and can't tell whether those are true.
-- They're about one `Ledger` value. A program that starts a new ledger, goes back to an earlier copy or repeats only some of its saved calls loses records, and an id from another ledger may find the wrong vessel or batch.
+- They're about one `Ledger` value. A program that starts a new ledger or repeats only some of its saved calls loses records, and an id from another ledger may find the wrong vessel or batch.
 - What a call may change is proved of the Ledger's methods. The compiler checks that only `allow_campaign_reuse` reaches the method that sets a vessel's limit. That no other public function takes or returns a ledger, apart from `Ledger.new`, is only tested.
 - They assume that Stet's standard library, including idmap, keeps its own claims, and that memory doesn't run out.
 
@@ -93,6 +96,7 @@ A negative hold time or a limit under 1 panics in your code, before it reaches t
 ### Only tested
 - How each of the eleven reasons is worded.
 - That the opt-in is marked: a program's limits can ban it, and a `uses` list has to name it. A program also can't read a ledger from JSON or bytes.
-- That repeating the accepted calls in order gives the same records and ids.
+- That a ledger can't be copied. The compiler refuses a program that tries. The tests check that it does, and fail at any change to the public interface, which might hand out a copy.
+- That repeating the accepted calls in order gives the same records and ids, including calls that an earlier version accepted.
 - The examples on this page, which test/readme.sh runs as they're written here, and the demo.
 - Speed. An optimized build has to record half a million batches within 30 s, and again with an opt-in dated ahead for each one. Measured by hand, the first takes about 0.2 s and 140 MB, and the second about 0.3 s and 190 MB. In a development build, each entry gets slower as the ledger grows, which shows at tens of thousands of batches.

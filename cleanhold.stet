@@ -22,7 +22,9 @@ pub type Verdict = vessel.Verdict
 pub type Vessel = vessel.Vessel
 pub type VesselId = vessel.VesselId
 
-pub type Ledger {
+// A ledger can't be copied, since a record that landed on the copy would be missing from the
+// original, which could then say yes for an occupied or dirty vessel.
+pub unique type Ledger {
   vessels: NamedIdMap<Text, Vessel>,
   batches: IdMap<Batch>,
   stays: Groups<Vessel, Batch>,
