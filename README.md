@@ -66,6 +66,21 @@ The function is `restricted`, and has a `weakens` clause, so it shows up as an o
   nobody may use other opt-outs
 ```
 
+## Rules
+- **A full cleaning** is the plant's normal validated cleaning, and an extended cleaning counts as one too. A rinse between campaign batches is neither, and must not be recorded as a cleaning.
+- **An opt-in covers one product in one vessel,** and stays in force across cleanings.
+- **The dirty-hold time runs during a campaign,** afresh from each batch's exit. Nothing caps a campaign's length in days, or how long a batch stays in a vessel, so a campaign can go on after a batch that stood for a year.
+- **A vessel with no history needs a cleaning of either kind.** The ledger can't know how long it stood dirty before it was added. So an overdue vessel that's added again under another spelling, even with just a trailing space, gets by with a full cleaning.
+- **Records may share a time,** so a cleaning may be finished at the very time of an exit. If your times are only dates, a cleaning that's sent twice, before and after that day's batch, counts as a second cleaning.
+
+NOTES.md has the finer rules.
+
+## Known limits
+- **What the rules forbid can't be recorded, even if it happened.** A refused entry, or a full cleaning that came too late, leaves no record, so you have to log the deviation yourself. Later answers ignore it: if a refused penicillin batch is charged anyway during an aspirin campaign, the next aspirin batch gets a yes.
+- **A wrong record can't be corrected.** The package has no clock, so a cleaning, entry or exit that's dated far in the future can be accepted, and then blocks its vessel until that time. A wrong opt-in stays in the history too, though a later call can replace it.
+- **A program should keep only one ledger.** Every ledger numbers its ids from 0, so a cleaning that's recorded with another ledger's id is credited to the wrong vessel, which then gets a yes. One ledger can serve several sites, as long as each vessel has a name of its own, such as "Cork/Mixer 1".
+- **A vessel's hold times can't be revalidated.** New times need a new vessel under a new name, which starts with no history.
+
 ## What's proved
 For any sequence of calls on one ledger:
 - The answer is yes exactly when the time isn't before the vessel's latest cleaning, entry or exit, and the vessel is either clean and within its clean-hold time, or is empty, within its dirty-hold time and continuing a same-product campaign under its limit. `record_entry` does what the answer says.
