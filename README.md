@@ -36,7 +36,7 @@ This prints `Stop: the vessel hasn't been cleaned since its last batch.` demo/ma
 | `batch(id)` | Returns a batch's `product`, `entered_at` and `exited_at`. |
 | `find_vessel(name)`, `vessel_ids()`, `batches_of(vessel)`, `vessel_of(batch)` | Find ids. Both lists are oldest first. |
 
-A vessel's cleanings, entries and exits go in time order. Any call or question that's dated before the latest of them is refused with `:out_of_order`, which quotes that time. `history` keeps its records in the order that the calls were made, each with the time it was given, so an opt-in may come before a record with an earlier time.
+A vessel's cleanings, entries and exits go in time order. Any call or question that's dated before the latest of them is refused with `:out_of_order`, which quotes that time. (A repeated exit gets `:already_exited`, whatever its date.) `history` keeps its records in the order that the calls were made, each with the time it was given, so an opt-in may come before a record with an earlier time.
 
 A call that's refused fails with a `Refusal`, which you can match on or print. vessel.stet lists them. For a hold time or a limit that comes from outside, use `HoldTime.of` or `BatchLimit.of`, which return none for a negative time or a limit under 1.
 
