@@ -4,15 +4,20 @@
 None. README.md has the owner's answers, as rules and known limits.
 
 ## Rules that must always hold
-1. A batch enters only a vessel that was cleaned and is within its clean-hold time, or one that is continuing a same-product campaign under its limit.
+Rules 1 to 4, 7, 8, 10 and 11 are about the standing records, which are those that haven't been struck.
+
+1. A batch enters only a vessel that was cleaned and is within its clean-hold time, or one that is continuing a same-product campaign under its limit, unless it's listed as a deviation.
 2. Campaign reuse happens only through the marked function.
 3. The campaign count resets only on a full cleaning.
 4. A vessel left dirty past its dirty-hold time is refused until an extended cleaning is recorded.
 5. The answer that an operator gets is the one that the ledger acts on, and a batch that the rules allow is never refused.
 6. No record is lost or rewritten, an id never stops finding its record, and a refused call changes nothing.
 7. An opt-in never gets a cleaning or an exit refused, nor an entry of another product.
-8. No batch reuses a vessel under an opt-in that's dated after its entry, or that had been replaced by then.
+8. No batch reuses a vessel under an opt-in that's dated after its entry, or that had been replaced by then, unless it's listed as a deviation.
 9. A ledger can't be copied.
+10. Every standing entry that the rules would refuse, given the standing records before it, is listed as a deviation.
+11. After a deviation, no batch gets a yes until a cleaning, which must be extended if the vessel was overdue.
+12. A strike erases and rewrites nothing in the history, and a struck record never counts toward a yes.
 
 ## Other rules
 - A hold time includes its last instant: with a clean-hold time of 72 hours, a batch may enter exactly 72 hours after the cleaning.
@@ -23,3 +28,10 @@ None. README.md has the owner's answers, as rules and known limits.
 - An opt-in doesn't undo an entry that's already recorded, even one that shares its time.
 - Names of products and vessels are compared exactly, so "Aspirin" and "aspirin" are two products.
 - Batches that entered before the opt-in, since the latest cleaning, count toward its limit.
+- A deviation and a strike each need a note. One that's empty or only white space, Unicode's included, is refused before anything else. Any other is kept exactly as it was given.
+- A deviation's batch is like any other, but its dirty-hold time doesn't start afresh if the vessel was already overdue when it entered.
+- Any cleaning can be struck. An entry, a deviation or an exit can be struck only if no standing one of those, and no standing cleaning, follows it. A strike's own time holds nothing back.
+- Striking a cleaning has the later records judged again, each by the opt-ins made before it. An entry that would have been refused counts as a deviation. A full cleaning that would have been refused counts for time order, but cleans nothing.
+- A deviation that was recorded as one keeps its refusal. One that a strike exposed is judged afresh at each strike, so its refusal can change, and it leaves the list if the standing records now allow it.
+- Asking for the deviations of an unknown vessel is refused, so that it can't be read as "nothing to hold".
+- A strike's record has no product.
