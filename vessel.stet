@@ -111,7 +111,8 @@ pub type Vessel {
   }
 
   // cleanhold.stet limits who may call `set_campaign_limit`, so no other method may do its job.
-  claim every method except [set_campaign_limit] { @campaign_limits == old @campaign_limits }
+  // `apply` is private, and this covers the methods that call it.
+  claim every method except [set_campaign_limit, apply] { @campaign_limits == old @campaign_limits }
 
   // A history only grows. With the summary's claims, that leaves a cleaning's record as the one way
   // to lower the campaign count.
@@ -163,37 +164,51 @@ internal fn Vessel.clean(edit self, kind: Cleaning, at: Moment) fails Refusal {
     fail :needs_extended_cleaning(until)
   }
 
-  @condition = :clean(at + @holds.clean)
-  @batch_count = 0
-  @last_work_at = at
-  @history.push(Record { at, vessel: @id, product: @last_product, event: :cleaned(kind) })
+  @apply(Record { at, vessel: @id, product: @last_product, event: :cleaned(kind) })
 }
 
 internal fn Vessel.enter(edit self, batch: BatchId, product: Str, at: Moment) fails Refusal {
   if @check_entry(product, at) is :no(reason) { fail reason }
 
-  @condition = :in_use(batch)
-  @last_product = product
-  @batch_count += 1
-  @last_work_at = at
-  @history.push(Record { at, vessel: @id, product, event: :entered(batch) })
+  @apply(Record { at, vessel: @id, product, event: :entered(batch) })
 }
 
 internal fn Vessel.exit(edit self, batch: BatchId, at: Moment) fails Refusal {
   if @condition != :in_use(batch) { fail :already_exited }
   if @order_refusal(at) is some(reason) { fail reason }
 
-  @condition = :dirty(at + @holds.dirty)
-  @last_work_at = at
-  @history.push(Record { at, vessel: @id, product: @last_product, event: :exited(batch) })
+  @apply(Record { at, vessel: @id, product: @last_product, event: :exited(batch) })
 }
 
 internal fn Vessel.set_campaign_limit(edit self, product: Str, limit: BatchLimit, at: Moment)
     fails Refusal {
   if @order_refusal(at) is some(reason) { fail reason }
 
-  @campaign_limits.get_or_insert(product, Schedule.new()).set(limit, at)
-  @history.push(Record { at, vessel: @id, product, event: :reuse_allowed(limit) })
+  @apply(Record { at, vessel: @id, product, event: :reuse_allowed(limit) })
+}
+
+// Adds a record to the history, and brings the summary up to date.
+fn Vessel.apply(edit self, take record: Record) {
+  proved require record.vessel == @id and rules.follows_rules(@holds, @history + [record])
+
+  match record.event {
+    :cleaned(_) => {
+      @condition = :clean(record.at + @holds.clean)
+      @batch_count = 0
+    }
+    :entered(batch) => {
+      @condition = :in_use(batch)
+      @last_product = record.product
+      @batch_count += 1
+    }
+    :exited(_) => @condition = :dirty(record.at + @holds.dirty)
+    :reuse_allowed(limit) => if record.product is some(product) {
+      @campaign_limits.get_or_insert(product, Schedule.new()).set(limit, record.at)
+    }
+  }
+
+  if record.event is not :reuse_allowed(_) { @last_work_at = record.at }
+  @history.push(record)
 }
 
 // The condition only describes the vessel from its latest cleaning, entry or exit on, so an earlier
