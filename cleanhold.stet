@@ -13,11 +13,13 @@ pub type BatchId = vessel.BatchId
 pub type BatchLimit = vessel.BatchLimit
 pub type Cleaning = vessel.Cleaning
 pub type Condition = vessel.Condition
+pub type Deviation = vessel.Deviation
 pub type Event = vessel.Event
 pub type HoldTime = vessel.HoldTime
 pub type HoldTimes = vessel.HoldTimes
 pub type Record = vessel.Record
 pub type Refusal = vessel.Refusal
+pub type Report = vessel.Report
 pub type Verdict = vessel.Verdict
 pub type Vessel = vessel.Vessel
 pub type VesselId = vessel.VesselId
@@ -77,8 +79,8 @@ pub unique type Ledger {
   // The list of vessels keeps its order, and `add_vessel` puts each new one last.
   claim every pub method except [add_vessel] { @vessel_ids() == (old self).vessel_ids() }
 
-  // So does each vessel's list of batches, where `record_entry` puts each new one last.
-  claim every pub method except [record_entry] {
+  // So does each vessel's list of batches, where an entry or a deviation puts each new one last.
+  claim every pub method except [record_entry, record_deviation] {
     every id: VesselId { @batches_of(id) == (old self).batches_of(id) }
   }
 
@@ -196,6 +198,31 @@ pub fn Ledger.record_entry(edit self, id: VesselId, product: Str, at: Moment) ->
   batch
 }
 
+// Records an entry that the rules forbid, but that happened anyway. The batch is then like any
+// other, but no entry is allowed until a cleaning. If the vessel was already overdue, that has to
+// be an extended one.
+pub restricted fn Ledger.record_deviation(
+  edit self,
+  id: VesselId,
+  product: Str,
+  at: Moment,
+  note: Str,
+) -> BatchId fails Refusal {
+  weakens "A batch may be recorded as entering a vessel that the rules refuse it."
+
+  if note.is_blank() { fail :no_note }
+  if not @vessels.has(id) { fail :unknown_vessel }
+
+  // If the vessel refuses it, the batch isn't added.
+  batch = @batches.add_by(new_batch => {
+    @vessels.at(id).deviate(new_batch, product, at, note)
+    Batch { product, entered_at: at }
+  })
+
+  @stays.put(id, batch)
+  batch
+}
+
 // Records that a batch left its vessel, which starts the dirty-hold time.
 pub fn Ledger.record_exit(edit self, batch: BatchId, at: Moment) fails Refusal {
   claim succeeds
@@ -275,6 +302,13 @@ pub fn Ledger.vessel_of(self, batch: BatchId) -> VesselId? { @stays.owner_of(bat
 // Lists the batches that have entered a vessel, oldest first.
 pub fn Ledger.batches_of(self, id: VesselId) -> [BatchId] { @stays.members_of(id) }
 
+// Lists the batches that entered a vessel without a yes, oldest first. It fails for an unknown
+// vessel, since an empty list would say that there's no batch to hold.
+pub fn Ledger.deviations_of(self, id: VesselId) -> [Deviation] fails Refusal {
+  found = @vessels.get(id) else fail :unknown_vessel
+  found.deviations
+}
+
 // The claims above are written in terms of these.
 
 // One vessel's history has gained one record, and the other vessels are as they were.
@@ -301,7 +335,7 @@ spec fn Ledger.allowed_limit(self, id: VesselId, product: Str, at: Moment) -> Ba
 
 spec fn Ledger.agrees_with_batch(self, record: Record) -> Bool {
   match record.event {
-    :entered(id) => @vessel_of(id) == record.vessel
+    :entered(id) | :deviated(Report { batch: id, .. }) => @vessel_of(id) == record.vessel
       and @batch(id) is some(batch)
       and batch.product == record.product
       and batch.entered_at == record.at

@@ -24,7 +24,19 @@ pub type BatchLimit = Int where it >= 1
 // dirty past its dirty-hold time.
 pub type Cleaning = full | extended
 
-pub type Event = cleaned(Cleaning) | entered(BatchId) | exited(BatchId) | reuse_allowed(BatchLimit)
+// A batch that entered without a yes, and the reason that it shouldn't have.
+pub data Deviation { batch: BatchId, refusal: Refusal }
+
+// A deviation as it was recorded.
+pub data Report { batch: BatchId, refusal: Refusal, note: Text }
+
+// The rare, large case is boxed, or it would make every record larger and every call slower.
+pub type Event =
+  | cleaned(Cleaning)
+  | entered(BatchId)
+  | exited(BatchId)
+  | reuse_allowed(BatchLimit)
+  | deviated(Box<Report>)
 
 // One line of a vessel's history. A cleaning's product is the vessel's last contents, which is none
 // before its first batch. Every other record has a product.
@@ -46,6 +58,8 @@ pub type Refusal =
   | unknown_vessel
   | unknown_batch
   | name_taken
+  | no_note
+  | not_a_deviation
 
 Refusal is Shown {
   fn text(self) -> Text {
@@ -63,6 +77,8 @@ Refusal is Shown {
       :unknown_vessel => "the ledger has no such vessel"
       :unknown_batch => "the ledger has no such batch"
       :name_taken => "the ledger already has a vessel of that name"
+      :no_note => "the record needs a note that says why it's being made"
+      :not_a_deviation => "the entry is allowed, so record it as an ordinary one"
     }
   }
 }
@@ -81,8 +97,14 @@ pub type Vessel {
   pub readonly last_product: Text? = none,
   // The campaign count, which is how many batches have entered since the latest cleaning.
   pub readonly batch_count: Size = 0,
+  // Oldest first.
+  internal readonly deviations: List<Deviation> = [],
   // The time of the latest cleaning, entry or exit.
   last_work_at: Moment? = none,
+  // Whether a deviation has entered since the latest cleaning.
+  is_tainted: Bool = false,
+  // The dirty-hold expiry that had already passed when the latest batch entered, if any.
+  kept_expiry: Moment? = none,
   campaign_limits: Map<Text, Schedule> = Map(),
 }
   claim rules.follows_rules(@holds, @history)
@@ -105,6 +127,7 @@ pub type Vessel {
     some(last) => match last.event {
       :cleaned(_) => @condition == :clean(last.at + @holds.clean)
       :entered(batch) => @condition == :in_use(batch)
+      :deviated(report) => @condition == :in_use(report.batch)
       :exited(_) => @condition == :dirty(last.at + @holds.dirty)
       :reuse_allowed(_) => false
     }
@@ -152,7 +175,7 @@ internal fn Vessel.check_entry(self, product: Str, at: Moment) -> Verdict {
 
 // Says whether a vessel that's dirty, and within its dirty-hold time, may continue a campaign.
 fn Vessel.check_reuse(self, product: Str, at: Moment) -> Verdict {
-  if @last_product != product { return :no(:needs_cleaning) }
+  if @is_tainted or @last_product != product { return :no(:needs_cleaning) }
   limit = @campaign_limits.get(product)?.limit_at(at) else return :no(:needs_cleaning)
   if @batch_count < limit { :yes } else { :no(:campaign_limit_reached(limit)) }
 }
@@ -160,7 +183,7 @@ fn Vessel.check_reuse(self, product: Str, at: Moment) -> Verdict {
 internal fn Vessel.clean(edit self, kind: Cleaning, at: Moment) fails Refusal {
   if @order_refusal(at) is some(reason) { fail reason }
   if @condition is :in_use(_) { fail :in_use }
-  if @condition is :dirty(until) and at > until and kind is not :extended {
+  if @missed_expiry(at) is some(until) and kind is not :extended {
     fail :needs_extended_cleaning(until)
   }
 
@@ -171,6 +194,15 @@ internal fn Vessel.enter(edit self, batch: BatchId, product: Str, at: Moment) fa
   if @check_entry(product, at) is :no(reason) { fail reason }
 
   @apply(Record { at, vessel: @id, product, event: :entered(batch) })
+}
+
+internal fn Vessel.deviate(edit self, batch: BatchId, product: Str, at: Moment, note: Str)
+    fails Refusal {
+  :no(refusal) = @check_entry(product, at) else fail :not_a_deviation
+  if refusal is :out_of_order(_) | :in_use { fail refusal }
+
+  report = Report { batch, refusal, note }
+  @apply(Record { at, vessel: @id, product, event: :deviated(Box.of(report)) })
 }
 
 internal fn Vessel.exit(edit self, batch: BatchId, at: Moment) fails Refusal {
@@ -195,20 +227,32 @@ fn Vessel.apply(edit self, take record: Record) {
     :cleaned(_) => {
       @condition = :clean(record.at + @holds.clean)
       @batch_count = 0
+      @is_tainted = false
     }
-    :entered(batch) => {
+    :entered(batch) | :deviated(Report { batch, .. }) => {
+      @kept_expiry = @missed_expiry(record.at)
       @condition = :in_use(batch)
       @last_product = record.product
       @batch_count += 1
     }
-    :exited(_) => @condition = :dirty(record.at + @holds.dirty)
+    :exited(_) => @condition = :dirty(@kept_expiry else (record.at + @holds.dirty))
     :reuse_allowed(limit) => if record.product is some(product) {
       @campaign_limits.get_or_insert(product, Schedule.new()).set(limit, record.at)
     }
   }
 
+  if record.event is :deviated(report) {
+    @deviations.push(Deviation { batch: report.batch, refusal: report.refusal })
+    @is_tainted = true
+  }
+
   if record.event is not :reuse_allowed(_) { @last_work_at = record.at }
   @history.push(record)
+}
+
+// Returns when the dirty-hold time ended, if the vessel is overdue at this time.
+fn Vessel.missed_expiry(self, at: Moment) -> Moment? {
+  if @condition is :dirty(until) and at > until { until } else { none }
 }
 
 // The condition only describes the vessel from its latest cleaning, entry or exit on, so an earlier

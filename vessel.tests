@@ -90,4 +90,6 @@ test wording {
   :unknown_vessel                    => "the ledger has no such vessel"
   :unknown_batch                     => "the ledger has no such batch"
   :name_taken                        => "the ledger already has a vessel of that name"
+  :no_note                           => "the record needs a note that says why it's being made"
+  :not_a_deviation                   => "the entry is allowed, so record it as an ordinary one"
 }

@@ -4,11 +4,13 @@ pub type BatchId = vessel.BatchId
 pub type BatchLimit = vessel.BatchLimit
 pub type Cleaning = vessel.Cleaning
 pub type Condition = vessel.Condition
+pub type Deviation = vessel.Deviation
 pub type Event = vessel.Event
 pub type HoldTime = vessel.HoldTime
 pub type HoldTimes = vessel.HoldTimes
 pub type Record = vessel.Record
 pub type Refusal = vessel.Refusal
+pub type Report = vessel.Report
 pub type Verdict = vessel.Verdict
 pub type Vessel = vessel.Vessel
 pub type VesselId = vessel.VesselId
@@ -18,6 +20,7 @@ pub fn Ledger.add_vessel(edit self, name: Str, holds: HoldTimes) -> VesselId fai
 pub fn Ledger.check_entry(self, id: VesselId, product: Str, at: Moment) -> Verdict
 pub fn Ledger.record_cleaning(edit self, id: VesselId, kind: Cleaning, at: Moment) fails Refusal
 pub fn Ledger.record_entry(edit self, id: VesselId, product: Str, at: Moment) -> BatchId fails Refusal
+pub restricted fn Ledger.record_deviation(edit self, id: VesselId, product: Str, at: Moment, note: Str) -> BatchId fails Refusal weakens "A batch may be recorded as entering a vessel that the rules refuse it."
 pub fn Ledger.record_exit(edit self, batch: BatchId, at: Moment) fails Refusal
 pub restricted fn Ledger.allow_campaign_reuse(edit self, id: VesselId, product: Str, limit: BatchLimit, at: Moment) fails Refusal weakens "Batches of this product may follow one another in the vessel without a cleaning."
 pub fn Ledger.find_vessel(self, name: Str) -> VesselId?
@@ -26,6 +29,7 @@ pub fn Ledger.vessel(self, id: VesselId) -> read Vessel?
 pub fn Ledger.batch(self, id: BatchId) -> read Batch?
 pub fn Ledger.vessel_of(self, batch: BatchId) -> VesselId?
 pub fn Ledger.batches_of(self, id: VesselId) -> [BatchId]
+pub fn Ledger.deviations_of(self, id: VesselId) -> [Deviation] fails Refusal
 vessel.stet
 pub type VesselId = Id<Vessel>
 pub type BatchId = Id<Batch>
@@ -34,10 +38,12 @@ pub type HoldTime = Duration where it >= 0s
 pub data HoldTimes { clean: HoldTime, dirty: HoldTime }
 pub type BatchLimit = Int where it >= 1
 pub type Cleaning = full | extended
-pub type Event = cleaned(Cleaning) | entered(BatchId) | exited(BatchId) | reuse_allowed(BatchLimit)
+pub data Deviation { batch: BatchId, refusal: Refusal }
+pub data Report { batch: BatchId, refusal: Refusal, note: Text }
+pub type Event = | cleaned(Cleaning) | entered(BatchId) | exited(BatchId) | reuse_allowed(BatchLimit) | deviated(Box<Report>)
 pub data Record { at: Moment, vessel: VesselId, product: Text?, event: Event }
 pub type Condition = never_cleaned | clean(until: Moment) | in_use(BatchId) | dirty(until: Moment)
-pub type Refusal = | out_of_order(latest: Moment) | never_cleaned | in_use | clean_hold_expired(until: Moment) | needs_cleaning | campaign_limit_reached(limit: BatchLimit) | needs_extended_cleaning(until: Moment) | already_exited | unknown_vessel | unknown_batch | name_taken
+pub type Refusal = | out_of_order(latest: Moment) | never_cleaned | in_use | clean_hold_expired(until: Moment) | needs_cleaning | campaign_limit_reached(limit: BatchLimit) | needs_extended_cleaning(until: Moment) | already_exited | unknown_vessel | unknown_batch | name_taken | no_note | not_a_deviation
 Refusal is Shown
 pub type Verdict = yes | no(Refusal)
 pub type Vessel {

@@ -1,6 +1,6 @@
 #!/bin/sh
-# Checks that a program which imports the package can't hide its use of the campaign opt-in, get
-# around it, or copy a ledger. readme.sh checks that its limits can ban the opt-in.
+# Checks that a program which imports the package can't hide its use of a marked function, get
+# around one, or copy a ledger, and that its limits can ban each of them.
 set -eu
 
 package=$PWD
@@ -12,10 +12,11 @@ mkdir src
 head -n 1 "$package/package.stet" > package.stet
 stet add "$package" plant/cleanhold
 
-# Checks a program with these declarations, and leaves the compiler's answer in report.txt.
+# Checks a program with these declarations and this body for main, if any, and leaves the compiler's
+# answer in report.txt.
 check() {
-  printf 'import plant/cleanhold { Ledger, Vessel, VesselId }\n%s\nfn main() {}\n' "$1" \
-    > src/main.stet
+  printf 'import plant/cleanhold { Ledger, Vessel, VesselId }\n%s\nfn main() { %s }\n' \
+    "$1" "${2-}" > src/main.stet
   stet check > report.txt 2>&1
 }
 
@@ -30,16 +31,29 @@ expect_accepted() {
 
 # The error's code is checked too, or a slip in the sample would pass for a refusal.
 expect_refused() {
-  if check "$2"; then fail "This shouldn't compile:"; fi
+  if check "$2" "${3-}"; then fail "This shouldn't compile:"; fi
   grep -q "error: $1: " report.txt || fail "This should be refused with $1:"
 }
 
-# The opt-in is restricted, so a function that lists what it uses has to name it.
 set_up='pub fn set_up(edit ledger: Ledger, id: VesselId, at: Moment)'
-opt_in='ledger.allow_campaign_reuse(id, "aspirin", 2, at)'
-expect_accepted "$set_up uses Ledger.allow_campaign_reuse { $opt_in }"
 expect_accepted "$set_up uses nothing { ledger.record_cleaning(id, :full, at) }"
-expect_refused missing-uses "$set_up uses nothing { $opt_in }"
+
+# Takes a method's name and a call of it. A function that lists what it uses has to name it, and a
+# program's limits can ban it.
+expect_marked() {
+  expect_accepted "$set_up uses Ledger.$1 { $2 }"
+  expect_refused missing-uses "$set_up uses nothing { $2 }"
+
+  cp package.stet unlimited.txt
+  printf 'limits\n  nobody may use other opt-outs\n' >> package.stet
+  expect_refused over-limits "$set_up { $2 }" \
+    'var ledger = Ledger.new(); set_up(edit ledger, VesselId.from_number(0), Moment.epoch())'
+  grep -q "Ledger\.$1" report.txt || fail "The ban should name $1:"
+  mv unlimited.txt package.stet
+}
+
+expect_marked allow_campaign_reuse 'ledger.allow_campaign_reuse(id, "aspirin", 2, at)'
+expect_marked record_deviation '_ = ledger.record_deviation(id, "aspirin", at, "why")'
 
 # A limit can't be set on a vessel directly.
 expect_refused not-public \
