@@ -20,6 +20,7 @@ pub type HoldTimes = vessel.HoldTimes
 pub type Record = vessel.Record
 pub type Refusal = vessel.Refusal
 pub type Report = vessel.Report
+pub type Strike = vessel.Strike
 pub type Verdict = vessel.Verdict
 pub type Vessel = vessel.Vessel
 pub type VesselId = vessel.VesselId
@@ -84,8 +85,8 @@ pub unique type Ledger {
     every id: VesselId { @batches_of(id) == (old self).batches_of(id) }
   }
 
-  // Only a cleaning can lower a campaign count.
-  claim every pub method except [record_cleaning] {
+  // Only a cleaning or a strike can lower a campaign count.
+  claim every pub method except [record_cleaning, strike_record] {
     every id: VesselId {
       if (old self).vessel(id) is some(was) {
         @vessel(id) is some(now) and now.batch_count >= was.batch_count
@@ -248,6 +249,7 @@ pub fn Ledger.record_exit(edit self, batch: BatchId, at: Moment) fails Refusal {
   }
 
   id = @stays.owner_of(batch) else fail :unknown_batch
+  if @batches.at(batch).is_struck { fail :already_struck }
   @vessels.at(id).exit(batch, at)
   @batches.at(batch).exited_at = at
 }
@@ -288,6 +290,30 @@ pub restricted fn Ledger.allow_campaign_reuse(
   @vessels.at(id).set_campaign_limit(product, limit, at)
 }
 
+// Strikes the record at this position in the vessel's history, counting from 0. It stays there, but
+// the vessel then goes by its other records, which may expose deviations. This can't be undone.
+//
+// Any cleaning can be struck. An entry, a deviation or an exit can be struck only if none of those,
+// and no cleaning, stands after it. `at` is only noted.
+pub restricted fn Ledger.strike_record(
+  edit self,
+  id: VesselId,
+  position: Int,
+  at: Moment,
+  note: Str,
+) fails Refusal {
+  weakens "A cleaning, an entry, a deviation or an exit that was recorded may stop counting."
+
+  if note.is_blank() { fail :no_note }
+  if not @vessels.has(id) { fail :unknown_vessel }
+
+  match @vessels.at(id).strike(position, at, note) {
+    :entered(batch) | :deviated(Report { batch, .. }) => @batches.at(batch).is_struck = true
+    :exited(batch) => @batches.at(batch).exited_at = none
+    :cleaned(_) | :reuse_allowed(_) | :struck(_) => {}
+  }
+}
+
 pub fn Ledger.find_vessel(self, name: Str) -> VesselId? { @vessels.find(name) }
 
 // Lists the vessels in the order they were added.
@@ -299,7 +325,7 @@ pub fn Ledger.batch(self, id: BatchId) -> read Batch? { @batches.get(id) }
 
 pub fn Ledger.vessel_of(self, batch: BatchId) -> VesselId? { @stays.owner_of(batch) }
 
-// Lists the batches that have entered a vessel, oldest first.
+// Lists the batches that have entered a vessel, oldest first, including any that were struck.
 pub fn Ledger.batches_of(self, id: VesselId) -> [BatchId] { @stays.members_of(id) }
 
 // Lists the batches that entered a vessel without a yes, oldest first. It fails for an unknown
@@ -340,7 +366,7 @@ spec fn Ledger.agrees_with_batch(self, record: Record) -> Bool {
       and batch.product == record.product
       and batch.entered_at == record.at
     :exited(id) => @vessel_of(id) == record.vessel and @batch(id)?.exited_at == record.at
-    :cleaned(_) | :reuse_allowed(_) => true
+    :cleaned(_) | :reuse_allowed(_) | :struck(_) => true
   }
 }
 

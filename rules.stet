@@ -8,7 +8,7 @@ internal spec fn may_enter(holds: HoldTimes, history: [Record], product: Str, at
   is_in_order(history, at) and match last.event {
     :cleaned(_) => at - last.at <= holds.clean
     :exited(_) => at - last.at <= holds.dirty and continues_campaign(history, product, at)
-    :entered(_) | :deviated(_) | :reuse_allowed(_) => false
+    :entered(_) | :deviated(_) | :reuse_allowed(_) | :struck(_) => false
   }
 }
 
@@ -60,7 +60,7 @@ internal spec fn may_clean(
   is_in_order(history, at) and match last.event {
     :entered(_) | :deviated(_) => false
     :exited(_) => kind is :extended or at - last.at <= holds.dirty
-    :cleaned(_) | :reuse_allowed(_) => true
+    :cleaned(_) | :reuse_allowed(_) | :struck(_) => true
   }
 }
 
@@ -105,7 +105,7 @@ internal spec fn follows_rules(holds: HoldTimes, history: [Record]) -> Bool {
       may_clean(holds, earlier, kind, last.at) and last.product == last_contents(earlier)
     :entered(_) => last.product is some(product) and may_enter(holds, earlier, product, last.at)
     :exited(batch) => may_exit(earlier, batch, last.at) and last.product == last_contents(earlier)
-    :deviated(_) | :reuse_allowed(_) => is_in_order(earlier, last.at)
+    :deviated(_) | :reuse_allowed(_) | :struck(_) => is_in_order(earlier, last.at)
   }
 }
 

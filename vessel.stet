@@ -9,8 +9,13 @@ import ./schedule { Schedule }
 pub type VesselId = Id<Vessel>
 pub type BatchId = Id<Batch>
 
-// One batch's stay in one vessel.
-pub data Batch { product: Text, entered_at: Moment, exited_at: Moment? = none }
+// One batch's stay in one vessel. If its entry is struck, the stay never happened.
+pub data Batch {
+  product: Text,
+  entered_at: Moment,
+  exited_at: Moment? = none,
+  is_struck: Bool = false,
+}
 
 // A validated hold time. For a Duration that comes from outside, use `HoldTime.of`.
 pub type HoldTime = Duration where it >= 0s
@@ -30,16 +35,20 @@ pub data Deviation { batch: BatchId, refusal: Refusal }
 // A deviation as it was recorded.
 pub data Report { batch: BatchId, refusal: Refusal, note: Text }
 
-// The rare, large case is boxed, or it would make every record larger and every call slower.
+// Says that the record at this position in the vessel's history is wrong.
+pub data Strike { position: Size, note: Text }
+
+// The rare, large cases are boxed, or they would make every record larger and every call slower.
 pub type Event =
   | cleaned(Cleaning)
   | entered(BatchId)
   | exited(BatchId)
   | reuse_allowed(BatchLimit)
   | deviated(Box<Report>)
+  | struck(Box<Strike>)
 
 // One line of a vessel's history. A cleaning's product is the vessel's last contents, which is none
-// before its first batch. Every other record has a product.
+// before its first batch. A strike has no product, and every other record has one.
 pub data Record { at: Moment, vessel: VesselId, product: Text?, event: Event }
 
 // What the latest cleaning, entry or exit left behind. `until` is the last instant of the
@@ -60,6 +69,10 @@ pub type Refusal =
   | name_taken
   | no_note
   | not_a_deviation
+  | unknown_record
+  | cannot_strike
+  | already_struck
+  | not_latest
 
 Refusal is Shown {
   fn text(self) -> Text {
@@ -79,6 +92,10 @@ Refusal is Shown {
       :name_taken => "the ledger already has a vessel of that name"
       :no_note => "the record needs a note that says why it's being made"
       :not_a_deviation => "the entry is allowed, so record it as an ordinary one"
+      :unknown_record => "the vessel's history has no such record"
+      :cannot_strike => "an opt-in or a strike can't be struck"
+      :already_struck => "the record, or the batch's entry, has been struck"
+      :not_latest => "a later cleaning, entry, deviation or exit still stands"
     }
   }
 }
@@ -90,8 +107,10 @@ pub type Vessel {
   pub readonly name: Text,
   pub readonly holds: HoldTimes,
   // In the order that the calls were made, which for an opt-in may not be the order of their times.
-  // The fields below sum it up, so that no decision has to search it.
   pub readonly history: List<Record> = [],
+  // The positions in the history that have been struck.
+  struck: Set<Int> = Set(),
+  // The fields from here on sum up the standing records, so that no decision has to search them.
   pub readonly condition: Condition = :never_cleaned,
   // The product of the latest batch to enter. A cleaning doesn't erase it.
   pub readonly last_product: Text? = none,
@@ -129,7 +148,7 @@ pub type Vessel {
       :entered(batch) => @condition == :in_use(batch)
       :deviated(report) => @condition == :in_use(report.batch)
       :exited(_) => @condition == :dirty(last.at + @holds.dirty)
-      :reuse_allowed(_) => false
+      :reuse_allowed(_) | :struck(_) => false
     }
   }
 
@@ -154,6 +173,9 @@ pub fn Vessel.campaign_limit(self, product: Str) -> BatchLimit? {
 
   @campaign_limits.get(product)?.final_limit()
 }
+
+// Says whether the record at this position in `history` has been struck.
+pub fn Vessel.is_struck(self, position: Int) -> Bool { @struck.has(position) }
 
 internal fn Vessel.check_entry(self, product: Str, at: Moment) -> Verdict {
   claim (result is :yes) == rules.may_enter(@holds, @history, product, at)
@@ -183,9 +205,7 @@ fn Vessel.check_reuse(self, product: Str, at: Moment) -> Verdict {
 internal fn Vessel.clean(edit self, kind: Cleaning, at: Moment) fails Refusal {
   if @order_refusal(at) is some(reason) { fail reason }
   if @condition is :in_use(_) { fail :in_use }
-  if @missed_expiry(at) is some(until) and kind is not :extended {
-    fail :needs_extended_cleaning(until)
-  }
+  if @cleaning_refusal(kind, at) is some(reason) { fail reason }
 
   @apply(Record { at, vessel: @id, product: @last_product, event: :cleaned(kind) })
 }
@@ -219,12 +239,61 @@ internal fn Vessel.set_campaign_limit(edit self, product: Str, limit: BatchLimit
   @apply(Record { at, vessel: @id, product, event: :reuse_allowed(limit) })
 }
 
-// Adds a record to the history, and brings the summary up to date.
-fn Vessel.apply(edit self, take record: Record) {
+// Returns what the struck record said.
+internal fn Vessel.strike(edit self, position: Int, at: Moment, note: Str) -> Event fails Refusal {
+  event = @history.get(position)?.event else fail :unknown_record
+  if not is_work(event) { fail :cannot_strike }
+  if @is_struck(position) { fail :already_struck }
+  if event is not :cleaned(_) and @has_work_after(position) { fail :not_latest }
+
+  replayed = @replay_without(position)
+  @struck.add(position)
+  strike = Strike { position, note }
+  @history.push(Record { at, vessel: @id, product: none, event: :struck(Box.of(strike)) })
+  self = Vessel {
+    ..replayed,
+    history: replace(edit @history, []),
+    struck: replace(edit @struck, Set()),
+    campaign_limits: replace(edit @campaign_limits, Map()),
+  }
+
+  event
+}
+
+fn Vessel.has_work_after(self, position: Size) -> Bool {
+  for later in position + 1..@history.size {
+    if is_work(@history[later].event) and not @is_struck(later) { return true }
+  }
+
+  false
+}
+
+// Returns the vessel as it would be if it had only ever had its other standing records. They're
+// judged in the order they were made, so an entry only sees the opt-ins that were made before it.
+fn Vessel.replay_without(self, left_out: Size) -> Vessel {
+  var replayed = Vessel { id: @id, name: @name, holds: @holds }
+  for position, record in @history {
+    if position == left_out or @is_struck(position) or record.event is :struck(_) { continue }
+    replayed.apply(record, replayed.exposed_refusal(record))
+  }
+
+  replayed
+}
+
+// Returns why this record would be refused, if it's an ordinary entry that the rules don't allow.
+fn Vessel.exposed_refusal(self, record: Record) -> Refusal? {
+  if record.event is not :entered(_) { return none }
+  if @check_entry(try record.product, record.at) is :no(reason) { reason } else { none }
+}
+
+// Adds a record to the history, and brings the summary up to date. `exposed` is only for an entry
+// that has lost its yes to a strike.
+fn Vessel.apply(edit self, take record: Record, exposed: Refusal? = none) {
   proved require record.vessel == @id and rules.follows_rules(@holds, @history + [record])
 
   match record.event {
-    :cleaned(_) => {
+    // A cleaning that a strike has made late cleans nothing.
+    :cleaned(kind) => if @cleaning_refusal(kind, record.at) is none {
       @condition = :clean(record.at + @holds.clean)
       @batch_count = 0
       @is_tainted = false
@@ -239,15 +308,38 @@ fn Vessel.apply(edit self, take record: Record) {
     :reuse_allowed(limit) => if record.product is some(product) {
       @campaign_limits.get_or_insert(product, Schedule.new()).set(limit, record.at)
     }
+    :struck(_) => {}
   }
 
-  if record.event is :deviated(report) {
-    @deviations.push(Deviation { batch: report.batch, refusal: report.refusal })
+  if deviation_in(record.event, exposed) is some(deviation) {
+    @deviations.push(deviation)
     @is_tainted = true
   }
 
-  if record.event is not :reuse_allowed(_) { @last_work_at = record.at }
+  if is_work(record.event) { @last_work_at = record.at }
   @history.push(record)
+}
+
+fn deviation_in(event: Event, exposed: Refusal?) -> Deviation? {
+  match event {
+    :deviated(report) => Deviation { batch: report.batch, refusal: report.refusal }
+    :entered(batch) => Deviation { batch, refusal: try exposed }
+    :cleaned(_) | :exited(_) | :reuse_allowed(_) | :struck(_) => none
+  }
+}
+
+// Says whether this happened to the vessel itself. Only such records go in time order, and only
+// they can be struck.
+fn is_work(event: Event) -> Bool {
+  match event {
+    :cleaned(_) | :entered(_) | :deviated(_) | :exited(_) => true
+    :reuse_allowed(_) | :struck(_) => false
+  }
+}
+
+// Returns why this kind of cleaning is too late to clean the vessel, if it is.
+fn Vessel.cleaning_refusal(self, kind: Cleaning, at: Moment) -> Refusal? {
+  if kind is :extended { none } else { :needs_extended_cleaning(try @missed_expiry(at)) }
 }
 
 // Returns when the dirty-hold time ended, if the vessel is overdue at this time.

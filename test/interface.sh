@@ -17,7 +17,8 @@ others=$(stet doc ./cleanhold.stet --quiet | grep 'fn ' |
   sed -E '/fn Ledger\.[a-z0-9_]+\((edit )?self[,)]/ { /\(.*Ledger/!d; }')
 
 allowed='pub fn Ledger.new() -> Ledger
-pub fn Vessel.campaign_limit(self, product: Str) -> BatchLimit?'
+pub fn Vessel.campaign_limit(self, product: Str) -> BatchLimit?
+pub fn Vessel.is_struck(self, position: Int) -> Bool'
 
 # Expecting these also shows that the listing is still being read.
 if [ "$others" != "$allowed" ]; then

@@ -11,6 +11,7 @@ pub type HoldTimes = vessel.HoldTimes
 pub type Record = vessel.Record
 pub type Refusal = vessel.Refusal
 pub type Report = vessel.Report
+pub type Strike = vessel.Strike
 pub type Verdict = vessel.Verdict
 pub type Vessel = vessel.Vessel
 pub type VesselId = vessel.VesselId
@@ -23,6 +24,7 @@ pub fn Ledger.record_entry(edit self, id: VesselId, product: Str, at: Moment) ->
 pub restricted fn Ledger.record_deviation(edit self, id: VesselId, product: Str, at: Moment, note: Str) -> BatchId fails Refusal weakens "A batch may be recorded as entering a vessel that the rules refuse it."
 pub fn Ledger.record_exit(edit self, batch: BatchId, at: Moment) fails Refusal
 pub restricted fn Ledger.allow_campaign_reuse(edit self, id: VesselId, product: Str, limit: BatchLimit, at: Moment) fails Refusal weakens "Batches of this product may follow one another in the vessel without a cleaning."
+pub restricted fn Ledger.strike_record(edit self, id: VesselId, position: Int, at: Moment, note: Str) fails Refusal weakens "A cleaning, an entry, a deviation or an exit that was recorded may stop counting."
 pub fn Ledger.find_vessel(self, name: Str) -> VesselId?
 pub fn Ledger.vessel_ids(self) -> List<VesselId>
 pub fn Ledger.vessel(self, id: VesselId) -> read Vessel?
@@ -33,17 +35,18 @@ pub fn Ledger.deviations_of(self, id: VesselId) -> [Deviation] fails Refusal
 vessel.stet
 pub type VesselId = Id<Vessel>
 pub type BatchId = Id<Batch>
-pub data Batch { product: Text, entered_at: Moment, exited_at: Moment? = none }
+pub data Batch { product: Text, entered_at: Moment, exited_at: Moment? = none, is_struck: Bool = false }
 pub type HoldTime = Duration where it >= 0s
 pub data HoldTimes { clean: HoldTime, dirty: HoldTime }
 pub type BatchLimit = Int where it >= 1
 pub type Cleaning = full | extended
 pub data Deviation { batch: BatchId, refusal: Refusal }
 pub data Report { batch: BatchId, refusal: Refusal, note: Text }
-pub type Event = | cleaned(Cleaning) | entered(BatchId) | exited(BatchId) | reuse_allowed(BatchLimit) | deviated(Box<Report>)
+pub data Strike { position: Size, note: Text }
+pub type Event = | cleaned(Cleaning) | entered(BatchId) | exited(BatchId) | reuse_allowed(BatchLimit) | deviated(Box<Report>) | struck(Box<Strike>)
 pub data Record { at: Moment, vessel: VesselId, product: Text?, event: Event }
 pub type Condition = never_cleaned | clean(until: Moment) | in_use(BatchId) | dirty(until: Moment)
-pub type Refusal = | out_of_order(latest: Moment) | never_cleaned | in_use | clean_hold_expired(until: Moment) | needs_cleaning | campaign_limit_reached(limit: BatchLimit) | needs_extended_cleaning(until: Moment) | already_exited | unknown_vessel | unknown_batch | name_taken | no_note | not_a_deviation
+pub type Refusal = | out_of_order(latest: Moment) | never_cleaned | in_use | clean_hold_expired(until: Moment) | needs_cleaning | campaign_limit_reached(limit: BatchLimit) | needs_extended_cleaning(until: Moment) | already_exited | unknown_vessel | unknown_batch | name_taken | no_note | not_a_deviation | unknown_record | cannot_strike | already_struck | not_latest
 Refusal is Shown
 pub type Verdict = yes | no(Refusal)
 pub type Vessel {
@@ -57,3 +60,4 @@ pub type Vessel {
   …
 }
 pub fn Vessel.campaign_limit(self, product: Str) -> BatchLimit?
+pub fn Vessel.is_struck(self, position: Int) -> Bool

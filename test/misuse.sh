@@ -54,6 +54,7 @@ expect_marked() {
 
 expect_marked allow_campaign_reuse 'ledger.allow_campaign_reuse(id, "aspirin", 2, at)'
 expect_marked record_deviation '_ = ledger.record_deviation(id, "aspirin", at, "why")'
+expect_marked strike_record 'ledger.strike_record(id, 0, at, "why")'
 
 # A limit can't be set on a vessel directly.
 expect_refused not-public \

@@ -104,6 +104,7 @@ test "a made-up id is refused" (number: u64) {
   expect ledger.record_entry(vessel, "aspirin", hour(0)) fails :unknown_vessel
   expect ledger.allow_campaign_reuse(vessel, "aspirin", 2, hour(0)) fails :unknown_vessel
   expect ledger.record_deviation(vessel, "aspirin", hour(0), "why") fails :unknown_vessel
+  expect ledger.strike_record(vessel, 0, hour(0), "why") fails :unknown_vessel
   expect ledger.deviations_of(vessel) fails :unknown_vessel
   expect ledger.record_exit(batch, hour(0)) fails :unknown_batch
   expect ledger.vessel(vessel) is none and ledger.batches_of(vessel).is_empty()

@@ -1,0 +1,202 @@
+// A wrong record is struck, and the vessel then goes by the records that stand.
+import cleanhold { Batch, Deviation, HoldTimes, Ledger, Record, Refusal, Strike, VesselId }
+import ./plant { add_clean_vessel, hour, run_batch, run_deviation }
+
+const note = "booked by mistake"
+
+// Pairs each of these of the vessel's batches, counting from 0, with its refusal.
+fn listing(ledger: Ledger, vessel: VesselId, refused: [(Int, Refusal)]) -> List<Deviation> {
+  refused.map(((n, refusal)) => Deviation { batch: ledger.batches_of(vessel)[n], refusal })
+}
+
+test "striking a cleaning with a mistyped year frees the vessel, and keeps every record" {
+  var ledger = Ledger.new()
+  vessel = add_clean_vessel(edit ledger, "mixer")
+  run_batch(edit ledger, vessel, "aspirin", 1)
+  ledger.record_cleaning(vessel, :extended, hour(8765))
+  expect ledger.check_entry(vessel, "aspirin", hour(6)) == :no(:out_of_order(hour(8765)))
+  before = ledger.vessel(vessel)?.history else panic("the vessel was added")
+
+  ledger.strike_record(vessel, 3, hour(6), "wrong year")
+  expect ledger.check_entry(vessel, "aspirin", hour(6)) == :no(:needs_cleaning)
+  ledger.record_cleaning(vessel, :full, hour(5))
+  expect ledger.check_entry(vessel, "aspirin", hour(6)) == :yes
+
+  strike = Strike { position: 3, note: "wrong year" }
+  mixer = ledger.vessel(vessel) else panic("the vessel was added")
+  expect mixer.history.size == 6 and mixer.history[..4] == before
+  expect mixer.history[4]
+    == Record { at: hour(6), vessel, product: none, event: :struck(Box.of(strike)) }
+  for position in -1..=6 { expect mixer.is_struck(position) == (position == 3) }
+
+  expect ledger.strike_record(vessel, 2, hour(6), note) fails :not_latest
+  expect ledger.strike_record(vessel, 3, hour(6), note) fails :already_struck
+  expect ledger.strike_record(vessel, 4, hour(6), note) fails :cannot_strike
+  expect ledger.strike_record(vessel, 6, hour(6), note) fails :unknown_record
+}
+
+test "striking an exit puts the batch back in its vessel" {
+  var ledger = Ledger.new()
+  mixer = add_clean_vessel(edit ledger, "mixer")
+  batch = ledger.record_entry(mixer, "aspirin", hour(1))
+  ledger.record_exit(batch, hour(20))
+  ledger.strike_record(mixer, 2, hour(21), note)
+  expect ledger.batch(batch) == Batch { product: "aspirin", entered_at: hour(1) }
+  expect ledger.check_entry(mixer, "aspirin", hour(21)) == :no(:in_use)
+
+  ledger.record_exit(batch, hour(2))
+  expect ledger.record_cleaning(mixer, :full, hour(27)) fails :needs_extended_cleaning(hour(26))
+}
+
+test "a struck entry leaves the vessel as it was, and its batch keeps its id" {
+  var ledger = Ledger.new()
+  mixer = add_clean_vessel(edit ledger, "mixer")
+  wrong = ledger.record_entry(mixer, "penicillin", hour(1))
+  ledger.strike_record(mixer, 1, hour(2), note)
+  expect ledger.vessel(mixer) is some(found)
+    and found.condition == :clean(hour(72))
+    and found.last_product is none
+    and found.batch_count == 0
+  expect ledger.batch(wrong)
+    == Batch { product: "penicillin", entered_at: hour(1), is_struck: true }
+  expect ledger.record_exit(wrong, hour(2)) fails :already_struck
+
+  right = ledger.record_entry(mixer, "aspirin", hour(1))
+  expect right != wrong and ledger.batches_of(mixer) == [wrong, right]
+  expect ledger.deviations_of(mixer).is_empty()
+  expect ledger.record_exit(wrong, hour(0)) fails :already_struck
+}
+
+test "striking a cleaning exposes the batch that relied on it" {
+  var ledger = Ledger.new()
+  mixer = add_clean_vessel(edit ledger, "mixer")
+  run_batch(edit ledger, mixer, "penicillin", 1)
+  for start in [3, 6] {
+    ledger.record_cleaning(mixer, :full, hour(start))
+    run_batch(edit ledger, mixer, "aspirin", start + 1)
+  }
+
+  ledger.strike_record(mixer, 3, hour(9), note)
+  expect ledger.deviations_of(mixer) == listing(ledger, mixer, [(1, :needs_cleaning)])
+  expect ledger.vessel(mixer) is some(found)
+    and found.batch_count == 1
+    and found.condition == :dirty(hour(32))
+}
+
+test "a full cleaning that a strike makes late cleans nothing, but counts for time order" {
+  var ledger = Ledger.new()
+  mixer = add_clean_vessel(edit ledger, "mixer")
+  run_batch(edit ledger, mixer, "penicillin", 1)
+  ledger.record_cleaning(mixer, :full, hour(3))
+  for start in [30, 33] {
+    run_batch(edit ledger, mixer, "aspirin", start)
+    ledger.record_cleaning(mixer, :full, hour(start + 2))
+  }
+
+  ledger.strike_record(mixer, 3, hour(36), note)
+  overdue = Refusal.needs_extended_cleaning(hour(26))
+  expect ledger.deviations_of(mixer) == listing(ledger, mixer, [(1, overdue), (2, overdue)])
+  expect ledger.vessel(mixer) is some(found)
+    and found.batch_count == 3
+    and found.condition == :dirty(hour(26))
+  expect ledger.check_entry(mixer, "aspirin", hour(34)) == :no(:out_of_order(hour(35)))
+  expect ledger.check_entry(mixer, "aspirin", hour(36)) == :no(overdue)
+  expect ledger.record_cleaning(mixer, :full, hour(36)) fails :needs_extended_cleaning(hour(26))
+}
+
+test "an entry is judged again by the opt-ins that were made before it" {
+  var ledger = Ledger.new()
+  mixer = add_clean_vessel(edit ledger, "mixer")
+  ledger.allow_campaign_reuse(mixer, "aspirin", 3, hour(0))
+  for start in [1, 3] { run_batch(edit ledger, mixer, "aspirin", start) }
+  ledger.record_cleaning(mixer, :full, hour(5))
+  for start in [6, 8, 10] { run_batch(edit ledger, mixer, "aspirin", start) }
+  ledger.allow_campaign_reuse(mixer, "aspirin", 9, hour(11))
+
+  ledger.strike_record(mixer, 6, hour(12), note)
+  expect ledger.deviations_of(mixer)
+    == listing(ledger, mixer, [(3, :campaign_limit_reached(3)), (4, :needs_cleaning)])
+  expect ledger.vessel(mixer)?.batch_count == 5
+  expect ledger.check_entry(mixer, "aspirin", hour(12)) == :no(:needs_cleaning)
+}
+
+test "an opt-in that was made after an entry doesn't excuse it, even if it shares its time" {
+  var ledger = Ledger.new()
+  mixer = add_clean_vessel(edit ledger, "mixer")
+  run_batch(edit ledger, mixer, "aspirin", 1)
+  ledger.record_cleaning(mixer, :full, hour(3))
+  _ = ledger.record_entry(mixer, "aspirin", hour(4))
+  ledger.allow_campaign_reuse(mixer, "aspirin", 9, hour(4))
+  ledger.strike_record(mixer, 3, hour(5), note)
+  expect ledger.deviations_of(mixer) == listing(ledger, mixer, [(1, :needs_cleaning)])
+}
+
+test "a recorded deviation keeps its refusal, and an exposed one is judged afresh" {
+  var ledger = Ledger.new()
+  mixer = add_clean_vessel(edit ledger, "mixer")
+  ledger.allow_campaign_reuse(mixer, "aspirin", 9, hour(0))
+  run_batch(edit ledger, mixer, "aspirin", 1)
+  _ = run_deviation(edit ledger, mixer, "penicillin", 3)
+  ledger.record_cleaning(mixer, :full, hour(5))
+  ledger.record_cleaning(mixer, :full, hour(100))
+  run_batch(edit ledger, mixer, "aspirin", 101)
+  _ = run_deviation(edit ledger, mixer, "penicillin", 103)
+
+  ledger.strike_record(mixer, 7, hour(0), note)
+  expect ledger.deviations_of(mixer) == listing(ledger, mixer, [
+    (1, :needs_cleaning),
+    (2, :clean_hold_expired(hour(77))),
+    (3, :needs_cleaning),
+  ])
+
+  // The last deviation now entered an overdue vessel, which keeps its expiry.
+  ledger.strike_record(mixer, 6, hour(0), note)
+  expect ledger.deviations_of(mixer) == listing(ledger, mixer, [
+    (1, :needs_cleaning),
+    (2, :needs_extended_cleaning(hour(28))),
+    (3, :needs_cleaning),
+  ])
+  expect ledger.vessel(mixer)?.condition == :dirty(hour(28))
+}
+
+test "an exposed deviation leaves the list if the standing records come to allow it" {
+  var ledger = Ledger.new()
+  mixer = ledger.add_vessel("mixer", HoldTimes { clean: 2h, dirty: 24h })
+  ledger.allow_campaign_reuse(mixer, "aspirin", 2, hour(0))
+  ledger.record_cleaning(mixer, :full, hour(0))
+  run_batch(edit ledger, mixer, "aspirin", 1)
+  for at in [3, 9] { ledger.record_cleaning(mixer, :full, hour(at)) }
+  run_batch(edit ledger, mixer, "aspirin", 10)
+
+  ledger.strike_record(mixer, 5, hour(12), note)
+  expect ledger.deviations_of(mixer) == listing(ledger, mixer, [(1, :clean_hold_expired(hour(5)))])
+  ledger.strike_record(mixer, 4, hour(12), note)
+  expect ledger.deviations_of(mixer).is_empty()
+}
+
+test "a struck deviation leaves the list, and its campaign goes on" {
+  var ledger = Ledger.new()
+  mixer = add_clean_vessel(edit ledger, "mixer")
+  run_batch(edit ledger, mixer, "aspirin", 1)
+  batch = run_deviation(edit ledger, mixer, "penicillin", 3)
+  ledger.allow_campaign_reuse(mixer, "aspirin", 2, hour(4))
+  expect ledger.strike_record(mixer, 3, hour(5), note) fails :not_latest
+  expect ledger.strike_record(mixer, 5, hour(5), note) fails :cannot_strike
+
+  // Neither an opt-in nor a strike holds back a strike, or a later call, whatever its time.
+  for position in [4, 3] {
+    ledger.strike_record(mixer, position, hour(each(-9, 9999)), note)
+  }
+
+  expect ledger.batch(batch)?.is_struck == true and ledger.deviations_of(mixer).is_empty()
+  expect ledger.check_entry(mixer, "aspirin", hour(5)) == :yes
+}
+
+test "a strike is refused for its note first, and for any position outside the history" {
+  var ledger = Ledger.new()
+  mixer = add_clean_vessel(edit ledger, "mixer")
+  expect ledger.strike_record(VesselId.from_number(9), 9, hour(1), each("", " \n")) fails :no_note
+  position = each(Int.min_value(), -1, 1, Int.max_value())
+  expect ledger.strike_record(mixer, position, hour(1), note) fails :unknown_record
+  expect ledger.vessel(mixer)?.history.size == 1
+}
