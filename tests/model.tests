@@ -1,6 +1,6 @@
 // Compares the ledger with a slow model, which keeps one list of what it has accepted and searches
 // that for every decision.
-import cleanhold { BatchId, Cleaning, HoldTimes, Ledger, Refusal, VesselId }
+import cleanhold { Batch, BatchId, Cleaning, Deviation, HoldTimes, Ledger, Refusal, VesselId }
 import ./plant { hour }
 
 // There are few of each thing, and the hold times are short, so that random steps meet every rule.
@@ -22,47 +22,133 @@ table dirty_hours(place: Place) -> Int {
   :dryer => 3
 }
 
-type Action = clean(Cleaning) | enter(Product) | exit | allow(Product, Limit, Lead)
+// How many records before its vessel's last one a strike aims. It may miss at either end.
+type Back = Int where -1 <= it <= 11
+
+// `exit` is for the latest batch that stands, and `exit_newest` for the latest, struck or not.
+type Action =
+  | clean(Cleaning)
+  | enter(Product)
+  | exit
+  | allow(Product, Limit, Lead)
+  | deviate(Product)
+  | strike(Back)
+  | exit_newest
+
 data Step { place: Place, wait: Wait, action: Action }
-data Done { place: Place, at: Int, action: Action }
+
+// `refusal` is for a deviation, and for a record that a strike has shown should have been refused.
+data Done { place: Place, at: Int, action: Action, refusal: Refusal? = none }
+
+fn product_of(done: Done) -> Product? {
+  if done.action is :enter(product) | :deviate(product) { product } else { none }
+}
+
+fn is_entry(done: Done) -> Bool { product_of(done) is not none }
+fn is_exit(done: Done) -> Bool { done.action is :exit | :exit_newest }
+fn is_work(done: Done) -> Bool { done.action is not :allow(_, _, _) | :strike(_) }
+
+fn is_struck(own: [Done], position: Int) -> Bool {
+  for later, done in own {
+    if done.action is :strike(back) and later - 1 - back == position { return true }
+  }
+
+  false
+}
+
+// Returns the standing records, each judged by those before it.
+fn standing(own: [Done]) -> List<Done> {
+  var judged = List<Done>()
+  for position, done in own {
+    if is_struck(own, position) or done.action is :strike(_) { continue }
+    refusal = done.refusal else rule_refusal(judged, done)
+    judged.push(Done { ..done, refusal })
+  }
+
+  judged
+}
+
+// Returns the latest cleaning that cleaned anything, and the entries and exits after it.
+fn since_cleaning(records: [Done]) -> List<Done> {
+  work = records.filter(done => {
+    is_work(done) and not (done.action is :clean(_) and done.refusal is not none)
+  })
+
+  copy work[(work.find_last_where(done => done.action is :clean(_)) else 0)..]
+}
 
 // Returns what the ledger should say to `next`, or none if it should accept it.
-fn expected_refusal(log: [Done], next: Done) -> Refusal? {
-  own = log.filter(done => done.place == next.place)
-  work = own.filter(done => done.action is not :allow(_, _, _))
-  is_occupied = work.last()?.action is some(:enter(_))
-  if next.action is :exit and not is_occupied { return :already_exited }
+fn expected_refusal(own: [Done], next: Done) -> Refusal? {
+  if next.action is :strike(back) { return strike_refusal(own, own.size - 1 - back) }
+  if next.action is :exit_newest and own.find_last_where(is_entry) is some(newest) {
+    if is_struck(own, newest) { return :already_struck }
+  }
+
+  rule_refusal(standing(own), next)
+}
+
+fn strike_refusal(own: [Done], position: Int) -> Refusal? {
+  target = own.get(position) else return :unknown_record
+  if not is_work(target) { return :cannot_strike }
+  if is_struck(own, position) { return :already_struck }
+  if target.action is :clean(_) { return none }
+  for later, done in own {
+    if later > position and is_work(done) and not is_struck(own, later) { return :not_latest }
+  }
+
+  none
+}
+
+fn rule_refusal(records: [Done], next: Done) -> Refusal? {
+  work = records.filter(is_work)
+  is_occupied = work.last() is some(last) and is_entry(last)
+  if is_exit(next) and not is_occupied { return :already_exited }
   if work.last() is some(latest) and next.at < latest.at { return :out_of_order(hour(latest.at)) }
 
   match next.action {
-    :exit | :allow(_, _, _) => none
+    :exit | :exit_newest | :allow(_, _, _) | :strike(_) => none
     _ if is_occupied => :in_use
     :clean(:extended) => none
-    :clean(:full) => overdue(work, next)
-    :enter(product) => overdue(work, next) else entry_refusal(own, work, next, product)
+    :clean(:full) => overdue(records, next)
+    :enter(product) => entry_refusal(records, next, product)
+    :deviate(product) => if entry_refusal(records, next, product) is none {
+      :not_a_deviation
+    } else {
+      none
+    }
   }
 }
 
-fn overdue(work: [Done], next: Done) -> Refusal? {
-  last = try work.last()
-  deadline = last.at + dirty_hours(next.place)
-  if last.action is :exit and next.at > deadline {
-    :needs_extended_cleaning(hour(deadline))
-  } else {
-    none
+// Since the latest cleaning, the first exit that nothing followed in time sets the expiry.
+fn missed_deadline(records: [Done], place: Place, at: Int) -> Int? {
+  run = since_cleaning(records)
+  for i, done in run {
+    deadline = done.at + dirty_hours(place)
+    if is_exit(done) and (run.get(i + 1)?.at else at) > deadline { return deadline }
   }
+
+  none
 }
 
-fn entry_refusal(own: [Done], work: [Done], next: Done, product: Product) -> Refusal? {
-  cleaning = work.find_last_where(done => done.action is :clean(_)) else return :never_cleaned
-  entries = work[cleaning..].filter(done => done.action is :enter(_))
+fn overdue(records: [Done], next: Done) -> Refusal? {
+  :needs_extended_cleaning(hour(try missed_deadline(records, next.place, next.at)))
+}
+
+fn entry_refusal(records: [Done], next: Done, product: Product) -> Refusal? {
+  if overdue(records, next) is some(reason) { return reason }
+  run = since_cleaning(records)
+  first = run.first() else return :never_cleaned
+  entries = run.filter(is_entry)
   if entries.is_empty() {
-    deadline = work[cleaning].at + clean_hours(next.place)
+    deadline = first.at + clean_hours(next.place)
     return if next.at > deadline { :clean_hold_expired(hour(deadline)) } else { none }
   }
 
-  if entries.any(done => done.action != :enter(product)) { return :needs_cleaning }
-  due = opt_ins(own, product).filter(done => done.at <= next.at)
+  if entries.any(done => done.action != :enter(product) or done.refusal is not none) {
+    return :needs_cleaning
+  }
+
+  due = opt_ins(records, product).filter(done => done.at <= next.at)
   limit = last_limit(due) else return :needs_cleaning
   if entries.size + 1 > limit { :campaign_limit_reached(limit) } else { none }
 }
@@ -75,19 +161,29 @@ fn last_limit(log: [Done]) -> Limit? {
   if log.last()?.action is some(:allow(_, limit, _)) { limit } else { none }
 }
 
-fn perform(edit ledger: Ledger, id: VesselId, batch: BatchId?, next: Done) {
+fn perform(edit ledger: Ledger, id: VesselId, next: Done) {
   at = hour(next.at)
   match next.action {
     :clean(kind) => ledger.record_cleaning(id, kind, at)
     :enter(product) => _ = ledger.record_entry(id, product.name, at)
-    :exit => ledger.record_exit(batch else fail Refusal.already_exited, at)
+    :exit | :exit_newest => {
+      batch: BatchId? = ledger.batches_of(id).last_where(batch => {
+        next.action is :exit_newest or ledger.batch(batch)?.is_struck == false
+      })
+
+      ledger.record_exit(batch else fail Refusal.already_exited, at)
+    }
     :allow(product, limit, _) => ledger.allow_campaign_reuse(id, product.name, limit, at)
+    :deviate(product) => _ = ledger.record_deviation(id, product.name, at, "why")
+    :strike(back) => {
+      size = ledger.vessel(id)?.history.size else panic("the vessel was added")
+      ledger.strike_record(id, size - 1 - back, at, "why")
+    }
   }
 }
 
 fn actual_refusal(edit ledger: Ledger, id: VesselId, next: Done) -> Refusal? {
-  batch: BatchId? = ledger.batches_of(id).last()
-  perform(edit ledger, id, batch, next) catch reason { return reason }
+  perform(edit ledger, id, next) catch reason { return reason }
   none
 }
 
@@ -110,9 +206,60 @@ fn check_replay(original: Ledger, log: [Done]) {
 
   for id in ids {
     expect restored.vessel(id)?.history == original.vessel(id)?.history
+    expect restored.deviations_of(id) == original.deviations_of(id)
     for batch in original.batches_of(id) {
       expect restored.vessel_of(batch) == id and restored.batch(batch) == original.batch(batch)
     }
+  }
+}
+
+// Checks all that a caller can read of one vessel.
+fn check_vessel(ledger: Ledger, id: VesselId, place: Place, own: [Done]) {
+  vessel = ledger.vessel(id) else panic("the vessel was added")
+  records = standing(own)
+  run = since_cleaning(records)
+  expect vessel.history.map(record => record.at) == own.map(done => hour(done.at))
+  expect vessel.last_product == records.filter_map(product_of).last()?.name
+  expect vessel.batch_count == run.count(is_entry)
+  for product in Product.all {
+    expect vessel.campaign_limit(product.name) == last_limit(opt_ins(own, product))
+  }
+
+  ids = ledger.batches_of(id)
+  expect ids.size == own.count(is_entry)
+
+  var batches = List<Batch>(), standing_ids = List<BatchId>(), occupant = 0
+  for position, done in own {
+    struck = is_struck(own, position)
+    expect vessel.is_struck(position) == struck
+    if product_of(done) is some(product) {
+      if not struck {
+        occupant = batches.size
+        standing_ids.push(ids[occupant])
+      }
+
+      batches.push(Batch { product: product.name, entered_at: hour(done.at), is_struck: struck })
+    }
+
+    if is_exit(done) and not struck { batches[occupant].exited_at = hour(done.at) }
+  }
+
+  for n, batch in batches { expect ledger.batch(ids[n]) == batch }
+
+  var deviations = List<Deviation>()
+  for n, done in records.filter(is_entry) {
+    if done.refusal is some(refusal) {
+      deviations.push(Deviation { batch: standing_ids[n], refusal })
+    }
+  }
+
+  expect ledger.deviations_of(id) == deviations
+  expect vessel.condition == match run.last() {
+    none => :never_cleaned
+    some(last) if is_entry(last) => :in_use(ids[occupant])
+    some(last) if is_exit(last) =>
+      :dirty(hour(missed_deadline(records, place, last.at) else (last.at + dirty_hours(place))))
+    some(last) => :clean(hour(last.at + clean_hours(place)))
   }
 }
 
@@ -123,28 +270,24 @@ fn compare(steps: [Step]) {
   for Step { place, wait, action } in steps {
     id = ids[Int(place)]
     at = clocks[Int(place)] + wait
+    own = log.filter(done => done.place == place)
     for product in Product.all {
-      refusal = expected_refusal(log, Done { place, at, action: :enter(product) })
+      refusal = expected_refusal(own, Done { place, at, action: :enter(product) })
       verdict = ledger.check_entry(id, product.name, hour(at))
       expect verdict == if refusal is some(reason) { :no(reason) } else { :yes }
     }
 
     ahead = if action is :allow(_, _, lead) { lead } else { 0 }
-    next = Done { place, at: at + ahead, action }
-    refusal = expected_refusal(log, next)
+    var next = Done { place, at: at + ahead, action }
+    refusal = expected_refusal(own, next)
     expect actual_refusal(edit ledger, id, next) == refusal
     if refusal is none {
+      if action is :deviate(product) { next.refusal = entry_refusal(standing(own), next, product) }
       log.push(next)
       clocks[Int(place)] = at
     }
 
-    own = log.filter(done => done.place == place)
-    expect ledger.vessel(id) is some(vessel)
-      and vessel.history.map(record => record.at) == own.map(done => hour(done.at))
-    expect ledger.batches_of(id).size == own.count(done => done.action is :enter(_))
-    for product in Product.all {
-      expect ledger.vessel(id)?.campaign_limit(product.name) == last_limit(opt_ins(own, product))
-    }
+    check_vessel(ledger, id, place, log.filter(done => done.place == place))
   }
 
   check_replay(ledger, log)
@@ -181,6 +324,29 @@ test "the ledger agrees with the model as opt-ins come due" (
     steps.push(Step { place: :dryer, wait: 0, action: :exit })
     if wait > dirty_hours(:dryer) {
       steps.push(Step { place: :dryer, wait, action: :clean(:extended) })
+    }
+  }
+
+  compare(steps)
+}
+
+// The model judges every record again at each step, so long lists would be slow.
+type Runs = List<(Wait, Product, Cleaning?, Back?)> where it.size <= 32
+
+// Random steps seldom strike a cleaning that several batches have relied on.
+test "the ledger agrees with the model as records are struck" (limit: Limit, runs: Runs) {
+  var steps: List<Step> = [Step { place: :dryer, wait: 0, action: :allow(:aspirin, limit, 0) }]
+  for (wait, product, cleaning, strike) in runs {
+    if cleaning is some(kind) {
+      steps.push(Step { place: :dryer, wait: 1, action: :clean(kind) })
+    }
+
+    // The ledger accepts at most one of these two.
+    steps.push(Step { place: :dryer, wait, action: :enter(product) })
+    steps.push(Step { place: :dryer, wait, action: :deviate(product) })
+    steps.push(Step { place: :dryer, wait: 1, action: :exit })
+    if strike is some(back) {
+      steps.push(Step { place: :dryer, wait: 0, action: :strike(back) })
     }
   }
 
