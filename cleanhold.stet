@@ -46,23 +46,40 @@ pub unique type Ledger {
     if @find_vessel(name) is some(id) { @vessel(id)?.name == name }
   }
 
-  // A batch has no exit time exactly while it's in its vessel.
+  // A batch that stands has no exit time exactly while it's in its vessel. A struck one is in no
+  // vessel, and never left one.
   claim every batch: BatchId {
     if @batch(batch) is some(found) and @vessel_of(batch) is some(id) {
-      (found.exited_at is none) == (@vessel(id)?.condition == :in_use(batch))
+      (found.exited_at is none and not found.is_struck)
+          == (@vessel(id)?.condition == :in_use(batch))
+        and (found.exited_at is none or not found.is_struck)
     }
   }
 
-  // A batch's own record never disagrees with its vessel's history.
+  // A batch's own record never disagrees with its vessel's history. This names the fields, since
+  // it can't be proved if it passes `self` to a method.
   claim every id: VesselId {
-    if @vessel(id) is some(found) {
-      every record in found.history { @agrees_with_batch(record) }
+    if @vessels.get(id) is some(found) {
+      every position, record in found.history {
+        agrees_with_batch(@batches, @stays, record, found.is_struck(position))
+      }
     }
   }
 
   // No record is lost or rewritten.
   claim every pub method {
     @keeps_histories_of(old self) and @keeps_batches_of(old self)
+  }
+
+  // Only the marked function can strike a record or a batch, or take back an exit.
+  claim every pub method except [strike_record] { @strikes_nothing_of(old self) }
+
+  // Only the marked functions can change a list of deviations. So no other call lets a batch in
+  // without a yes, and no cleaning takes one off the list.
+  claim every pub method except [record_deviation, strike_record] {
+    every id: VesselId {
+      if (old self).vessel(id) is some(was) { @vessel(id)?.deviations == was.deviations }
+    }
   }
 
   // Only the marked function can turn campaign reuse on, or change its limit.
@@ -94,9 +111,11 @@ pub unique type Ledger {
     }
   }
 
-// Those claims only cover methods. These stop any other function from setting a limit, or
+// Those claims only cover methods. These stop any other function from doing a marked one's job, or
 // from losing a history by replacing its vessel with a blank one.
 claim never uses Vessel.set_campaign_limit except [Ledger.allow_campaign_reuse]
+claim never uses Vessel.deviate except [Ledger.record_deviation]
+claim never uses Vessel.strike except [Ledger.strike_record]
 claim never uses Vessel.new except [Ledger.add_vessel]
 
 pub fn Ledger.new() -> Ledger {
@@ -133,11 +152,11 @@ pub fn Ledger.add_vessel(edit self, name: Str, holds: HoldTimes) -> VesselId fai
 // Says whether a batch of this product may enter the vessel at this time, or why not.
 pub fn Ledger.check_entry(self, id: VesselId, product: Str, at: Moment) -> Verdict {
   claim (result is :yes)
-    == (@vessel(id) is some(asked) and rules.may_enter(asked.holds, asked.history, product, at))
+    == (@vessel(id) is some(asked) and rules.may_enter(asked.holds, standing(asked), product, at))
   claim if result is :no(reason) {
     match @vessel(id) {
       none => reason is :unknown_vessel
-      some(asked) => rules.explains_refusal(asked.holds, asked.history, product, at, reason)
+      some(asked) => rules.explains_refusal(asked.holds, standing(asked), product, at, reason)
     }
   }
 
@@ -148,13 +167,13 @@ pub fn Ledger.check_entry(self, id: VesselId, product: Str, at: Moment) -> Verdi
 // Records a cleaning that was finished at this time.
 pub fn Ledger.record_cleaning(edit self, id: VesselId, kind: Cleaning, at: Moment) fails Refusal {
   claim succeeds
-    == ((old self).vessel(id) is some(was) and rules.may_clean(was.holds, was.history, kind, at))
+    == ((old self).vessel(id) is some(was) and rules.may_clean(was.holds, standing(was), kind, at))
   claim if fails { identical(self, old self) }
   claim if succeeds { @adds_record(old self, id, at, :cleaned(kind)) }
   claim if fails reason {
     match (old self).vessel(id) {
       none => reason is :unknown_vessel
-      some(was) => rules.explains_refused_cleaning(was.holds, was.history, at, reason)
+      some(was) => rules.explains_refused_cleaning(was.holds, standing(was), at, reason)
     }
   }
 
@@ -171,21 +190,8 @@ pub fn Ledger.record_entry(edit self, id: VesselId, product: Str, at: Moment) ->
   }
 
   claim if fails { identical(self, old self) }
-  claim if succeeds {
-    @adds_record(old self, id, at, :entered(result)) and @vessel(id)?.last_product == product
-  }
-
-  claim if succeeds {
-    (old self).batch(result) is none
-      and @vessel_of(result) == id
-      and @batch(result) == Batch { product, entered_at: at }
-  }
-
-  claim if succeeds {
-    @batches_of(id) == (old self).batches_of(id) + [result] and every other: VesselId {
-      other == id or @batches_of(other) == (old self).batches_of(other)
-    }
-  }
+  claim if succeeds { @adds_record(old self, id, at, :entered(result)) }
+  claim if succeeds { @adds_batch(old self, id, result, product, at) }
 
   if not @vessels.has(id) { fail :unknown_vessel }
 
@@ -195,7 +201,7 @@ pub fn Ledger.record_entry(edit self, id: VesselId, product: Str, at: Moment) ->
     Batch { product, entered_at: at }
   })
 
-  @stays.put(id, batch)
+  add_stay(edit @stays, id, batch, proof_only(@vessels.by_id), proof_only(@batches))
   batch
 }
 
@@ -210,6 +216,27 @@ pub restricted fn Ledger.record_deviation(
   note: Str,
 ) -> BatchId fails Refusal {
   weakens "A batch may be recorded as entering a vessel that the rules refuse it."
+  claim if note.is_blank() {
+    fails :no_note
+  } else {
+    match (old self).check_entry(id, product, at) {
+      :yes => fails :not_a_deviation
+      :no(reason) if reason is :unknown_vessel | :out_of_order(_) | :in_use => fails reason
+      :no(reason) => succeeds
+        and @last_event(id) is some(event)
+        and event is :deviated(report)
+        and report.batch == result
+        and report.refusal == reason
+        and report.note == note
+        and @adds_record(old self, id, at, event)
+        and (old self).vessel(id) is some(was)
+        and @vessel(id)?.deviations
+          == was.deviations + [Deviation { batch: result, refusal: reason }]
+    }
+  }
+
+  claim if fails { identical(self, old self) }
+  claim if succeeds { @adds_batch(old self, id, result, product, at) }
 
   if note.is_blank() { fail :no_note }
   if not @vessels.has(id) { fail :unknown_vessel }
@@ -220,8 +247,32 @@ pub restricted fn Ledger.record_deviation(
     Batch { product, entered_at: at }
   })
 
-  @stays.put(id, batch)
+  add_stay(edit @stays, id, batch, proof_only(@vessels.by_id), proof_only(@batches))
   batch
+}
+
+// Groups doesn't claim what `put` does to the lists, and it's much quicker to prove here than in
+// each caller.
+fn add_stay(
+  edit stays: Groups<Vessel, Batch>,
+  id: VesselId,
+  batch: BatchId,
+  vessels: ProofOnly<IdMap<Vessel>>,
+  batches: ProofOnly<IdMap<Batch>>,
+) {
+  proved require stays.joins(vessels, batches) and vessels.has(id) and batches.has(batch)
+  proved require stays.owner_of(batch) is none
+  claim stays.joins(vessels, batches)
+  claim every other: BatchId {
+    stays.owner_of(other) == if other == batch { id } else { (old stays).owner_of(other) }
+  }
+
+  claim stays.members_of(id) == (old stays).members_of(id) + [batch]
+  claim every other: VesselId {
+    other == id or stays.members_of(other) == (old stays).members_of(other)
+  }
+
+  stays.put(id, batch)
 }
 
 // Records that a batch left its vessel, which starts the dirty-hold time.
@@ -229,7 +280,7 @@ pub fn Ledger.record_exit(edit self, batch: BatchId, at: Moment) fails Refusal {
   claim succeeds
     == ((old self).vessel_of(batch) is some(owner)
       and (old self).vessel(owner) is some(was)
-      and rules.may_exit(was.history, batch, at))
+      and rules.may_exit(standing(was), batch, at))
   claim if fails { identical(self, old self) }
   claim if succeeds {
     @vessel_of(batch) is some(owner)
@@ -241,10 +292,11 @@ pub fn Ledger.record_exit(edit self, batch: BatchId, at: Moment) fails Refusal {
   claim if fails reason {
     match (old self).batch(batch) {
       none => reason is :unknown_batch
+      some(found) if found.is_struck => reason is :already_struck
       some(found) if found.exited_at is not none => reason is :already_exited
       some(_) => (old self).vessel_of(batch) is some(owner)
         and (old self).vessel(owner) is some(was)
-        and rules.quotes_last_work(was.history, reason)
+        and rules.quotes_last_work(standing(was), reason)
     }
   }
 
@@ -271,7 +323,7 @@ pub restricted fn Ledger.allow_campaign_reuse(
   at: Moment,
 ) fails Refusal {
   weakens "Batches of this product may follow one another in the vessel without a cleaning."
-  claim succeeds == ((old self).vessel(id) is some(was) and rules.is_in_order(was.history, at))
+  claim succeeds == ((old self).vessel(id) is some(was) and rules.is_in_order(standing(was), at))
   claim if fails { identical(self, old self) }
   claim if succeeds {
     @adds_record(old self, id, at, :reuse_allowed(limit))
@@ -282,7 +334,7 @@ pub restricted fn Ledger.allow_campaign_reuse(
   claim if fails reason {
     match (old self).vessel(id) {
       none => reason is :unknown_vessel
-      some(was) => rules.quotes_last_work(was.history, reason)
+      some(was) => rules.quotes_last_work(standing(was), reason)
     }
   }
 
@@ -303,14 +355,53 @@ pub restricted fn Ledger.strike_record(
   note: Str,
 ) fails Refusal {
   weakens "A cleaning, an entry, a deviation or an exit that was recorded may stop counting."
+  claim match (old self).vessel(id) {
+    _ if note.is_blank() => fails :no_note
+    none => fails :unknown_vessel
+    some(was) => if rules.strike_refusal(was.history, position) is some(reason) {
+      fails reason
+    } else {
+      succeeds
+    }
+  }
+
+  claim if fails { identical(self, old self) }
+  claim if succeeds {
+    @last_event(id) is some(event)
+      and event is :struck(strike)
+      and strike.position == position
+      and strike.note == note
+      and @adds_record(old self, id, at, event)
+  }
+
+  // Only the batch whose entry or exit is struck changes.
+  claim if succeeds {
+    (old self).vessel(id)?.history.get(position) is some(record) and every batch: BatchId {
+      @batch(batch) == match (old self).batch(batch) {
+        none => none
+        some(was) if rules.entered_batch(record) == batch => Batch { ..was, is_struck: true }
+        some(was) if record.event == :exited(batch) => Batch { ..was, exited_at: none }
+        some(was) => was
+      }
+    }
+  }
 
   if note.is_blank() { fail :no_note }
   if not @vessels.has(id) { fail :unknown_vessel }
 
-  match @vessels.at(id).strike(position, at, note) {
+  spec before = @vessels.at(id)
+  struck = @vessels.at(id).strike(position, at, note)
+  prove agrees_with_batch(old @batches, @stays, before.history[position], false)
+  match struck {
     :entered(batch) | :deviated(Report { batch, .. }) => @batches.at(batch).is_struck = true
     :exited(batch) => @batches.at(batch).exited_at = none
     :cleaned(_) | :reuse_allowed(_) | :struck(_) => {}
+  }
+
+  prove every other, record in before.history {
+    agrees_with_batch(@batches, @stays, record, other == position or before.is_struck(other))
+  } by {
+    prove agrees_with_batch(old @batches, @stays, record, before.is_struck(other))
   }
 }
 
@@ -331,11 +422,20 @@ pub fn Ledger.batches_of(self, id: VesselId) -> [BatchId] { @stays.members_of(id
 // Lists the batches that entered a vessel without a yes, oldest first. It fails for an unknown
 // vessel, since an empty list would say that there's no batch to hold.
 pub fn Ledger.deviations_of(self, id: VesselId) -> [Deviation] fails Refusal {
+  claim match @vessel(id) {
+    none => fails :unknown_vessel
+    some(asked) => succeeds
+      and result == asked.deviations
+      and rules.lists_deviations(asked.holds, standing(asked), result)
+  }
+
   found = @vessels.get(id) else fail :unknown_vessel
   found.deviations
 }
 
 // The claims above are written in terms of these.
+
+spec fn standing(of: Vessel) -> [Record] { rules.standing(of.history) }
 
 // One vessel's history has gained one record, and the other vessels are as they were.
 spec fn Ledger.adds_record(self, before: Ledger, id: VesselId, at: Moment, event: Event) -> Bool {
@@ -348,6 +448,27 @@ spec fn Ledger.adds_record(self, before: Ledger, id: VesselId, at: Moment, event
     and @matches_apart_from(before, id)
 }
 
+spec fn Ledger.last_event(self, id: VesselId) -> Event? { @vessel(id)?.history.last()?.event }
+
+// One vessel has gained a new batch, which is last in its list.
+spec fn Ledger.adds_batch(
+  self,
+  before: Ledger,
+  id: VesselId,
+  batch: BatchId,
+  product: Str,
+  at: Moment,
+) -> Bool {
+  before.batch(batch) is none
+    and @vessel_of(batch) == id
+    and @batch(batch) == Batch { product, entered_at: at }
+    and @vessel(id)?.last_product == product
+    and @batches_of(id) == before.batches_of(id) + [batch]
+    and every other: VesselId {
+      other == id or @batches_of(other) == before.batches_of(other)
+    }
+}
+
 spec fn Ledger.matches_apart_from(self, before: Ledger, id: VesselId) -> Bool {
   every other: VesselId {
     other == id or identical(@vessel(other), before.vessel(other))
@@ -356,16 +477,23 @@ spec fn Ledger.matches_apart_from(self, before: Ledger, id: VesselId) -> Bool {
 
 spec fn Ledger.allowed_limit(self, id: VesselId, product: Str, at: Moment) -> BatchLimit? {
   found = try @vessel(id)
-  rules.allowed_limit(found.history, product, at)
+  rules.allowed_limit(standing(found), product, at)
 }
 
-spec fn Ledger.agrees_with_batch(self, record: Record) -> Bool {
+spec fn agrees_with_batch(
+  batches: IdMap<Batch>,
+  stays: Groups<Vessel, Batch>,
+  record: Record,
+  is_struck: Bool,
+) -> Bool {
   match record.event {
-    :entered(id) | :deviated(Report { batch: id, .. }) => @vessel_of(id) == record.vessel
-      and @batch(id) is some(batch)
+    :entered(id) | :deviated(Report { batch: id, .. }) => stays.owner_of(id) == record.vessel
+      and batches.get(id) is some(batch)
       and batch.product == record.product
       and batch.entered_at == record.at
-    :exited(id) => @vessel_of(id) == record.vessel and @batch(id)?.exited_at == record.at
+      and batch.is_struck == is_struck
+    :exited(id) =>
+      stays.owner_of(id) == record.vessel and (is_struck or batches.get(id)?.exited_at == record.at)
     :cleaned(_) | :reuse_allowed(_) | :struck(_) => true
   }
 }
@@ -382,7 +510,7 @@ spec fn Ledger.keeps_histories_of(self, before: Ledger) -> Bool {
   }
 }
 
-// A batch's record can gain its exit time, and nothing else about it can change.
+// Nothing about a batch can change but its exit time, and that it's struck, which is for good.
 spec fn Ledger.keeps_batches_of(self, before: Ledger) -> Bool {
   every id: BatchId {
     if before.batch(id) is some(was) {
@@ -390,7 +518,23 @@ spec fn Ledger.keeps_batches_of(self, before: Ledger) -> Bool {
         and @vessel_of(id) == before.vessel_of(id)
         and now.product == was.product
         and now.entered_at == was.entered_at
-        and (was.exited_at is none or now.exited_at == was.exited_at)
+        and (now.is_struck or not was.is_struck)
     }
   }
+}
+
+spec fn Ledger.strikes_nothing_of(self, before: Ledger) -> Bool {
+  every id: VesselId {
+    if before.vessel(id) is some(was) {
+      @vessel(id) is some(now)
+        and every position: Int { now.is_struck(position) == was.is_struck(position) }
+    }
+  }
+    and every id: BatchId {
+      if before.batch(id) is some(was) {
+        @batch(id) is some(now)
+          and now.is_struck == was.is_struck
+          and (was.exited_at is none or now.exited_at == was.exited_at)
+      }
+    }
 }

@@ -1,311 +1,492 @@
 // The harms that a plant can't afford, and proofs that no vessel's history shows one. They're
 // worded from the records as an auditor reads them, and not from the rules, so they'd expose a bad
-// rule.
+// rule. `records` are a vessel's standing records.
 
-import ./cleanhold { BatchId, Cleaning, HoldTimes, Record, Vessel }
-import ./rules { allowed_limit, entries_since_cleaning, follows_rules, last_contents, last_work }
+import ./cleanhold { BatchId, Cleaning, Deviation, HoldTimes, Record, Vessel }
+import ./lemmas
+import ./rules {
+  allowed_limit, dirty_since, entries_since_cleaning, is_possible, is_tainted, last_contents,
+  last_work, occupant, standing,
+}
 
-spec fn is_entry(record: Record) -> Bool { record.event is :entered(_) }
+spec fn is_entry(record: Record) -> Bool { record.event is :entered(_) | :deviated(_) }
 spec fn is_cleaning(record: Record) -> Bool { record.event is :cleaned(_) }
 
 spec fn is_opt_in(record: Record) -> Bool { record.event is :reuse_allowed(_) }
+
+spec fn is_listed(list: [Deviation], record: Record) -> Bool {
+  any deviation in list { rules.entered_batch(record) == deviation.batch }
+}
+
+// Whether this is an entry whose batch the plant hasn't been told to hold.
+spec fn is_cleared(vessel: Vessel, record: Record) -> Bool {
+  is_entry(record) and not is_listed(vessel.deviations, record)
+}
 
 // Whether this is an opt-in for the product, and its date has come.
 spec fn is_due(record: Record, product: Text?, at: Moment) -> Bool {
   is_opt_in(record) and record.product == product and record.at <= at
 }
 
-spec fn without(history: [Record], position: Int) -> [Record] {
-  require 0 <= position < history.size
-
-  history[..position] + history[position + 1..]
+spec fn names(record: Record, position: Int) -> Bool {
+  record.event is :struck(strike) and strike.position == position
 }
 
-// No batch picks up another product's residue.
+spec fn without(records: [Record], position: Int) -> [Record] {
+  require 0 <= position < records.size
+
+  records[..position] + records[position + 1..]
+}
+
+// No batch picks up another product's residue. Here and below, that leaves out the batches that are
+// listed as deviations.
 pub proof fn products_never_mix(vessel: Vessel, first: Int, second: Int) {
-  spec history = vessel.history
+  spec records = standing(vessel.history)
 
-  require 0 <= first < second < history.size
-  require is_entry(history[first]), is_entry(history[second])
-  require every i in first..second { not is_cleaning(history[i]) }
+  require 0 <= first < second < records.size
+  require is_entry(records[first]), is_cleared(vessel, records[second])
+  require every i in first..second { not is_cleaning(records[i]) }
 
-  claim history[first].product == history[second].product
+  claim records[first].product == records[second].product
 
-  residue_stays(vessel.holds, history[..second + 1], first)
+  had_a_yes(vessel, second)
+  residue_stays(vessel.holds, records[..second], first)
 }
 
 // No batch enters a vessel that was never cleaned.
 pub proof fn first_batch_follows_a_cleaning(vessel: Vessel, entry: Int) {
-  spec history = vessel.history
+  spec records = standing(vessel.history)
 
-  require 0 <= entry < history.size, is_entry(history[entry])
+  require 0 <= entry < records.size, is_cleared(vessel, records[entry])
 
-  claim any i in 0..entry { is_cleaning(history[i]) }
+  claim any i in 0..entry { is_cleaning(records[i]) }
 
-  prefix_follows_rules(vessel.holds, history, entry + 1)
-  if every i in 0..entry { not is_cleaning(history[i]) } {
-    nothing_starts(vessel.holds, history[..entry])
+  had_a_yes(vessel, entry)
+  if every i in 0..entry { not is_cleaning(records[i]) } {
+    nothing_starts(vessel.holds, records[..entry])
   }
 }
 
 // The first batch after a cleaning never finds that the vessel has stood too long. No opt-in
 // changes that.
 pub proof fn cleaning_is_fresh(vessel: Vessel, cleaning: Int, entry: Int) {
-  spec history = vessel.history
+  spec records = standing(vessel.history)
 
-  require 0 <= cleaning < entry < history.size
-  require is_cleaning(history[cleaning]), is_entry(history[entry])
+  require 0 <= cleaning < entry < records.size
+  require is_cleaning(records[cleaning]), is_cleared(vessel, records[entry])
   require every i in cleaning + 1..entry {
-    not is_cleaning(history[i]) and not is_entry(history[i])
+    not is_cleaning(records[i]) and not is_entry(records[i])
   }
 
-  claim history[entry].at - history[cleaning].at <= vessel.holds.clean
+  claim records[entry].at - records[cleaning].at <= vessel.holds.clean
 
-  prefix_follows_rules(vessel.holds, history, entry + 1)
-  stays_clean(vessel.holds, history[..entry], cleaning)
+  had_a_yes(vessel, entry)
+  stays_clean(vessel.holds, records[..entry], cleaning)
 }
 
 // Until a batch has left, no other joins it, and no cleaning is credited to its vessel.
 pub proof fn batch_has_the_vessel_to_itself(vessel: Vessel, entry: Int, next: Int, batch: BatchId) {
-  spec history = vessel.history
+  spec records = standing(vessel.history)
 
-  require 0 <= entry < next < history.size, history[entry].event == :entered(batch)
-  require every i in entry..next { history[i].event != :exited(batch) }
+  require 0 <= entry < next < records.size, rules.entered_batch(records[entry]) == batch
+  require every i in entry..next { records[i].event != :exited(batch) }
 
-  claim not is_entry(history[next]) and not is_cleaning(history[next])
+  claim not is_entry(records[next]) and not is_cleaning(records[next])
 
-  prefix_follows_rules(vessel.holds, history, next + 1)
-  stays_occupied(vessel.holds, history[..next], entry, batch)
+  prefix_is_possible(records, next + 1)
+  stays_occupied(records[..next], entry, batch)
 }
 
 // However the opt-ins and batches are interleaved, a stretch with no cleaning has no more batches
 // than the highest limit that was ever allowed. With no opt-in, it has at most one.
-pub proof fn campaigns_are_capped(vessel: Vessel, start: Int, end: Int, cap: Int) {
-  spec history = vessel.history
+pub proof fn campaigns_are_capped(vessel: Vessel, start: Int, entry: Int, cap: Int) {
+  spec records = standing(vessel.history)
 
-  require 0 <= start <= end <= history.size, cap >= 1
-  require every i in start..end { not is_cleaning(history[i]) }
-  require every record in history {
+  require 0 <= start <= entry < records.size, is_cleared(vessel, records[entry]), cap >= 1
+  require every i in start..entry { not is_cleaning(records[i]) }
+  require every record in records {
     if record.event is :reuse_allowed(limit) { limit <= cap }
   }
 
-  claim history[start..end].count(record => is_entry(record)) <= cap
+  claim records[start..=entry].count(record => is_entry(record)) <= cap
 
-  count_is_capped(vessel.holds, history[..end], cap)
-  count_covers(history[..end], start)
+  had_a_yes(vessel, entry)
+  count_is_capped(vessel.holds, records[..entry], cap)
+  count_covers(vessel.holds, records[..entry + 1], start)
 }
 
 // A batch that follows another with no cleaning was covered by an opt-in when it entered. One for
 // another product, one that's dated or made after the entry, or one that had been replaced won't
 // do.
 pub proof fn reuse_was_allowed(vessel: Vessel, first: Int, entry: Int) {
-  spec history = vessel.history
+  spec records = standing(vessel.history)
 
-  require 0 <= first < entry < history.size, is_entry(history[first]), is_entry(history[entry])
-  require every i in first..entry { not is_cleaning(history[i]) }
+  require 0 <= first < entry < records.size,
+    is_entry(records[first]),
+    is_cleared(vessel, records[entry])
+  require every i in first..entry { not is_cleaning(records[i]) }
 
   claim any i in 0..entry {
-    history[i].event is :reuse_allowed(limit)
-      and is_due(history[i], history[entry].product, history[entry].at)
-      and history[first..=entry].count(record => is_entry(record)) <= limit
+    records[i].event is :reuse_allowed(limit)
+      and is_due(records[i], records[entry].product, records[entry].at)
+      and records[first..=entry].count(record => is_entry(record)) <= limit
       and every later in i + 1..entry {
-        not is_due(history[later], history[entry].product, history[entry].at)
+        not is_due(records[later], records[entry].product, records[entry].at)
       }
   }
 
-  prefix_follows_rules(vessel.holds, history, entry + 1)
-  residue_stays(vessel.holds, history[..entry], first)
-  count_covers(history[..entry + 1], first)
-  if history[entry].product is some(product) {
-    limit_has_a_record(history[..entry], product, history[entry].at)
+  had_a_yes(vessel, entry)
+  residue_stays(vessel.holds, records[..entry], first)
+  count_covers(vessel.holds, records[..entry + 1], first)
+  if records[entry].product is some(product) {
+    limit_has_a_record(records[..entry], product, records[entry].at)
   }
 }
 
 // An opt-in never gets a cleaning or an exit refused, nor an entry of another product, however long
 // ago it was made. The ledger accepts just the calls that these three rules allow, and each rule
-// would say the same if the opt-in were struck from the history.
+// would say the same if the opt-in were left out of the records.
 pub proof fn opt_in_holds_nothing_back(vessel: Vessel, opt_in: Int, at: Moment) {
-  spec history = vessel.history
+  spec records = standing(vessel.history)
 
-  require 0 <= opt_in < history.size, is_opt_in(history[opt_in])
+  require 0 <= opt_in < records.size, is_opt_in(records[opt_in])
 
   claim every kind: Cleaning {
-    rules.may_clean(vessel.holds, history, kind, at)
-      == rules.may_clean(vessel.holds, without(history, opt_in), kind, at)
+    rules.may_clean(vessel.holds, records, kind, at)
+      == rules.may_clean(vessel.holds, without(records, opt_in), kind, at)
   }
 
   claim every batch: BatchId {
-    rules.may_exit(history, batch, at) == rules.may_exit(without(history, opt_in), batch, at)
+    rules.may_exit(records, batch, at) == rules.may_exit(without(records, opt_in), batch, at)
   }
 
   claim every product: Text {
-    if history[opt_in].product != product {
-      rules.may_enter(vessel.holds, history, product, at)
-        == rules.may_enter(vessel.holds, without(history, opt_in), product, at)
+    if records[opt_in].product != product {
+      rules.may_enter(vessel.holds, records, product, at)
+        == rules.may_enter(vessel.holds, without(records, opt_in), product, at)
     }
   }
 
-  opt_in_leaves_the_rest(history, opt_in, at)
+  opt_in_leaves_the_rest(vessel.holds, records, opt_in)
 }
 
 // No record is dated before a cleaning, entry or exit that the vessel already had. So neither a
 // late record nor a late opt-in can slip in before a batch that has been judged.
 pub proof fn nothing_is_backdated(vessel: Vessel, work: Int, later: Int) {
-  spec history = vessel.history
+  spec records = standing(vessel.history)
 
-  require 0 <= work < later < history.size, not is_opt_in(history[work])
+  require 0 <= work < later < records.size, not is_opt_in(records[work])
 
-  claim history[work].at <= history[later].at
+  claim records[work].at <= records[later].at
 
-  prefix_follows_rules(vessel.holds, history, later + 1)
-  time_moves_on(vessel.holds, history[..later], work)
+  prefix_is_possible(records, later + 1)
+  time_moves_on(records[..later], work)
 }
 
 // If nobody cleaned or refilled a vessel within the dirty-hold time of an exit, no later batch
 // entered without an extended cleaning in between.
 pub proof fn dried_residue_is_removed(vessel: Vessel, exit: Int, entry: Int) {
-  spec history = vessel.history
+  spec records = standing(vessel.history)
 
-  require 0 <= exit < entry < history.size
-  require history[exit].event is :exited(_), is_entry(history[entry])
+  require 0 <= exit < entry < records.size
+  require records[exit].event is :exited(_), is_cleared(vessel, records[entry])
   require every i in exit + 1..entry + 1 {
-    if is_cleaning(history[i]) or is_entry(history[i]) {
-      history[i].at - history[exit].at > vessel.holds.dirty
+    if is_cleaning(records[i]) or is_entry(records[i]) {
+      records[i].at - records[exit].at > vessel.holds.dirty
     }
   }
 
-  claim any i in exit + 1..entry { history[i].event == :cleaned(:extended) }
+  claim any i in exit + 1..entry { records[i].event == :cleaned(:extended) }
 
-  prefix_follows_rules(vessel.holds, history, entry + 1)
-  if every i in exit + 1..entry { history[i].event != :cleaned(:extended) } {
-    stays_overdue(vessel.holds, history[..entry], exit)
+  had_a_yes(vessel, entry)
+  if every i in exit + 1..entry { records[i].event != :cleaned(:extended) } {
+    stays_overdue(vessel.holds, records[..entry], exit)
   }
+}
+
+// The list has each batch that was recorded as a deviation, or that the rules would refuse given
+// the standing records before it. It sends the plant to hold no other batch.
+pub proof fn deviations_are_listed(vessel: Vessel, entry: Int) {
+  spec records = standing(vessel.history)
+
+  require 0 <= entry < records.size
+
+  claim is_listed(vessel.deviations, records[entry])
+    == rules.is_deviation(vessel.holds, records[..entry], records[entry])
+  claim every deviation in vessel.deviations { not rules.is_new(records, deviation.batch) }
+
+  listed_are_recorded(vessel.holds, records, vessel.deviations)
+  listed_exactly(vessel.holds, records, vessel.deviations, entry)
+}
+
+// After a deviation, no batch gets a yes until a cleaning, whatever the opt-ins. If the vessel was
+// overdue when the deviation entered, that has to be an extended cleaning.
+pub proof fn deviation_is_cleaned_away(vessel: Vessel, deviation: Int, entry: Int) {
+  spec records = standing(vessel.history)
+
+  require 0 <= deviation < entry < records.size
+  require is_listed(vessel.deviations, records[deviation]), is_cleared(vessel, records[entry])
+
+  claim any i in deviation + 1..entry { is_cleaning(records[i]) }
+  claim if rules.is_overdue(vessel.holds, records[..deviation], records[deviation].at) {
+    any i in deviation + 1..entry { records[i].event == :cleaned(:extended) }
+  }
+
+  had_a_yes(vessel, entry)
+  deviations_are_listed(vessel, deviation)
+  taint_stays(vessel.holds, records[..entry], deviation)
+  expiry_stays(vessel.holds, records[..entry], deviation)
+}
+
+// A record is struck exactly if a strike names it, and then it could say anything at all, and the
+// standing records would be the same. Those alone decide every answer, so it never counts toward a
+// yes.
+pub proof fn struck_record_counts_for_nothing(vessel: Vessel, position: Int, other: Record) {
+  spec history = vessel.history
+
+  require 0 <= position < history.size, rules.is_work(history[position]), rules.is_work(other)
+
+  claim vessel.is_struck(position) == any record in history { names(record, position) }
+  claim if vessel.is_struck(position) {
+    standing(history.with_item_at(position, other)) == standing(history)
+  }
+
+  strike_has_a_record(history, position)
+  swap_is_ignored(history, rules.struck_positions(history), position, other)
+}
+
+// Every other record stands, apart from the strikes themselves.
+pub proof fn unstruck_record_stands(vessel: Vessel, position: Int) {
+  spec history = vessel.history
+
+  require 0 <= position < history.size
+  require not vessel.is_struck(position), history[position].event is not :struck(_)
+
+  claim standing(history).has(history[position])
+
+  lemmas.what_is_left(history, rules.struck_positions(history))
 }
 
 // The rest are the inductions that those need.
 
-proof fn prefix_follows_rules(holds: HoldTimes, history: [Record], size: Int) {
-  require follows_rules(holds, history), 0 <= size <= history.size
-  claim follows_rules(holds, history[..size])
+proof fn had_a_yes(vessel: Vessel, entry: Int) {
+  spec records = standing(vessel.history)
 
-  if size < history.size {
-    prefix_follows_rules(holds, history[..history.size - 1], size)
+  require 0 <= entry < records.size, is_cleared(vessel, records[entry])
+
+  claim is_possible(records[..entry])
+  claim records[entry].product is some(product)
+    and rules.may_enter(vessel.holds, records[..entry], product, records[entry].at)
+
+  prefix_is_possible(records, entry + 1)
+  listed_exactly(vessel.holds, records, vessel.deviations, entry)
+}
+
+proof fn listed_exactly(holds: HoldTimes, records: [Record], list: [Deviation], entry: Int) {
+  spec earlier = records[..records.size - 1]
+  spec last = records[records.size - 1]
+
+  require 0 <= entry < records.size
+  require is_possible(records), rules.lists_deviations(holds, records, list)
+
+  claim is_listed(list, records[entry])
+    == rules.is_deviation(holds, records[..entry], records[entry])
+
+  rest = if rules.is_deviation(holds, earlier, last) { list[..list.size - 1] } else { list }
+  listed_are_recorded(holds, earlier, rest)
+  if entry < records.size - 1 { listed_exactly(holds, earlier, rest, entry) }
+}
+
+proof fn listed_are_recorded(holds: HoldTimes, records: [Record], list: [Deviation]) {
+  require rules.lists_deviations(holds, records, list)
+  claim every deviation in list { not rules.is_new(records, deviation.batch) }
+
+  if records.last() is some(last) {
+    earlier = records[..records.size - 1]
+    rest = if rules.is_deviation(holds, earlier, last) { list[..list.size - 1] } else { list }
+    listed_are_recorded(holds, earlier, rest)
   }
 }
 
-proof fn residue_stays(holds: HoldTimes, history: [Record], entry: Int) {
-  require follows_rules(holds, history), 0 <= entry < history.size, is_entry(history[entry])
-  require every i in entry..history.size { not is_cleaning(history[i]) }
-  claim last_contents(history) == history[entry].product
-  claim last_work(history) is some(last) and not is_cleaning(last)
+proof fn prefix_is_possible(records: [Record], size: Int) {
+  require is_possible(records), 0 <= size <= records.size
+  claim is_possible(records[..size])
 
-  if entry < history.size - 1 { residue_stays(holds, history[..history.size - 1], entry) }
+  if size < records.size { prefix_is_possible(records[..records.size - 1], size) }
 }
 
-proof fn nothing_starts(holds: HoldTimes, history: [Record]) {
-  require follows_rules(holds, history), every record in history { not is_cleaning(record) }
-  claim last_work(history) is none
+proof fn residue_stays(holds: HoldTimes, records: [Record], entry: Int) {
+  require is_possible(records), 0 <= entry < records.size, is_entry(records[entry])
+  require every i in entry..records.size { not is_cleaning(records[i]) }
+  claim last_contents(records) == records[entry].product or is_tainted(holds, records)
+  claim occupant(records) is not none or dirty_since(holds, records) is not none
 
-  if history.size > 0 { nothing_starts(holds, history[..history.size - 1]) }
+  if entry < records.size - 1 { residue_stays(holds, records[..records.size - 1], entry) }
 }
 
-proof fn stays_clean(holds: HoldTimes, history: [Record], cleaning: Int) {
-  require follows_rules(holds, history),
-    0 <= cleaning < history.size,
-    is_cleaning(history[cleaning])
-  require every i in cleaning + 1..history.size {
-    not is_cleaning(history[i]) and not is_entry(history[i])
+proof fn nothing_starts(holds: HoldTimes, records: [Record]) {
+  require is_possible(records), every record in records { not is_cleaning(record) }
+  claim last_work(records) is none or is_tainted(holds, records)
+
+  if records.size > 0 { nothing_starts(holds, records[..records.size - 1]) }
+}
+
+proof fn stays_clean(holds: HoldTimes, records: [Record], cleaning: Int) {
+  require is_possible(records), 0 <= cleaning < records.size, is_cleaning(records[cleaning])
+  require every i in cleaning + 1..records.size {
+    not is_cleaning(records[i]) and not is_entry(records[i])
   }
 
-  claim last_work(history) == history[cleaning]
+  claim last_work(records) == records[cleaning]
+  claim dirty_since(holds, records) is none
+    or rules.is_overdue(holds, records, records[cleaning].at)
 
-  if cleaning < history.size - 1 { stays_clean(holds, history[..history.size - 1], cleaning) }
+  if cleaning < records.size - 1 { stays_clean(holds, records[..records.size - 1], cleaning) }
 }
 
-proof fn stays_occupied(holds: HoldTimes, history: [Record], entry: Int, batch: BatchId) {
-  require follows_rules(holds, history), 0 <= entry < history.size
-  require history[entry].event == :entered(batch)
-  require every i in entry..history.size { history[i].event != :exited(batch) }
-  claim last_work(history) == history[entry]
+proof fn stays_occupied(records: [Record], entry: Int, batch: BatchId) {
+  require is_possible(records), 0 <= entry < records.size
+  require rules.entered_batch(records[entry]) == batch
+  require every i in entry..records.size { records[i].event != :exited(batch) }
+  claim last_work(records) == records[entry]
 
-  if entry < history.size - 1 {
-    stays_occupied(holds, history[..history.size - 1], entry, batch)
-  }
+  if entry < records.size - 1 { stays_occupied(records[..records.size - 1], entry, batch) }
 }
 
-proof fn count_is_capped(holds: HoldTimes, history: [Record], cap: Int) {
-  require follows_rules(holds, history), cap >= 1
-  require every record in history {
+proof fn count_is_capped(holds: HoldTimes, records: [Record], cap: Int) {
+  require every record in records {
     if record.event is :reuse_allowed(limit) { limit <= cap }
   }
 
-  claim entries_since_cleaning(history) <= cap
-  claim if last_work(history) is some(last) and is_cleaning(last) {
-    entries_since_cleaning(history) == 0
+  claim if occupant(records) is none and dirty_since(holds, records) is none {
+    entries_since_cleaning(holds, records) == 0
   }
 
   claim every product: Text {
     every at: Moment {
-      if allowed_limit(history, product, at) is some(limit) { limit <= cap }
+      if allowed_limit(records, product, at) is some(limit) { limit <= cap }
     }
   }
 
-  if history.size > 0 { count_is_capped(holds, history[..history.size - 1], cap) }
+  if records.size > 0 { count_is_capped(holds, records[..records.size - 1], cap) }
 }
 
-proof fn limit_has_a_record(history: [Record], product: Str, at: Moment) {
-  claim if allowed_limit(history, product, at) is some(limit) {
-    any i in 0..history.size {
-      history[i].event == :reuse_allowed(limit)
-        and is_due(history[i], product, at)
-        and every later in i + 1..history.size { not is_due(history[later], product, at) }
+proof fn limit_has_a_record(records: [Record], product: Str, at: Moment) {
+  claim if allowed_limit(records, product, at) is some(limit) {
+    any i in 0..records.size {
+      records[i].event == :reuse_allowed(limit)
+        and is_due(records[i], product, at)
+        and every later in i + 1..records.size { not is_due(records[later], product, at) }
     }
   }
 
-  if history.size > 0 { limit_has_a_record(history[..history.size - 1], product, at) }
+  if records.size > 0 { limit_has_a_record(records[..records.size - 1], product, at) }
 }
 
-proof fn opt_in_leaves_the_rest(history: [Record], opt_in: Int, at: Moment) {
-  require 0 <= opt_in < history.size, is_opt_in(history[opt_in])
-  claim last_work(history) == last_work(without(history, opt_in))
-  claim last_contents(history) == last_contents(without(history, opt_in))
-  claim entries_since_cleaning(history) == entries_since_cleaning(without(history, opt_in))
+proof fn opt_in_leaves_the_rest(holds: HoldTimes, records: [Record], opt_in: Int) {
+  spec rest = without(records, opt_in)
+
+  require 0 <= opt_in < records.size, is_opt_in(records[opt_in])
+
+  claim last_work(records) == last_work(rest)
+  claim last_contents(records) == last_contents(rest)
+  claim dirty_since(holds, records) == dirty_since(holds, rest)
+  claim entries_since_cleaning(holds, records) == entries_since_cleaning(holds, rest)
   claim every product: Text {
-    if history[opt_in].product != product {
-      allowed_limit(history, product, at) == allowed_limit(without(history, opt_in), product, at)
+    every at: Moment {
+      if records[opt_in].product != product {
+        allowed_limit(records, product, at) == allowed_limit(rest, product, at)
+      }
     }
   }
 
-  if opt_in < history.size - 1 {
-    opt_in_leaves_the_rest(history[..history.size - 1], opt_in, at)
+  claim if last_contents(records) is some(product) and records[opt_in].product != product {
+    is_tainted(holds, records) == is_tainted(holds, rest)
+  }
+
+  if opt_in < records.size - 1 {
+    opt_in_leaves_the_rest(holds, records[..records.size - 1], opt_in)
   }
 }
 
-proof fn time_moves_on(holds: HoldTimes, history: [Record], work: Int) {
-  require follows_rules(holds, history), 0 <= work < history.size, not is_opt_in(history[work])
-  claim last_work(history) is some(last) and history[work].at <= last.at
+proof fn time_moves_on(records: [Record], work: Int) {
+  require is_possible(records), 0 <= work < records.size, not is_opt_in(records[work])
+  claim last_work(records) is some(last) and records[work].at <= last.at
 
-  if work < history.size - 1 { time_moves_on(holds, history[..history.size - 1], work) }
+  if work < records.size - 1 { time_moves_on(records[..records.size - 1], work) }
 }
 
-proof fn count_covers(history: [Record], start: Int) {
-  require 0 <= start <= history.size
-  require every i in start..history.size { not is_cleaning(history[i]) }
-  claim history[start..].count(record => is_entry(record)) <= entries_since_cleaning(history)
+proof fn count_covers(holds: HoldTimes, records: [Record], start: Int) {
+  require 0 <= start <= records.size
+  require every i in start..records.size { not is_cleaning(records[i]) }
+  claim records[start..].count(record => is_entry(record)) <= entries_since_cleaning(holds, records)
 
-  if start < history.size { count_covers(history[..history.size - 1], start) }
+  if start < records.size { count_covers(holds, records[..records.size - 1], start) }
 }
 
-proof fn stays_overdue(holds: HoldTimes, history: [Record], exit: Int) {
-  require follows_rules(holds, history), 0 <= exit < history.size, history[exit].event is :exited(_)
-  require every i in exit + 1..history.size {
-    history[i].event != :cleaned(:extended)
-      and if is_cleaning(history[i]) or is_entry(history[i]) {
-        history[i].at - history[exit].at > holds.dirty
+proof fn stays_overdue(holds: HoldTimes, records: [Record], exit: Int) {
+  require is_possible(records), 0 <= exit < records.size, records[exit].event is :exited(_)
+  require every i in exit + 1..records.size {
+    records[i].event != :cleaned(:extended)
+      and if is_cleaning(records[i]) or is_entry(records[i]) {
+        records[i].at - records[exit].at > holds.dirty
       }
   }
 
-  claim last_work(history) == history[exit]
+  claim dirty_since(holds, records) is some(since) and since <= records[exit].at
 
-  if exit < history.size - 1 { stays_overdue(holds, history[..history.size - 1], exit) }
+  if exit < records.size - 1 {
+    stays_overdue(holds, records[..records.size - 1], exit)
+  } else {
+    hold_has_started(holds, records)
+  }
+}
+
+proof fn hold_has_started(holds: HoldTimes, records: [Record]) {
+  require is_possible(records)
+  claim if dirty_since(holds, records) is some(since) {
+    last_work(records) is some(last) and since <= last.at
+  }
+
+  if records.size > 0 { hold_has_started(holds, records[..records.size - 1]) }
+}
+
+proof fn taint_stays(holds: HoldTimes, records: [Record], deviation: Int) {
+  require 0 <= deviation < records.size
+  require rules.is_deviation(holds, records[..deviation], records[deviation])
+  claim is_tainted(holds, records)
+    or any i in deviation + 1..records.size { is_cleaning(records[i]) }
+
+  if deviation < records.size - 1 { taint_stays(holds, records[..records.size - 1], deviation) }
+}
+
+proof fn expiry_stays(holds: HoldTimes, records: [Record], entry: Int) {
+  require is_possible(records), 0 <= entry < records.size, is_entry(records[entry])
+  claim if rules.is_overdue(holds, records[..entry], records[entry].at) {
+    (last_work(records) is some(last) and rules.is_overdue(holds, records, last.at))
+      or any i in entry + 1..records.size { records[i].event == :cleaned(:extended) }
+  }
+
+  if entry < records.size - 1 { expiry_stays(holds, records[..records.size - 1], entry) }
+}
+
+proof fn strike_has_a_record(history: [Record], position: Int) {
+  claim rules.is_struck(history, position) == any record in history { names(record, position) }
+
+  if history.size > 0 { strike_has_a_record(history[..history.size - 1], position) }
+}
+
+proof fn swap_is_ignored(history: [Record], struck: [Int], position: Int, other: Record) {
+  spec swapped = history.with_item_at(position, other)
+
+  require 0 <= position < history.size, rules.is_work(history[position]), rules.is_work(other)
+
+  claim rules.struck_positions(swapped) == rules.struck_positions(history)
+  claim if struck.has(position) {
+    rules.leaving_out(swapped, struck) == rules.leaving_out(history, struck)
+  }
+
+  if position < history.size - 1 {
+    swap_is_ignored(history[..history.size - 1], struck, position, other)
+  }
 }

@@ -1,146 +1,326 @@
-// The rules in SPEC.md, stated over a vessel's history alone. Only claims use them. They share no
-// code with the decisions in vessel.stet, so that one slip can't change both.
+// The rules in SPEC.md and NOTES.md, stated over a vessel's records alone. Only claims use them.
+// They share no code with the decisions in vessel.stet, so that one slip can't change both.
+//
+// A `history` is all of a vessel's records, and `records` are just those that stand.
 
-import ./vessel { BatchId, BatchLimit, Cleaning, HoldTimes, Record, Refusal }
+import ./vessel {
+  BatchId, BatchLimit, Cleaning, Condition, Deviation, HoldTimes, Record, Refusal, Report,
+}
 
-internal spec fn may_enter(holds: HoldTimes, history: [Record], product: Str, at: Moment) -> Bool {
-  last = last_work(history) else return false
-  is_in_order(history, at) and match last.event {
-    :cleaned(_) => at - last.at <= holds.clean
-    :exited(_) => at - last.at <= holds.dirty and continues_campaign(history, product, at)
-    :entered(_) | :deviated(_) | :reuse_allowed(_) | :struck(_) => false
+internal spec fn may_enter(holds: HoldTimes, records: [Record], product: Str, at: Moment) -> Bool {
+  is_ready(holds, records, product, at) and not is_tainted(holds, records)
+}
+
+// Whether the vessel could take the batch, leaving deviations aside.
+internal spec fn is_ready(holds: HoldTimes, records: [Record], product: Str, at: Moment) -> Bool {
+  last = last_work(records) else return false
+  is_in_order(records, at) and occupant(records) is none and match dirty_since(holds, records) {
+    none => at - last.at <= holds.clean
+    some(since) => at - since <= holds.dirty and continues_campaign(holds, records, product, at)
   }
 }
 
-spec fn continues_campaign(history: [Record], product: Str, at: Moment) -> Bool {
-  last_contents(history) == product
-    and allowed_limit(history, product, at) is some(limit)
-    and entries_since_cleaning(history) + 1 <= limit
+spec fn continues_campaign(holds: HoldTimes, records: [Record], product: Str, at: Moment) -> Bool {
+  last_contents(records) == product
+    and allowed_limit(records, product, at) is some(limit)
+    and entries_since_cleaning(holds, records) + 1 <= limit
 }
 
 // Whether a reason for refusing an entry tells the operator the truth. In particular, it never asks
 // for a plain cleaning when only an extended one will do.
 internal spec fn explains_refusal(
   holds: HoldTimes,
-  history: [Record],
+  records: [Record],
   product: Str,
   at: Moment,
   reason: Refusal,
 ) -> Bool {
-  if not is_in_order(history, at) { return quotes_last_work(history, reason) }
+  if not is_in_order(records, at) { return quotes_last_work(records, reason) }
 
-  last = last_work(history) else return reason is :never_cleaned
-  is_freshly_dirty = last.event is :exited(_) and at - last.at <= holds.dirty
-  limit_in_force = if last_contents(history) == product {
-    allowed_limit(history, product, at)
+  last = last_work(records) else return reason is :never_cleaned
+  if occupant(records) is not none { return reason is :in_use }
+
+  is_dirty = dirty_since(holds, records) is not none
+  is_freshly_dirty = is_dirty and not is_overdue(holds, records, at)
+  limit_in_force = if last_contents(records) == product and not is_tainted(holds, records) {
+    allowed_limit(records, product, at)
   } else {
     none
   }
 
   match reason {
-    :in_use => last.event is :entered(_)
-    :clean_hold_expired(until) =>
-      last.event is :cleaned(_) and until - last.at == holds.clean and until < at
-    :needs_extended_cleaning(until) =>
-      last.event is :exited(_) and until - last.at == holds.dirty and until < at
+    :clean_hold_expired(until) => not is_dirty and until - last.at == holds.clean and until < at
+    :needs_extended_cleaning(until) => is_missed_expiry(holds, records, at, until)
     :needs_cleaning => is_freshly_dirty and limit_in_force is none
-    :campaign_limit_reached(limit) =>
-      is_freshly_dirty and limit_in_force == limit and entries_since_cleaning(history) >= limit
+    :campaign_limit_reached(limit) => is_freshly_dirty
+      and limit_in_force == limit
+      and entries_since_cleaning(holds, records) >= limit
     else => false
   }
 }
 
 internal spec fn may_clean(
   holds: HoldTimes,
-  history: [Record],
+  records: [Record],
   kind: Cleaning,
   at: Moment,
 ) -> Bool {
-  last = last_work(history) else return is_in_order(history, at)
-  is_in_order(history, at) and match last.event {
-    :entered(_) | :deviated(_) => false
-    :exited(_) => kind is :extended or at - last.at <= holds.dirty
-    :cleaned(_) | :reuse_allowed(_) | :struck(_) => true
-  }
+  is_in_order(records, at)
+    and occupant(records) is none
+    and (kind is :extended or not is_overdue(holds, records, at))
 }
 
 // Whether a reason for refusing a cleaning tells the operator the truth.
 internal spec fn explains_refused_cleaning(
   holds: HoldTimes,
-  history: [Record],
+  records: [Record],
   at: Moment,
   reason: Refusal,
 ) -> Bool {
-  if not is_in_order(history, at) { return quotes_last_work(history, reason) }
+  if not is_in_order(records, at) { return quotes_last_work(records, reason) }
+  if occupant(records) is not none { return reason is :in_use }
 
-  last = last_work(history) else return false
-  match reason {
-    :in_use => last.event is :entered(_)
-    :needs_extended_cleaning(until) =>
-      last.event is :exited(_) and until - last.at == holds.dirty and until < at
-    else => false
+  reason is :needs_extended_cleaning(until) and is_missed_expiry(holds, records, at, until)
+}
+
+spec fn is_missed_expiry(holds: HoldTimes, records: [Record], at: Moment, until: Moment) -> Bool {
+  dirty_since(holds, records) is some(since) and until - since == holds.dirty and until < at
+}
+
+internal spec fn may_exit(records: [Record], batch: BatchId, at: Moment) -> Bool {
+  is_in_order(records, at) and occupant(records) == batch
+}
+
+// Why the record at this position can't be struck, if it can't.
+internal spec fn strike_refusal(history: [Record], position: Int) -> Refusal? {
+  record = history.get(position) else return :unknown_record
+  if not is_work(record) { return :cannot_strike }
+  if is_struck(history, position) { return :already_struck }
+  if record.event is :cleaned(_) or is_latest(history, struck_positions(history), position) {
+    none
+  } else {
+    :not_latest
   }
 }
 
-internal spec fn may_exit(history: [Record], batch: BatchId, at: Moment) -> Bool {
-  is_in_order(history, at) and last_work(history) is some(last) and last.event == :entered(batch)
+internal spec fn is_latest(history: [Record], struck: [Int], position: Int) -> Bool {
+  every later in 0..history.size {
+    later <= position or not is_work(history[later]) or struck.has(later)
+  }
 }
 
 // Whether a reason says that a call is out of order, and gives the time that it comes before.
-internal spec fn quotes_last_work(history: [Record], reason: Refusal) -> Bool {
-  reason is :out_of_order(latest) and last_work(history)?.at == latest
+internal spec fn quotes_last_work(records: [Record], reason: Refusal) -> Bool {
+  reason is :out_of_order(latest) and last_work(records)?.at == latest
 }
 
-internal spec fn is_in_order(history: [Record], at: Moment) -> Bool {
-  last = last_work(history) else return true
+internal spec fn is_in_order(records: [Record], at: Moment) -> Bool {
+  last = last_work(records) else return true
   last.at <= at
 }
 
-// Whether the rules allowed each record, given those before it.
-internal spec fn follows_rules(holds: HoldTimes, history: [Record]) -> Bool {
-  last = history.last() else return true
-  earlier = history[..history.size - 1]
-  follows_rules(holds, earlier) and match last.event {
-    :cleaned(kind) =>
-      may_clean(holds, earlier, kind, last.at) and last.product == last_contents(earlier)
-    :entered(_) => last.product is some(product) and may_enter(holds, earlier, product, last.at)
-    :exited(batch) => may_exit(earlier, batch, last.at) and last.product == last_contents(earlier)
-    :deviated(_) | :reuse_allowed(_) | :struck(_) => is_in_order(earlier, last.at)
+// Whether each record could have happened after those before it. That holds of deviations too, and
+// no strike changes it.
+internal spec fn is_possible(records: [Record]) -> Bool {
+  last = records.last() else return true
+  earlier = records[..records.size - 1]
+  is_possible(earlier) and can_follow(earlier, last)
+}
+
+internal spec fn can_follow(earlier: [Record], record: Record) -> Bool {
+  is_in_order(earlier, record.at) and match record.event {
+    :cleaned(_) => occupant(earlier) is none and record.product == last_contents(earlier)
+    :entered(batch) | :deviated(Report { batch, .. }) =>
+      occupant(earlier) is none and record.product is not none and is_new(earlier, batch)
+    :exited(batch) => occupant(earlier) == batch and record.product == last_contents(earlier)
+    :reuse_allowed(_) => true
+    :struck(_) => false
   }
 }
 
-// The latest cleaning, entry or exit.
-internal spec fn last_work(history: [Record]) -> Record? {
-  last = try history.last()
-  if last.event is :reuse_allowed(_) { last_work(history[..history.size - 1]) } else { last }
+internal spec fn is_new(records: [Record], batch: BatchId) -> Bool {
+  every record in records {
+    entered_batch(record) != batch and record.event != :exited(batch)
+  }
 }
 
-internal spec fn last_contents(history: [Record]) -> Text? {
-  last = try history.last()
-  if last.event is :entered(_) { last.product } else { last_contents(history[..history.size - 1]) }
+// Whether the list has just the deviations among these records, in order, each with its refusal.
+internal spec fn lists_deviations(holds: HoldTimes, records: [Record], list: [Deviation]) -> Bool {
+  last = records.last() else return list.size == 0
+  earlier = records[..records.size - 1]
+  if not is_deviation(holds, earlier, last) { return lists_deviations(holds, earlier, list) }
+
+  listed = list.last() else return false
+  describes(holds, earlier, last, listed)
+    and lists_deviations(holds, earlier, list[..list.size - 1])
 }
 
-internal spec fn entries_since_cleaning(history: [Record]) -> Int {
-  claim 0 <= result <= history.size
+// Whether this was recorded as a deviation, or is an entry that the rules would refuse.
+internal spec fn is_deviation(holds: HoldTimes, earlier: [Record], record: Record) -> Bool {
+  record.event is :deviated(_)
+    or (record.event is :entered(_)
+      and record.product is some(product)
+      and not may_enter(holds, earlier, product, record.at))
+}
 
-  last = history.last() else return 0
-  if last.event is :cleaned(_) { return 0 }
-  entries_since_cleaning(history[..history.size - 1]) + Int(last.event is :entered(_))
+internal spec fn describes(
+  holds: HoldTimes,
+  earlier: [Record],
+  record: Record,
+  listed: Deviation,
+) -> Bool {
+  entered_batch(record) == listed.batch
+    and if record.event is :deviated(report) {
+      listed.refusal == report.refusal
+    } else {
+      record.product is some(product)
+        and explains_refusal(holds, earlier, product, record.at, listed.refusal)
+    }
+}
+
+// Whether a deviation has entered since the latest cleaning.
+internal spec fn is_tainted(holds: HoldTimes, records: [Record]) -> Bool {
+  claim if result {
+    occupant(records) is not none or dirty_since(holds, records) is not none
+  }
+
+  last = records.last() else return false
+  earlier = records[..records.size - 1]
+  match last.event {
+    :cleaned(_) => is_tainted(holds, earlier) and not cleans(holds, earlier, last)
+    :deviated(_) => true
+    :entered(_) => is_tainted(holds, earlier)
+      or (last.product is some(product) and not is_ready(holds, earlier, product, last.at))
+    :exited(_) | :reuse_allowed(_) | :struck(_) => is_tainted(holds, earlier)
+  }
+}
+
+// Whether this is a cleaning that counts as one, which a late full cleaning doesn't.
+internal spec fn cleans(holds: HoldTimes, earlier: [Record], record: Record) -> Bool {
+  record.event is :cleaned(kind)
+    and (kind is :extended or not is_overdue(holds, earlier, record.at))
+}
+
+internal spec fn is_overdue(holds: HoldTimes, records: [Record], at: Moment) -> Bool {
+  dirty_since(holds, records) is some(since) and at - since > holds.dirty
+}
+
+internal spec fn condition(holds: HoldTimes, records: [Record]) -> Condition {
+  last = last_work(records) else return :never_cleaned
+  if occupant(records) is some(batch) { return :in_use(batch) }
+  if dirty_until(holds, records) is some(until) {
+    :dirty(until)
+  } else {
+    :clean(last.at + holds.clean)
+  }
+}
+
+internal spec fn dirty_until(holds: HoldTimes, records: [Record]) -> Moment? {
+  since = try dirty_since(holds, records)
+  since + holds.dirty
+}
+
+// The time of the exit from which the dirty-hold time is running. Once that has run out, only an
+// extended cleaning stops it.
+internal spec fn dirty_since(holds: HoldTimes, records: [Record]) -> Moment? {
+  claim match last_work(records) {
+    none => result is none
+    some(last) => if last.event is :exited(_) { result is not none }
+  }
+
+  last = try records.last()
+  since = dirty_since(holds, records[..records.size - 1])
+  match last.event {
+    :exited(_) => since else last.at
+    :cleaned(:extended) => none
+    :cleaned(:full) | :entered(_) | :deviated(_) => if since is some(start)
+        and last.at - start > holds.dirty {
+      since
+    } else {
+      none
+    }
+    :reuse_allowed(_) | :struck(_) => since
+  }
+}
+
+// The batch that's in the vessel.
+internal spec fn occupant(records: [Record]) -> BatchId? { entered_batch(try last_work(records)) }
+
+// The batch of an entry or a deviation.
+internal spec fn entered_batch(record: Record) -> BatchId? {
+  match record.event {
+    :entered(batch) => batch
+    :deviated(report) => report.batch
+    :cleaned(_) | :exited(_) | :reuse_allowed(_) | :struck(_) => none
+  }
+}
+
+internal spec fn is_work(record: Record) -> Bool {
+  record.event is :cleaned(_) | :entered(_) | :deviated(_) | :exited(_)
+}
+
+// The latest cleaning, entry, deviation or exit.
+internal spec fn last_work(records: [Record]) -> Record? {
+  claim if result is some(found) { is_work(found) }
+
+  last = try records.last()
+  if is_work(last) { last } else { last_work(records[..records.size - 1]) }
+}
+
+internal spec fn last_contents(records: [Record]) -> Text? {
+  last = try records.last()
+  if entered_batch(last) is none {
+    last_contents(records[..records.size - 1])
+  } else {
+    last.product
+  }
+}
+
+internal spec fn entries_since_cleaning(holds: HoldTimes, records: [Record]) -> Int {
+  claim 0 <= result <= records.size
+
+  last = records.last() else return 0
+  earlier = records[..records.size - 1]
+  if cleans(holds, earlier, last) { return 0 }
+  entries_since_cleaning(holds, earlier) + Int(entered_batch(last) is not none)
 }
 
 // Of this product's opt-ins that are dated at or before this time, the limit of the one made last.
-internal spec fn allowed_limit(history: [Record], product: Str, at: Moment) -> BatchLimit? {
-  last = try history.last()
+internal spec fn allowed_limit(records: [Record], product: Str, at: Moment) -> BatchLimit? {
+  last = try records.last()
   if last.event is :reuse_allowed(limit) and last.product == product and last.at <= at {
     return limit
   }
 
-  allowed_limit(history[..history.size - 1], product, at)
+  allowed_limit(records[..records.size - 1], product, at)
 }
 
 // The limit of the opt-in for this product that was made last, whatever its date.
-internal spec fn newest_limit(history: [Record], product: Str) -> BatchLimit? {
-  last = try history.last()
+internal spec fn newest_limit(records: [Record], product: Str) -> BatchLimit? {
+  last = try records.last()
   if last.event is :reuse_allowed(limit) and last.product == product { return limit }
-  newest_limit(history[..history.size - 1], product)
+  newest_limit(records[..records.size - 1], product)
+}
+
+// The history without its strikes, and without the records that they name.
+internal spec fn standing(history: [Record]) -> [Record] {
+  leaving_out(history, struck_positions(history))
+}
+
+internal spec fn leaving_out(history: [Record], struck: [Int]) -> [Record] {
+  claim result.size <= history.size
+
+  last = history.last() else return []
+  earlier = leaving_out(history[..history.size - 1], struck)
+  if last.event is :struck(_) or struck.has(history.size - 1) { earlier } else { earlier + [last] }
+}
+
+internal spec fn is_struck(history: [Record], position: Int) -> Bool {
+  struck_positions(history).has(position)
+}
+
+internal spec fn struck_positions(history: [Record]) -> [Int] {
+  last = history.last() else return []
+  earlier = struck_positions(history[..history.size - 1])
+  if last.event is :struck(strike) { earlier + [Int(strike.position)] } else { earlier }
 }

@@ -1,6 +1,7 @@
 // One vessel, and the rules for what may happen to it next.
 
 import idmap { Id }
+import ./lemmas
 import ./rules
 import ./schedule { Schedule }
 
@@ -126,38 +127,38 @@ pub type Vessel {
   kept_expiry: Moment? = none,
   campaign_limits: Map<Text, Schedule> = Map(),
 }
-  claim rules.follows_rules(@holds, @history)
+  claim rules.is_possible(rules.standing(@history))
   claim every record in @history { record.vessel == @id }
+  claim every position: Int { @struck.has(position) == rules.is_struck(@history, position) }
+  claim every position in rules.struck_positions(@history) { 0 <= position < @history.size }
 
-  // The summary is never out of step with the history.
-  claim @last_product == rules.last_contents(@history)
-  claim @batch_count == rules.entries_since_cleaning(@history)
-  claim @last_work_at == rules.last_work(@history)?.at
+  // The summary is never out of step with the standing records.
+  claim @last_product == rules.last_contents(rules.standing(@history))
+  claim @batch_count == rules.entries_since_cleaning(@holds, rules.standing(@history))
+  claim @last_work_at == rules.last_work(rules.standing(@history))?.at
+  claim @is_tainted == rules.is_tainted(@holds, rules.standing(@history))
+  claim rules.lists_deviations(@holds, rules.standing(@history), @deviations)
   claim every product: Text {
-    @campaign_limits.get(product)?.final_limit() == rules.newest_limit(@history, product)
+    @campaign_limits.get(product)?.final_limit()
+      == rules.newest_limit(rules.standing(@history), product)
   }
   claim every product: Text {
     every at: Moment {
-      @campaign_limits.get(product)?.limit_at(at) == rules.allowed_limit(@history, product, at)
+      @campaign_limits.get(product)?.limit_at(at)
+        == rules.allowed_limit(rules.standing(@history), product, at)
     }
   }
-  claim match rules.last_work(@history) {
-    none => @condition is :never_cleaned
-    some(last) => match last.event {
-      :cleaned(_) => @condition == :clean(last.at + @holds.clean)
-      :entered(batch) => @condition == :in_use(batch)
-      :deviated(report) => @condition == :in_use(report.batch)
-      :exited(_) => @condition == :dirty(last.at + @holds.dirty)
-      :reuse_allowed(_) | :struck(_) => false
-    }
+  claim @condition == rules.condition(@holds, rules.standing(@history))
+  claim if @condition is :in_use(_) {
+    @kept_expiry == rules.dirty_until(@holds, rules.standing(@history))
   }
 
   // cleanhold.stet limits who may call `set_campaign_limit`, so no other method may do its job.
   // `apply` is private, and this covers the methods that call it.
   claim every method except [set_campaign_limit, apply] { @campaign_limits == old @campaign_limits }
 
-  // A history only grows. With the summary's claims, that leaves a cleaning's record as the one way
-  // to lower the campaign count.
+  // A history only grows. With the summary's claims, that leaves a cleaning's record or a strike's
+  // as the one way to lower the campaign count.
   claim every method {
     @history.size >= old @history.size and @history[..old @history.size] == old @history
   }
@@ -169,18 +170,22 @@ internal fn Vessel.new(id: VesselId, name: Str, holds: HoldTimes) -> Vessel {
 // Returns the limit of this product's opt-in that was made last, even if its date is still to come,
 // or none if there has never been one. To learn whether a batch may enter, use `check_entry`.
 pub fn Vessel.campaign_limit(self, product: Str) -> BatchLimit? {
-  claim result == rules.newest_limit(@history, product)
+  claim result == rules.newest_limit(rules.standing(@history), product)
 
   @campaign_limits.get(product)?.final_limit()
 }
 
 // Says whether the record at this position in `history` has been struck.
-pub fn Vessel.is_struck(self, position: Int) -> Bool { @struck.has(position) }
+pub fn Vessel.is_struck(self, position: Int) -> Bool {
+  claim result == rules.is_struck(@history, position)
+
+  @struck.has(position)
+}
 
 internal fn Vessel.check_entry(self, product: Str, at: Moment) -> Verdict {
-  claim (result is :yes) == rules.may_enter(@holds, @history, product, at)
+  claim (result is :yes) == rules.may_enter(@holds, rules.standing(@history), product, at)
   claim if result is :no(reason) {
-    rules.explains_refusal(@holds, @history, product, at, reason)
+    rules.explains_refusal(@holds, rules.standing(@history), product, at, reason)
   }
 
   if @order_refusal(at) is some(reason) { return :no(reason) }
@@ -211,16 +216,29 @@ internal fn Vessel.clean(edit self, kind: Cleaning, at: Moment) fails Refusal {
 }
 
 internal fn Vessel.enter(edit self, batch: BatchId, product: Str, at: Moment) fails Refusal {
+  proved require rules.is_new(@history, batch)
+
   if @check_entry(product, at) is :no(reason) { fail reason }
 
+  proof lemmas.what_is_left(@history, rules.struck_positions(@history))
   @apply(Record { at, vessel: @id, product, event: :entered(batch) })
 }
 
 internal fn Vessel.deviate(edit self, batch: BatchId, product: Str, at: Moment, note: Str)
     fails Refusal {
+  proved require rules.is_new(@history, batch)
+  claim if succeeds {
+    (old self).check_entry(product, at) is :no(refusal)
+      and @deviations == old @deviations + [Deviation { batch, refusal }]
+      and @batch_count == old @batch_count + 1
+      and every position: Int { @is_struck(position) == (old self).is_struck(position) }
+      and not @is_struck(old @history.size)
+  }
+
   :no(refusal) = @check_entry(product, at) else fail :not_a_deviation
   if refusal is :out_of_order(_) | :in_use { fail refusal }
 
+  proof lemmas.what_is_left(@history, rules.struck_positions(@history))
   report = Report { batch, refusal, note }
   @apply(Record { at, vessel: @id, product, event: :deviated(Box.of(report)) })
 }
@@ -241,11 +259,59 @@ internal fn Vessel.set_campaign_limit(edit self, product: Str, limit: BatchLimit
 
 // Returns what the struck record said.
 internal fn Vessel.strike(edit self, position: Int, at: Moment, note: Str) -> Event fails Refusal {
+  claim match rules.strike_refusal(old @history, position) {
+    none => succeeds
+    some(reason) => fails reason
+  }
+
+  claim if fails { identical(self, old self) }
+  claim @id == old @id and @name == old @name and @holds == old @holds
+  claim identical(@campaign_limits, old @campaign_limits)
+  claim if succeeds {
+    @history.last() is some(added)
+      and @history == old @history + [added]
+      and added.at == at
+      and added.event is :struck(details)
+      and details.position == position
+      and details.note == note
+      and every other: Int {
+        @is_struck(other) == (other == position or (old self).is_struck(other))
+      }
+      and not @is_struck(old @history.size)
+      and not (old self).is_struck(position)
+  }
+
+  claim if succeeds {
+    result == (old @history)[position].event and match result {
+      :entered(batch) | :deviated(Report { batch, .. }) =>
+        old @condition == :in_use(batch) and @condition is not :in_use(_)
+      :exited(batch) => old @condition is not :in_use(_) and @condition == :in_use(batch)
+      else => every batch: BatchId {
+        (@condition == :in_use(batch)) == (old @condition == :in_use(batch))
+      }
+    }
+  }
+
+  // No other standing record says the same of that batch.
+  claim if succeeds {
+    every other, record in old @history {
+      other == position or (old self).is_struck(other) or match result {
+        :entered(batch) | :deviated(Report { batch, .. }) => rules.entered_batch(record) != batch
+        :exited(batch) => record.event != :exited(batch)
+        else => true
+      }
+    }
+  }
+
   event = @history.get(position)?.event else fail :unknown_record
   if not is_work(event) { fail :cannot_strike }
   if @is_struck(position) { fail :already_struck }
   if event is not :cleaned(_) and @has_work_after(position) { fail :not_latest }
 
+  proof lemmas.strike_leaves_the_rest(@history, rules.struck_positions(@history), position)
+  spec struck = rules.struck_positions(@history) + [position]
+  proof lemmas.what_is_left(@history, struck)
+  proof lemmas.occupant_has_not_left(rules.leaving_out(@history, struck))
   replayed = @replay_without(position)
   @struck.add(position)
   strike = Strike { position, note }
@@ -261,6 +327,8 @@ internal fn Vessel.strike(edit self, position: Int, at: Moment, note: Str) -> Ev
 }
 
 fn Vessel.has_work_after(self, position: Size) -> Bool {
+  claim result == not rules.is_latest(@history, rules.struck_positions(@history), position)
+
   for later in position + 1..@history.size {
     if is_work(@history[later].event) and not @is_struck(later) { return true }
   }
@@ -271,8 +339,19 @@ fn Vessel.has_work_after(self, position: Size) -> Bool {
 // Returns the vessel as it would be if it had only ever had its other standing records. They're
 // judged in the order they were made, so an entry only sees the opt-ins that were made before it.
 fn Vessel.replay_without(self, left_out: Size) -> Vessel {
+  spec struck = rules.struck_positions(@history) + [Int(left_out)]
+
+  proved require rules.is_possible(rules.leaving_out(@history, struck))
+  claim result.id == @id and result.name == @name and result.holds == @holds
+  claim rules.standing(result.history) == rules.leaving_out(@history, struck)
+
   var replayed = Vessel { id: @id, name: @name, holds: @holds }
   for position, record in @history {
+    invariant replayed.id == @id and replayed.name == @name and replayed.holds == @holds
+    invariant rules.standing(replayed.history) == rules.leaving_out(@history[..position], struck)
+
+    proof lemmas.start_is_possible(@history, struck, position + 1)
+
     if position == left_out or @is_struck(position) or record.event is :struck(_) { continue }
     replayed.apply(record, replayed.exposed_refusal(record))
   }
@@ -289,7 +368,13 @@ fn Vessel.exposed_refusal(self, record: Record) -> Refusal? {
 // Adds a record to the history, and brings the summary up to date. `exposed` is only for an entry
 // that has lost its yes to a strike.
 fn Vessel.apply(edit self, take record: Record, exposed: Refusal? = none) {
-  proved require record.vessel == @id and rules.follows_rules(@holds, @history + [record])
+  spec earlier = rules.standing(old @history)
+
+  proved require record.vessel == @id and rules.can_follow(rules.standing(@history), record)
+  proved require exposed == @exposed_refusal(record)
+  claim @history == old @history + [record] and rules.standing(@history) == earlier + [record]
+  claim rules.struck_positions(@history) == rules.struck_positions(old @history)
+  claim identical(@struck, old @struck) and not @struck.has(old @history.size)
 
   match record.event {
     // A cleaning that a strike has made late cleans nothing.

@@ -1,0 +1,84 @@
+// What a strike does to the standing records. The proofs in vessel.stet need these.
+
+import ./rules {
+  allowed_limit, entered_batch, is_in_order, is_latest, is_new, is_possible, is_work, last_contents,
+  leaving_out, newest_limit, occupant,
+}
+import ./vessel { BatchId, Record }
+
+// The records that are left could still have happened, and have the same opt-ins.
+internal proof fn strike_leaves_the_rest(history: [Record], struck: [Int], position: Int) {
+  spec before = leaving_out(history, struck)
+  spec after = leaving_out(history, struck + [position])
+
+  require 0 <= position < history.size, is_work(history[position]), not struck.has(position)
+  require history[position].event is :cleaned(_) or is_latest(history, struck, position)
+  require is_possible(before)
+
+  claim is_possible(after)
+  claim every batch: BatchId {
+    if is_new(before, batch) { is_new(after, batch) }
+  }
+
+  claim if entered_batch(history[position]) is some(batch) { is_new(after, batch) }
+  claim every at: Moment {
+    if is_in_order(before, at) { is_in_order(after, at) }
+  }
+
+  claim every product: Text {
+    newest_limit(after, product) == newest_limit(before, product)
+  }
+
+  claim every product: Text {
+    every at: Moment {
+      allowed_limit(after, product, at) == allowed_limit(before, product, at)
+    }
+  }
+
+  claim match history[position].event {
+    :cleaned(_) =>
+      occupant(after) == occupant(before) and last_contents(after) == last_contents(before)
+    :exited(batch) => occupant(before) is none and occupant(after) == batch
+    else => occupant(before) == entered_batch(history[position]) and occupant(after) is none
+  }
+
+  if position < history.size - 1 {
+    strike_leaves_the_rest(history[..history.size - 1], struck, position)
+  } else {
+    earlier_records_stay(history[..position], struck, position)
+  }
+}
+
+internal proof fn what_is_left(history: [Record], struck: [Int]) {
+  claim every record in leaving_out(history, struck) { history.has(record) }
+  claim every position, record in history {
+    record.event is :struck(_) or struck.has(position) or leaving_out(history, struck).has(record)
+  }
+
+  if history.size > 0 { what_is_left(history[..history.size - 1], struck) }
+}
+
+internal proof fn occupant_has_not_left(records: [Record]) {
+  require is_possible(records)
+  claim if occupant(records) is some(batch) {
+    every record in records { record.event != :exited(batch) }
+  }
+
+  if records.size > 0 { occupant_has_not_left(records[..records.size - 1]) }
+}
+
+internal proof fn earlier_records_stay(history: [Record], struck: [Int], position: Int) {
+  require position >= history.size
+  claim leaving_out(history, struck + [position]) == leaving_out(history, struck)
+
+  if history.size > 0 {
+    earlier_records_stay(history[..history.size - 1], struck, position)
+  }
+}
+
+internal proof fn start_is_possible(history: [Record], struck: [Int], size: Int) {
+  require is_possible(leaving_out(history, struck)), 0 <= size <= history.size
+  claim is_possible(leaving_out(history[..size], struck))
+
+  if size < history.size { start_is_possible(history[..history.size - 1], struck, size) }
+}
