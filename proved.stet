@@ -233,7 +233,7 @@ pub proof fn deviation_is_cleaned_away(vessel: Vessel, deviation: Int, entry: In
   }
 
   had_a_yes(vessel, entry)
-  deviations_are_listed(vessel, deviation)
+  deviations_are_listed(vessel, deviation)  // So the rules count it as a deviation too.
   taint_stays(vessel.holds, records[..entry], deviation)
   expiry_stays(vessel.holds, records[..entry], deviation)
 }
@@ -252,7 +252,6 @@ pub proof fn struck_record_counts_for_nothing(vessel: Vessel, position: Int, oth
   }
 
   strike_has_a_record(history, position)
-  swap_is_ignored(history, rules.struck_positions(history), position, other)
 }
 
 // Every other record stands, apart from the strikes themselves.
@@ -474,19 +473,4 @@ proof fn strike_has_a_record(history: [Record], position: Int) {
   claim rules.is_struck(history, position) == any record in history { names(record, position) }
 
   if history.size > 0 { strike_has_a_record(history[..history.size - 1], position) }
-}
-
-proof fn swap_is_ignored(history: [Record], struck: [Int], position: Int, other: Record) {
-  spec swapped = history.with_item_at(position, other)
-
-  require 0 <= position < history.size, rules.is_work(history[position]), rules.is_work(other)
-
-  claim rules.struck_positions(swapped) == rules.struck_positions(history)
-  claim if struck.has(position) {
-    rules.leaving_out(swapped, struck) == rules.leaving_out(history, struck)
-  }
-
-  if position < history.size - 1 {
-    swap_is_ignored(history[..history.size - 1], struck, position, other)
-  }
 }
