@@ -4,7 +4,7 @@
 None. README.md has the owner's answers, as rules and known limits.
 
 ## Rules that must always hold
-Rules 1 to 4, 7, 8, 10 and 11 are about the standing records, which are those that haven't been struck.
+Rules 1 to 4, 7, 8, 10 and 11 are about the standing records, which are those that haven't been struck. So striking an entry can lower a campaign count.
 
 1. A batch enters only a vessel that was cleaned and is within its clean-hold time, or one that is continuing a same-product campaign under its limit, unless it's listed as a deviation.
 2. Campaign reuse happens only through the marked function.
@@ -28,10 +28,6 @@ Rules 1 to 4, 7, 8, 10 and 11 are about the standing records, which are those th
 - An opt-in doesn't undo an entry that's already recorded, even one that shares its time.
 - Names of products and vessels are compared exactly, so "Aspirin" and "aspirin" are two products.
 - Batches that entered before the opt-in, since the latest cleaning, count toward its limit.
-- A deviation and a strike each need a note. One that's empty or only white space, Unicode's included, is refused before anything else. Any other is kept exactly as it was given.
-- A deviation's batch is like any other, but its dirty-hold time doesn't start afresh if the vessel was already overdue when it entered.
-- Any cleaning can be struck. An entry, a deviation or an exit can be struck only if no standing one of those, and no standing cleaning, follows it. A strike's own time holds nothing back.
-- Striking a cleaning has the later records judged again, each by the opt-ins made before it. An entry that would have been refused counts as a deviation. A full cleaning that would have been refused counts for time order, but cleans nothing.
-- A deviation that was recorded as one keeps its refusal. One that a strike exposed is judged afresh at each strike, so its refusal can change, and it leaves the list if the standing records now allow it.
+- White space in a note includes Unicode's spaces and zero-width characters. A note that's accepted is kept exactly as it was given.
 - Asking for the deviations of an unknown vessel is refused, so that it can't be read as "nothing to hold".
 - A strike's record has no product.

@@ -107,7 +107,8 @@ pub type Vessel {
   pub readonly id: VesselId,
   pub readonly name: Text,
   pub readonly holds: HoldTimes,
-  // In the order that the calls were made, which for an opt-in may not be the order of their times.
+  // In the order that the calls were made, which may not be the order of their times. It includes
+  // the records that have been struck.
   pub readonly history: List<Record> = [],
   // The positions in the history that have been struck.
   struck: Set<Int> = Set(),
@@ -117,9 +118,9 @@ pub type Vessel {
   pub readonly last_product: Text? = none,
   // The campaign count, which is how many batches have entered since the latest cleaning.
   pub readonly batch_count: Size = 0,
-  // Oldest first.
+  // Those that were recorded as deviations and those that a strike exposed, oldest first.
   internal readonly deviations: List<Deviation> = [],
-  // The time of the latest cleaning, entry or exit.
+  // The time of the latest cleaning, entry, deviation or exit.
   last_work_at: Moment? = none,
   // Whether a deviation has entered since the latest cleaning.
   is_tainted: Bool = false,

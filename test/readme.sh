@@ -36,9 +36,17 @@ block 1 > example.txt
 cp example.txt src/main.stet
 expect_output 1
 
-block 2 > opt_in.txt
-awk '/^  match / { while ((getline line < "opt_in.txt") > 0) print line } 1' example.txt \
-  > src/main.stet
+# Makes the program the first example, with the Nth code block before its `match`.
+insert_block() {
+  block "$1" > inserted.txt
+  awk '/^  match / { while ((getline line < "inserted.txt") > 0) print line } 1' example.txt \
+    > src/main.stet
+}
+
+insert_block 4
+expect_output 3
+
+insert_block 2
 expect_output 2
 
 # The ban refuses the program that opts in, and only that one.
