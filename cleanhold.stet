@@ -15,6 +15,7 @@ pub type Cleaning = vessel.Cleaning
 pub type Condition = vessel.Condition
 pub type Deviation = vessel.Deviation
 pub type Event = vessel.Event
+pub type HoldChange = vessel.HoldChange
 pub type HoldTime = vessel.HoldTime
 pub type HoldTimes = vessel.HoldTimes
 pub type Record = vessel.Record
@@ -115,6 +116,7 @@ pub unique type Ledger {
 // from losing a history by replacing its vessel with a blank one.
 claim never uses Vessel.set_campaign_limit except [Ledger.allow_campaign_reuse]
 claim never uses Vessel.deviate except [Ledger.record_deviation]
+claim never uses Vessel.change_holds except [Ledger.change_hold_times]
 claim never uses Vessel.strike except [Ledger.strike_record]
 claim never uses Vessel.new except [Ledger.add_vessel]
 
@@ -312,9 +314,9 @@ pub fn Ledger.record_exit(edit self, batch: BatchId, at: Moment) fails Refusal {
 // Calling it again replaces the limit from the new call's time on, and leaves the campaign count as
 // it is, so a limit of 1 turns reuse off.
 //
-// `at` can't be before the vessel's latest cleaning, entry or exit. If it's ahead, the opt-in waits
-// for its time and holds back no other call, and a later call with an earlier date replaces it for
-// good.
+// `at` can't be before the vessel's latest cleaning, entry, exit or change of hold times. If it's
+// ahead, the opt-in waits for its time and holds back no other call, and a later call with an
+// earlier date replaces it for good.
 pub restricted fn Ledger.allow_campaign_reuse(
   edit self,
   id: VesselId,
@@ -340,6 +342,24 @@ pub restricted fn Ledger.allow_campaign_reuse(
 
   if not @vessels.has(id) { fail :unknown_vessel }
   @vessels.at(id).set_campaign_limit(product, limit, at)
+}
+
+// Gives a vessel its revalidated hold times. A hold that's running is measured by the new time,
+// from the cleaning or exit that started it. One that has already run out keeps its expiry.
+//
+// Record a change when it takes effect, and not ahead, since nothing can then be dated before it.
+pub restricted fn Ledger.change_hold_times(
+  edit self,
+  id: VesselId,
+  holds: HoldTimes,
+  at: Moment,
+  note: Str,
+) fails Refusal {
+  weakens "A vessel may be given longer hold times than it was added with."
+
+  if note.is_blank() { fail :no_note }
+  if not @vessels.has(id) { fail :unknown_vessel }
+  @vessels.at(id).change_holds(holds, at, note)
 }
 
 // Strikes the record at this position in the vessel's history, counting from 0. It stays there, but
@@ -395,7 +415,7 @@ pub restricted fn Ledger.strike_record(
   match struck {
     :entered(batch) | :deviated(Report { batch, .. }) => @batches.at(batch).is_struck = true
     :exited(batch) => @batches.at(batch).exited_at = none
-    :cleaned(_) | :reuse_allowed(_) | :struck(_) => {}
+    :cleaned(_) | :reuse_allowed(_) | :struck(_) | :holds_changed(_) => {}
   }
 
   prove every other, record in before.history {
@@ -494,7 +514,7 @@ spec fn agrees_with_batch(
       and batch.is_struck == is_struck
     :exited(id) =>
       stays.owner_of(id) == record.vessel and (is_struck or batches.get(id)?.exited_at == record.at)
-    :cleaned(_) | :reuse_allowed(_) | :struck(_) => true
+    :cleaned(_) | :reuse_allowed(_) | :struck(_) | :holds_changed(_) => true
   }
 }
 

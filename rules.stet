@@ -134,6 +134,7 @@ internal spec fn can_follow(earlier: [Record], record: Record) -> Bool {
       occupant(earlier) is none and record.product is not none and is_new(earlier, batch)
     :exited(batch) => occupant(earlier) == batch and record.product == last_contents(earlier)
     :reuse_allowed(_) => true
+    :holds_changed(_) => record.product is none
     :struck(_) => false
   }
 }
@@ -191,7 +192,7 @@ internal spec fn is_tainted(holds: HoldTimes, records: [Record]) -> Bool {
     :deviated(_) => true
     :entered(_) => is_tainted(holds, earlier)
       or (last.product is some(product) and not is_ready(holds, earlier, product, last.at))
-    :exited(_) | :reuse_allowed(_) | :struck(_) => is_tainted(holds, earlier)
+    :exited(_) | :reuse_allowed(_) | :struck(_) | :holds_changed(_) => is_tainted(holds, earlier)
   }
 }
 
@@ -239,7 +240,7 @@ internal spec fn dirty_since(holds: HoldTimes, records: [Record]) -> Moment? {
     } else {
       none
     }
-    :reuse_allowed(_) | :struck(_) => since
+    :reuse_allowed(_) | :struck(_) | :holds_changed(_) => since
   }
 }
 
@@ -251,7 +252,7 @@ internal spec fn entered_batch(record: Record) -> BatchId? {
   match record.event {
     :entered(batch) => batch
     :deviated(report) => report.batch
-    :cleaned(_) | :exited(_) | :reuse_allowed(_) | :struck(_) => none
+    :cleaned(_) | :exited(_) | :reuse_allowed(_) | :struck(_) | :holds_changed(_) => none
   }
 }
 

@@ -39,6 +39,9 @@ pub data Report { batch: BatchId, refusal: Refusal, note: Text }
 // Says that the record at this position in the vessel's history is wrong.
 pub data Strike { position: Size, note: Text }
 
+// A vessel's new hold times, and why they were changed.
+pub data HoldChange { holds: HoldTimes, note: Text }
+
 // The rare, large cases are boxed, or they would make every record larger and every call slower.
 pub type Event =
   | cleaned(Cleaning)
@@ -47,9 +50,11 @@ pub type Event =
   | reuse_allowed(BatchLimit)
   | deviated(Box<Report>)
   | struck(Box<Strike>)
+  | holds_changed(Box<HoldChange>)
 
 // One line of a vessel's history. A cleaning's product is the vessel's last contents, which is none
-// before its first batch. A strike has no product, and every other record has one.
+// before its first batch. A strike or a change of hold times has no product, and every other record
+// has one.
 pub data Record { at: Moment, vessel: VesselId, product: Text?, event: Event }
 
 // What the latest cleaning, entry or exit left behind. `until` is the last instant of the
@@ -106,7 +111,8 @@ pub type Verdict = yes | no(Refusal)
 pub type Vessel {
   pub readonly id: VesselId,
   pub readonly name: Text,
-  pub readonly holds: HoldTimes,
+  // The hold times that the vessel was added with.
+  pub readonly original_holds: HoldTimes,
   // In the order that the calls were made, which may not be the order of their times. It includes
   // the records that have been struck.
   pub readonly history: List<Record> = [],
@@ -114,14 +120,18 @@ pub type Vessel {
   struck: Set<Int> = Set(),
   // The fields from here on sum up the standing records, so that no decision has to search them.
   pub readonly condition: Condition = :never_cleaned,
+  // The hold times of the latest change, or else the original ones.
+  pub readonly holds: HoldTimes,
   // The product of the latest batch to enter. A cleaning doesn't erase it.
   pub readonly last_product: Text? = none,
   // The campaign count, which is how many batches have entered since the latest cleaning.
   pub readonly batch_count: Size = 0,
   // Those that were recorded as deviations and those that a strike exposed, oldest first.
   internal readonly deviations: List<Deviation> = [],
-  // The time of the latest cleaning, entry, deviation or exit.
+  // The time of the latest cleaning, entry, deviation, exit or change of hold times.
   last_work_at: Moment? = none,
+  // The time of the latest cleaning or exit. If a hold is running, that's when it started.
+  hold_started_at: Moment? = none,
   // Whether a deviation has entered since the latest cleaning.
   is_tainted: Bool = false,
   // The dirty-hold expiry that had already passed when the latest batch entered, if any.
@@ -165,7 +175,7 @@ pub type Vessel {
   }
 
 internal fn Vessel.new(id: VesselId, name: Str, holds: HoldTimes) -> Vessel {
-  Vessel { id, name, holds }
+  Vessel { id, name, original_holds: holds, holds }
 }
 
 // Returns the limit of this product's opt-in that was made last, even if its date is still to come,
@@ -258,6 +268,13 @@ internal fn Vessel.set_campaign_limit(edit self, product: Str, limit: BatchLimit
   @apply(Record { at, vessel: @id, product, event: :reuse_allowed(limit) })
 }
 
+internal fn Vessel.change_holds(edit self, holds: HoldTimes, at: Moment, note: Str) fails Refusal {
+  if @order_refusal(at) is some(reason) { fail reason }
+
+  change = HoldChange { holds, note }
+  @apply(Record { at, vessel: @id, product: none, event: :holds_changed(Box.of(change)) })
+}
+
 // Returns what the struck record said.
 internal fn Vessel.strike(edit self, position: Int, at: Moment, note: Str) -> Event fails Refusal {
   claim match rules.strike_refusal(old @history, position) {
@@ -338,7 +355,8 @@ fn Vessel.has_work_after(self, position: Size) -> Bool {
 }
 
 // Returns the vessel as it would be if it had only ever had its other standing records. They're
-// judged in the order they were made, so an entry only sees the opt-ins that were made before it.
+// judged in the order they were made, so each only sees the opt-ins and the changes of hold times
+// that were made before it.
 fn Vessel.replay_without(self, left_out: Size) -> Vessel {
   spec struck = rules.struck_positions(@history) + [Int(left_out)]
 
@@ -346,7 +364,13 @@ fn Vessel.replay_without(self, left_out: Size) -> Vessel {
   claim result.id == @id and result.name == @name and result.holds == @holds
   claim rules.standing(result.history) == rules.leaving_out(@history, struck)
 
-  var replayed = Vessel { id: @id, name: @name, holds: @holds }
+  var replayed = Vessel {
+    id: @id,
+    name: @name,
+    original_holds: @original_holds,
+    holds: @original_holds,
+  }
+
   for position, record in @history {
     invariant replayed.id == @id and replayed.name == @name and replayed.holds == @holds
     invariant rules.standing(replayed.history) == rules.leaving_out(@history[..position], struck)
@@ -395,6 +419,10 @@ fn Vessel.apply(edit self, take record: Record, exposed: Refusal? = none) {
       @campaign_limits.get_or_insert(product, Schedule.new()).set(limit, record.at)
     }
     :struck(_) => {}
+    :holds_changed(change) => {
+      @condition = @condition_under(change.holds, record.at)
+      @holds = change.holds
+    }
   }
 
   if deviation_in(record.event, exposed) is some(deviation) {
@@ -402,23 +430,35 @@ fn Vessel.apply(edit self, take record: Record, exposed: Refusal? = none) {
     @is_tainted = true
   }
 
+  if record.event is :cleaned(_) | :exited(_) { @hold_started_at = record.at }
   if is_work(record.event) { @last_work_at = record.at }
   @history.push(record)
+}
+
+// Returns the condition after the hold times are changed at this time. A hold that has already run
+// out keeps its expiry, or a longer time would spare an overdue vessel its extended cleaning.
+fn Vessel.condition_under(self, holds: HoldTimes, at: Moment) -> Condition {
+  start = @hold_started_at else return @condition
+  match @condition {
+    :clean(until) if at <= until => :clean(start + holds.clean)
+    :dirty(until) if at <= until => :dirty(start + holds.dirty)
+    else => @condition
+  }
 }
 
 fn deviation_in(event: Event, exposed: Refusal?) -> Deviation? {
   match event {
     :deviated(report) => Deviation { batch: report.batch, refusal: report.refusal }
     :entered(batch) => Deviation { batch, refusal: try exposed }
-    :cleaned(_) | :exited(_) | :reuse_allowed(_) | :struck(_) => none
+    :cleaned(_) | :exited(_) | :reuse_allowed(_) | :struck(_) | :holds_changed(_) => none
   }
 }
 
-// Says whether this happened to the vessel itself. Only such records go in time order, and only
-// they can be struck.
+// Says whether this happened to the vessel itself, or to its hold times. Only such records go in
+// time order, and only they can be struck.
 fn is_work(event: Event) -> Bool {
   match event {
-    :cleaned(_) | :entered(_) | :deviated(_) | :exited(_) => true
+    :cleaned(_) | :entered(_) | :deviated(_) | :exited(_) | :holds_changed(_) => true
     :reuse_allowed(_) | :struck(_) => false
   }
 }
@@ -433,8 +473,8 @@ fn Vessel.missed_expiry(self, at: Moment) -> Moment? {
   if @condition is :dirty(until) and at > until { until } else { none }
 }
 
-// The condition only describes the vessel from its latest cleaning, entry or exit on, so an earlier
-// time can't be judged by it.
+// The condition only describes the vessel from its latest cleaning, entry, exit or change of hold
+// times on, so an earlier time can't be judged by it.
 fn Vessel.order_refusal(self, at: Moment) -> Refusal? {
   latest = try @last_work_at
   if at < latest { :out_of_order(latest) } else { none }

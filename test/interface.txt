@@ -6,6 +6,7 @@ pub type Cleaning = vessel.Cleaning
 pub type Condition = vessel.Condition
 pub type Deviation = vessel.Deviation
 pub type Event = vessel.Event
+pub type HoldChange = vessel.HoldChange
 pub type HoldTime = vessel.HoldTime
 pub type HoldTimes = vessel.HoldTimes
 pub type Record = vessel.Record
@@ -24,6 +25,7 @@ pub fn Ledger.record_entry(edit self, id: VesselId, product: Str, at: Moment) ->
 pub restricted fn Ledger.record_deviation(edit self, id: VesselId, product: Str, at: Moment, note: Str) -> BatchId fails Refusal weakens "A batch may be recorded as entering a vessel that the rules refuse it."
 pub fn Ledger.record_exit(edit self, batch: BatchId, at: Moment) fails Refusal
 pub restricted fn Ledger.allow_campaign_reuse(edit self, id: VesselId, product: Str, limit: BatchLimit, at: Moment) fails Refusal weakens "Batches of this product may follow one another in the vessel without a cleaning."
+pub restricted fn Ledger.change_hold_times(edit self, id: VesselId, holds: HoldTimes, at: Moment, note: Str) fails Refusal weakens "A vessel may be given longer hold times than it was added with."
 pub restricted fn Ledger.strike_record(edit self, id: VesselId, position: Int, at: Moment, note: Str) fails Refusal weakens "A cleaning, an entry, a deviation or an exit that was recorded may stop counting."
 pub fn Ledger.find_vessel(self, name: Str) -> VesselId?
 pub fn Ledger.vessel_ids(self) -> List<VesselId>
@@ -43,7 +45,8 @@ pub type Cleaning = full | extended
 pub data Deviation { batch: BatchId, refusal: Refusal }
 pub data Report { batch: BatchId, refusal: Refusal, note: Text }
 pub data Strike { position: Size, note: Text }
-pub type Event = | cleaned(Cleaning) | entered(BatchId) | exited(BatchId) | reuse_allowed(BatchLimit) | deviated(Box<Report>) | struck(Box<Strike>)
+pub data HoldChange { holds: HoldTimes, note: Text }
+pub type Event = | cleaned(Cleaning) | entered(BatchId) | exited(BatchId) | reuse_allowed(BatchLimit) | deviated(Box<Report>) | struck(Box<Strike>) | holds_changed(Box<HoldChange>)
 pub data Record { at: Moment, vessel: VesselId, product: Text?, event: Event }
 pub type Condition = never_cleaned | clean(until: Moment) | in_use(BatchId) | dirty(until: Moment)
 pub type Refusal = | out_of_order(latest: Moment) | never_cleaned | in_use | clean_hold_expired(until: Moment) | needs_cleaning | campaign_limit_reached(limit: BatchLimit) | needs_extended_cleaning(until: Moment) | already_exited | unknown_vessel | unknown_batch | name_taken | no_note | not_a_deviation | unknown_record | cannot_strike | already_struck | not_latest
@@ -52,9 +55,10 @@ pub type Verdict = yes | no(Refusal)
 pub type Vessel {
   pub readonly id: VesselId,
   pub readonly name: Text,
-  pub readonly holds: HoldTimes,
+  pub readonly original_holds: HoldTimes,
   pub readonly history: List<Record> = [],
   pub readonly condition: Condition = :never_cleaned,
+  pub readonly holds: HoldTimes,
   pub readonly last_product: Text? = none,
   pub readonly batch_count: Size = 0,
   …

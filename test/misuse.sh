@@ -15,7 +15,7 @@ stet add "$package" plant/cleanhold
 # Checks a program with these declarations and this body for main, if any, and leaves the compiler's
 # answer in report.txt.
 check() {
-  printf 'import plant/cleanhold { Ledger, Vessel, VesselId }\n%s\nfn main() { %s }\n' \
+  printf 'import plant/cleanhold { HoldTimes, Ledger, Vessel, VesselId }\n%s\nfn main() { %s }\n' \
     "$1" "${2-}" > src/main.stet
   stet check > report.txt 2>&1
 }
@@ -54,6 +54,8 @@ expect_marked() {
 
 expect_marked allow_campaign_reuse 'ledger.allow_campaign_reuse(id, "aspirin", 2, at)'
 expect_marked record_deviation '_ = ledger.record_deviation(id, "aspirin", at, "why")'
+expect_marked change_hold_times \
+  'ledger.change_hold_times(id, HoldTimes { clean: 96h, dirty: 48h }, at, "why")'
 expect_marked strike_record 'ledger.strike_record(id, 0, at, "why")'
 
 # A limit can't be set on a vessel directly.
