@@ -365,8 +365,8 @@ pub restricted fn Ledger.change_hold_times(
 // Strikes the record at this position in the vessel's history, counting from 0. It stays there, but
 // the vessel then goes by its other records, which may expose deviations. This can't be undone.
 //
-// Any cleaning can be struck. An entry, a deviation or an exit can be struck only if none of those,
-// and no cleaning, stands after it. `at` is only noted.
+// Any cleaning or change of hold times can be struck. An entry, a deviation or an exit can be
+// struck only if none of those five stands after it. `at` is only noted.
 pub restricted fn Ledger.strike_record(
   edit self,
   id: VesselId,
@@ -374,7 +374,7 @@ pub restricted fn Ledger.strike_record(
   at: Moment,
   note: Str,
 ) fails Refusal {
-  weakens "A cleaning, an entry, a deviation or an exit that was recorded may stop counting."
+  weakens "A cleaning, an entry, a deviation, an exit or a change of hold times may stop counting."
   claim match (old self).vessel(id) {
     _ if note.is_blank() => fails :no_note
     none => fails :unknown_vessel

@@ -101,7 +101,7 @@ Refusal is Shown {
       :unknown_record => "the vessel's history has no such record"
       :cannot_strike => "an opt-in or a strike can't be struck"
       :already_struck => "the record, or the batch's entry, has been struck"
-      :not_latest => "a later cleaning, entry, deviation or exit still stands"
+      :not_latest => "a later cleaning, entry, deviation, exit or change of hold times still stands"
     }
   }
 }
@@ -324,7 +324,7 @@ internal fn Vessel.strike(edit self, position: Int, at: Moment, note: Str) -> Ev
   event = @history.get(position)?.event else fail :unknown_record
   if not is_work(event) { fail :cannot_strike }
   if @is_struck(position) { fail :already_struck }
-  if event is not :cleaned(_) and @has_work_after(position) { fail :not_latest }
+  if event is not :cleaned(_) | :holds_changed(_) and @has_work_after(position) { fail :not_latest }
 
   proof lemmas.strike_leaves_the_rest(@history, rules.struck_positions(@history), position)
   spec struck = rules.struck_positions(@history) + [position]

@@ -95,5 +95,5 @@ test wording {
   :unknown_record                    => "the vessel's history has no such record"
   :cannot_strike                     => "an opt-in or a strike can't be struck"
   :already_struck                    => "the record, or the batch's entry, has been struck"
-  :not_latest                        => "a later cleaning, entry, deviation or exit still stands"
+  :not_latest                        => "a later cleaning, entry, deviation, exit or change of hold times still stands"
 }
