@@ -12,14 +12,16 @@ type Wait = Int where -1 <= it <= 4
 // How many hours ahead an opt-in is dated.
 type Lead = Int where 0 <= it <= 8
 
-table clean_hours(place: Place) -> Int {
-  :mixer => 3
-  :dryer => 1
+type Length = Int where 0 <= it <= 6
+data Hours { clean: Length, dirty: Length }
+
+table original_hours(place: Place) -> Hours {
+  :mixer => Hours { clean: 3, dirty: 2 }
+  :dryer => Hours { clean: 1, dirty: 3 }
 }
 
-table dirty_hours(place: Place) -> Int {
-  :mixer => 2
-  :dryer => 3
+fn hold_times(hours: Hours) -> HoldTimes {
+  HoldTimes { clean: hours.clean * 1h, dirty: hours.dirty * 1h }
 }
 
 // How many records before its vessel's last one a strike aims. It may miss at either end.
@@ -34,6 +36,7 @@ type Action =
   | deviate(Product)
   | strike(Back)
   | exit_newest
+  | change(Hours)
 
 data Step { place: Place, wait: Wait, action: Action }
 
@@ -46,6 +49,7 @@ fn product_of(done: Done) -> Product? {
 
 fn is_entry(done: Done) -> Bool { product_of(done) is not none }
 fn is_exit(done: Done) -> Bool { done.action is :exit | :exit_newest }
+fn is_change(done: Done) -> Bool { done.action is :change(_) }
 fn is_work(done: Done) -> Bool { done.action is not :allow(_, _, _) | :strike(_) }
 
 fn is_struck(own: [Done], position: Int) -> Bool {
@@ -68,13 +72,37 @@ fn standing(own: [Done]) -> List<Done> {
   judged
 }
 
+fn cleans(done: Done) -> Bool { done.action is :clean(_) and done.refusal is none }
+
 // Returns the latest cleaning that cleaned anything, and the entries and exits after it.
 fn since_cleaning(records: [Done]) -> List<Done> {
-  work = records.filter(done => {
-    is_work(done) and not (done.action is :clean(_) and done.refusal is not none)
-  })
+  records[run_start(records)..].filter(done => cleans(done) or is_entry(done) or is_exit(done))
+}
 
-  copy work[(work.find_last_where(done => done.action is :clean(_)) else 0)..]
+fn run_start(records: [Done]) -> Int { records.find_last_where(cleans) else 0 }
+
+fn hours_in_force(records: [Done], place: Place) -> Hours {
+  if records.last_where(is_change)?.action is some(:change(hours)) {
+    hours
+  } else {
+    original_hours(place)
+  }
+}
+
+// Returns when the hold ends that the cleaning or exit at `start` began, if nothing stops it. It
+// goes by the hold times at its start, and then by each change that finds it still running.
+fn hold_end(records: [Done], start: Int) -> Int {
+  first = records[start]
+  var hours = hours_in_force(records[..start], first.place)
+  for done in records[start..] {
+    if done.action is :change(new) and done.at <= end_by(first, hours) { hours = new }
+  }
+
+  end_by(first, hours)
+}
+
+fn end_by(start: Done, hours: Hours) -> Int {
+  start.at + if is_exit(start) { hours.dirty } else { hours.clean }
 }
 
 // Returns what the ledger should say to `next`, or none if it should accept it.
@@ -91,7 +119,7 @@ fn strike_refusal(own: [Done], position: Int) -> Refusal? {
   target = own.get(position) else return :unknown_record
   if not is_work(target) { return :cannot_strike }
   if is_struck(own, position) { return :already_struck }
-  if target.action is :clean(_) { return none }
+  if target.action is :clean(_) | :change(_) { return none }
   for later, done in own {
     if later > position and is_work(done) and not is_struck(own, later) { return :not_latest }
   }
@@ -101,12 +129,12 @@ fn strike_refusal(own: [Done], position: Int) -> Refusal? {
 
 fn rule_refusal(records: [Done], next: Done) -> Refusal? {
   work = records.filter(is_work)
-  is_occupied = work.last() is some(last) and is_entry(last)
+  is_occupied = work.last_where(done => not is_change(done)) is some(last) and is_entry(last)
   if is_exit(next) and not is_occupied { return :already_exited }
   if work.last() is some(latest) and next.at < latest.at { return :out_of_order(hour(latest.at)) }
 
   match next.action {
-    :exit | :exit_newest | :allow(_, _, _) | :strike(_) => none
+    :exit | :exit_newest | :allow(_, _, _) | :strike(_) | :change(_) => none
     _ if is_occupied => :in_use
     :clean(:extended) => none
     :clean(:full) => overdue(records, next)
@@ -120,27 +148,28 @@ fn rule_refusal(records: [Done], next: Done) -> Refusal? {
 }
 
 // Since the latest cleaning, the first exit that nothing followed in time sets the expiry.
-fn missed_deadline(records: [Done], place: Place, at: Int) -> Int? {
-  run = since_cleaning(records)
-  for i, done in run {
-    deadline = done.at + dirty_hours(place)
-    if is_exit(done) and (run.get(i + 1)?.at else at) > deadline { return deadline }
+fn missed_deadline(records: [Done], at: Int) -> Int? {
+  for i in run_start(records)..records.size {
+    if not is_exit(records[i]) { continue }
+    next = i + (records[i..].find_where(is_entry) else (records.size - i))
+    deadline = hold_end(records[..next], i)
+    if (records.get(next)?.at else at) > deadline { return deadline }
   }
 
   none
 }
 
 fn overdue(records: [Done], next: Done) -> Refusal? {
-  :needs_extended_cleaning(hour(try missed_deadline(records, next.place, next.at)))
+  :needs_extended_cleaning(hour(try missed_deadline(records, next.at)))
 }
 
 fn entry_refusal(records: [Done], next: Done, product: Product) -> Refusal? {
   if overdue(records, next) is some(reason) { return reason }
   run = since_cleaning(records)
-  first = run.first() else return :never_cleaned
+  if run.is_empty() { return :never_cleaned }
   entries = run.filter(is_entry)
   if entries.is_empty() {
-    deadline = first.at + clean_hours(next.place)
+    deadline = hold_end(records, run_start(records))
     return if next.at > deadline { :clean_hold_expired(hour(deadline)) } else { none }
   }
 
@@ -175,6 +204,7 @@ fn perform(edit ledger: Ledger, id: VesselId, next: Done) {
     }
     :allow(product, limit, _) => ledger.allow_campaign_reuse(id, product.name, limit, at)
     :deviate(product) => _ = ledger.record_deviation(id, product.name, at, "why")
+    :change(hours) => ledger.change_hold_times(id, hold_times(hours), at, "why")
     :strike(back) => {
       size = ledger.vessel(id)?.history.size else panic("the vessel was added")
       ledger.strike_record(id, size - 1 - back, at, "why")
@@ -188,10 +218,7 @@ fn actual_refusal(edit ledger: Ledger, id: VesselId, next: Done) -> Refusal? {
 }
 
 fn add_vessels(edit ledger: Ledger) -> List<VesselId> {
-  Place.all.map(place => {
-    holds = HoldTimes { clean: clean_hours(place) * 1h, dirty: dirty_hours(place) * 1h }
-    ledger.add_vessel(place.name, holds)
-  })
+  Place.all.map(place => ledger.add_vessel(place.name, hold_times(original_hours(place))))
 }
 
 // Repeats just the accepted calls on a new ledger, as README.md says to after a restart. Each id
@@ -219,6 +246,8 @@ fn check_vessel(ledger: Ledger, id: VesselId, place: Place, own: [Done]) {
   records = standing(own)
   run = since_cleaning(records)
   expect vessel.history.map(record => record.at) == own.map(done => hour(done.at))
+  expect vessel.holds == hold_times(hours_in_force(records, place))
+  expect vessel.original_holds == hold_times(original_hours(place))
   expect vessel.last_product == records.filter_map(product_of).last()?.name
   expect vessel.batch_count == run.count(is_entry)
   for product in Product.all {
@@ -257,9 +286,11 @@ fn check_vessel(ledger: Ledger, id: VesselId, place: Place, own: [Done]) {
   expect vessel.condition == match run.last() {
     none => :never_cleaned
     some(last) if is_entry(last) => :in_use(ids[occupant])
-    some(last) if is_exit(last) =>
-      :dirty(hour(missed_deadline(records, place, last.at) else (last.at + dirty_hours(place))))
-    some(last) => :clean(hour(last.at + clean_hours(place)))
+    some(last) if is_exit(last) => {
+      exit = records.find_last_where(is_exit) else panic("the run ends with an exit")
+      :dirty(hour(missed_deadline(records, last.at) else hold_end(records, exit)))
+    }
+    some(_) => :clean(hour(hold_end(records, run_start(records))))
   }
 }
 
@@ -322,7 +353,7 @@ test "the ledger agrees with the model as opt-ins come due" (
 
     steps.push(Step { place: :dryer, wait, action: :enter(:aspirin) })
     steps.push(Step { place: :dryer, wait: 0, action: :exit })
-    if wait > dirty_hours(:dryer) {
+    if wait > original_hours(:dryer).dirty {
       steps.push(Step { place: :dryer, wait, action: :clean(:extended) })
     }
   }
@@ -351,4 +382,31 @@ test "the ledger agrees with the model as records are struck" (limit: Limit, run
   }
 
   compare(steps)
+}
+
+type Rounds = List<(Cleaning, Change?, Change?, Change?, Back?)> where it.size <= 16
+type Change = (Wait, Hours)
+
+// Nor do they often change the hold times of a vessel that's clean, then in use and then dirty.
+test "the ledger agrees with the model as hold times change" (limit: Limit, rounds: Rounds) {
+  var steps: List<Step> = [Step { place: :mixer, wait: 0, action: :allow(:aspirin, limit, 0) }]
+  for (kind, while_clean, while_in_use, while_dirty, strike) in rounds {
+    steps.push(Step { place: :mixer, wait: 1, action: :clean(kind) })
+    push_change(edit steps, while_clean)
+    steps.push(Step { place: :mixer, wait: 1, action: :enter(:aspirin) })
+    steps.push(Step { place: :mixer, wait: 0, action: :deviate(:aspirin) })
+    push_change(edit steps, while_in_use)
+    steps.push(Step { place: :mixer, wait: 1, action: :exit })
+    push_change(edit steps, while_dirty)
+    if strike is some(back) {
+      steps.push(Step { place: :mixer, wait: 0, action: :strike(back) })
+    }
+  }
+
+  compare(steps)
+}
+
+fn push_change(edit steps: List<Step>, change: Change?) {
+  (wait, hours) = change else return
+  steps.push(Step { place: :mixer, wait, action: :change(hours) })
 }
