@@ -83,6 +83,13 @@ pub unique type Ledger {
     }
   }
 
+  // Only the marked functions can change a vessel's hold times.
+  claim every pub method except [change_hold_times, strike_record] {
+    every id: VesselId {
+      if (old self).vessel(id) is some(was) { @vessel(id)?.holds == was.holds }
+    }
+  }
+
   // Only the marked function can turn campaign reuse on, or change its limit.
   claim every pub method except [allow_campaign_reuse] {
     every id: VesselId {
@@ -141,6 +148,7 @@ pub fn Ledger.add_vessel(edit self, name: Str, holds: HoldTimes) -> VesselId fai
       and @find_vessel(name) == result
       and added.name == name
       and added.holds == holds
+      and added.original_holds == holds
       and added.history.size == 0
       and @matches_apart_from(old self, result)
   }
@@ -154,11 +162,13 @@ pub fn Ledger.add_vessel(edit self, name: Str, holds: HoldTimes) -> VesselId fai
 // Says whether a batch of this product may enter the vessel at this time, or why not.
 pub fn Ledger.check_entry(self, id: VesselId, product: Str, at: Moment) -> Verdict {
   claim (result is :yes)
-    == (@vessel(id) is some(asked) and rules.may_enter(asked.holds, standing(asked), product, at))
+    == (@vessel(id) is some(asked)
+      and rules.may_enter(asked.original_holds, standing(asked), product, at))
   claim if result is :no(reason) {
     match @vessel(id) {
       none => reason is :unknown_vessel
-      some(asked) => rules.explains_refusal(asked.holds, standing(asked), product, at, reason)
+      some(asked) =>
+        rules.explains_refusal(asked.original_holds, standing(asked), product, at, reason)
     }
   }
 
@@ -169,13 +179,14 @@ pub fn Ledger.check_entry(self, id: VesselId, product: Str, at: Moment) -> Verdi
 // Records a cleaning that was finished at this time.
 pub fn Ledger.record_cleaning(edit self, id: VesselId, kind: Cleaning, at: Moment) fails Refusal {
   claim succeeds
-    == ((old self).vessel(id) is some(was) and rules.may_clean(was.holds, standing(was), kind, at))
+    == ((old self).vessel(id) is some(was)
+      and rules.may_clean(was.original_holds, standing(was), kind, at))
   claim if fails { identical(self, old self) }
   claim if succeeds { @adds_record(old self, id, at, :cleaned(kind)) }
   claim if fails reason {
     match (old self).vessel(id) {
       none => reason is :unknown_vessel
-      some(was) => rules.explains_refused_cleaning(was.holds, standing(was), at, reason)
+      some(was) => rules.explains_refused_cleaning(was.original_holds, standing(was), at, reason)
     }
   }
 
@@ -356,6 +367,36 @@ pub restricted fn Ledger.change_hold_times(
   note: Str,
 ) fails Refusal {
   weakens "A vessel may be given longer hold times than it was added with."
+  claim match (old self).vessel(id) {
+    _ if note.is_blank() => fails :no_note
+    none => fails :unknown_vessel
+    some(was) if rules.is_in_order(standing(was), at) => succeeds
+    some(was) => fails reason and rules.quotes_last_work(standing(was), reason)
+  }
+
+  claim if fails { identical(self, old self) }
+  claim if succeeds {
+    @last_event(id) is some(event)
+      and event is :holds_changed(change)
+      and change.holds == holds
+      and change.note == note
+      and @adds_record(old self, id, at, event)
+  }
+
+  claim if succeeds {
+    (old self).vessel(id) is some(was)
+      and @vessel(id) is some(now)
+      and now.holds == holds
+      and now.last_product == was.last_product
+      and now.batch_count == was.batch_count
+      and match was.condition {
+        :clean(until) if at <= until => rules.last_handling(standing(was)) is some(start)
+          and now.condition == :clean(start.at + holds.clean)
+        :dirty(until) if at <= until => rules.last_handling(standing(was)) is some(start)
+          and now.condition == :dirty(start.at + holds.dirty)
+        else => now.condition == was.condition
+      }
+  }
 
   if note.is_blank() { fail :no_note }
   if not @vessels.has(id) { fail :unknown_vessel }
@@ -446,7 +487,7 @@ pub fn Ledger.deviations_of(self, id: VesselId) -> [Deviation] fails Refusal {
     none => fails :unknown_vessel
     some(asked) => succeeds
       and result == asked.deviations
-      and rules.lists_deviations(asked.holds, standing(asked), result)
+      and rules.lists_deviations(asked.original_holds, standing(asked), result)
   }
 
   found = @vessels.get(id) else fail :unknown_vessel
@@ -523,7 +564,7 @@ spec fn Ledger.keeps_histories_of(self, before: Ledger) -> Bool {
     if before.vessel(id) is some(was) {
       @vessel(id) is some(now)
         and now.name == was.name
-        and now.holds == was.holds
+        and now.original_holds == was.original_holds
         and now.history.size >= was.history.size
         and now.history[..was.history.size] == was.history
     }

@@ -12,7 +12,8 @@ internal proof fn strike_leaves_the_rest(history: [Record], struck: [Int], posit
   spec after = leaving_out(history, struck + [position])
 
   require 0 <= position < history.size, is_work(history[position]), not struck.has(position)
-  require history[position].event is :cleaned(_) or is_latest(history, struck, position)
+  require history[position].event is :cleaned(_) | :holds_changed(_)
+    or is_latest(history, struck, position)
   require is_possible(before)
 
   claim is_possible(after)
@@ -36,7 +37,7 @@ internal proof fn strike_leaves_the_rest(history: [Record], struck: [Int], posit
   }
 
   claim match history[position].event {
-    :cleaned(_) =>
+    :cleaned(_) | :holds_changed(_) =>
       occupant(after) == occupant(before) and last_contents(after) == last_contents(before)
     :exited(batch) => occupant(before) is none and occupant(after) == batch
     else => occupant(before) == entered_batch(history[position]) and occupant(after) is none

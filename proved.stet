@@ -5,14 +5,23 @@
 import ./cleanhold { BatchId, Cleaning, Deviation, HoldTimes, Record, Vessel }
 import ./lemmas
 import ./rules {
-  allowed_limit, dirty_since, entries_since_cleaning, is_possible, is_tainted, last_contents,
-  last_work, occupant, standing,
+  allowed_limit, dirty_until, entries_since_cleaning, is_possible, is_tainted, last_contents,
+  clean_until, holds_in_force, last_handling, last_work, occupant, standing,
 }
 
 spec fn is_entry(record: Record) -> Bool { record.event is :entered(_) | :deviated(_) }
 spec fn is_cleaning(record: Record) -> Bool { record.event is :cleaned(_) }
 
 spec fn is_opt_in(record: Record) -> Bool { record.event is :reuse_allowed(_) }
+
+spec fn is_change(record: Record) -> Bool { record.event is :holds_changed(_) }
+
+// The hold times that the vessel had just before this record was made.
+spec fn holds_before(original: HoldTimes, records: [Record], position: Int) -> HoldTimes {
+  require 0 <= position <= records.size
+
+  holds_in_force(original, records[..position])
+}
 
 spec fn is_listed(list: [Deviation], record: Record) -> Bool {
   any deviation in list { rules.entered_batch(record) == deviation.batch }
@@ -50,7 +59,7 @@ pub proof fn products_never_mix(vessel: Vessel, first: Int, second: Int) {
   claim records[first].product == records[second].product
 
   had_a_yes(vessel, second)
-  residue_stays(vessel.holds, records[..second], first)
+  residue_stays(vessel.original_holds, records[..second], first)
 }
 
 // No batch enters a vessel that was never cleaned.
@@ -63,12 +72,12 @@ pub proof fn first_batch_follows_a_cleaning(vessel: Vessel, entry: Int) {
 
   had_a_yes(vessel, entry)
   if every i in 0..entry { not is_cleaning(records[i]) } {
-    nothing_starts(vessel.holds, records[..entry])
+    nothing_starts(vessel.original_holds, records[..entry])
   }
 }
 
 // The first batch after a cleaning never finds that the vessel has stood too long. No opt-in
-// changes that.
+// changes that, and nor does a change of hold times that comes when it already has.
 pub proof fn cleaning_is_fresh(vessel: Vessel, cleaning: Int, entry: Int) {
   spec records = standing(vessel.history)
 
@@ -78,10 +87,15 @@ pub proof fn cleaning_is_fresh(vessel: Vessel, cleaning: Int, entry: Int) {
     not is_cleaning(records[i]) and not is_entry(records[i])
   }
 
-  claim records[entry].at - records[cleaning].at <= vessel.holds.clean
+  claim every i in cleaning + 1..entry + 1 {
+    if not is_opt_in(records[i]) {
+      records[i].at - records[cleaning].at <= holds_before(vessel.original_holds, records, i).clean
+    }
+  }
 
   had_a_yes(vessel, entry)
-  stays_clean(vessel.holds, records[..entry], cleaning)
+  stays_clean(vessel.original_holds, records[..entry], cleaning)
+  hold_is_current(vessel.original_holds, records[..entry])
 }
 
 // Until a batch has left, no other joins it, and no cleaning is credited to its vessel.
@@ -111,8 +125,8 @@ pub proof fn campaigns_are_capped(vessel: Vessel, start: Int, entry: Int, cap: I
   claim records[start..=entry].count(record => is_entry(record)) <= cap
 
   had_a_yes(vessel, entry)
-  count_is_capped(vessel.holds, records[..entry], cap)
-  count_covers(vessel.holds, records[..entry + 1], start)
+  count_is_capped(vessel.original_holds, records[..entry], cap)
+  count_covers(vessel.original_holds, records[..entry + 1], start)
 }
 
 // A batch that follows another with no cleaning was covered by an opt-in when it entered. One for
@@ -136,8 +150,8 @@ pub proof fn reuse_was_allowed(vessel: Vessel, first: Int, entry: Int) {
   }
 
   had_a_yes(vessel, entry)
-  residue_stays(vessel.holds, records[..entry], first)
-  count_covers(vessel.holds, records[..entry + 1], first)
+  residue_stays(vessel.original_holds, records[..entry], first)
+  count_covers(vessel.original_holds, records[..entry + 1], first)
   if records[entry].product is some(product) {
     limit_has_a_record(records[..entry], product, records[entry].at)
   }
@@ -152,8 +166,8 @@ pub proof fn opt_in_holds_nothing_back(vessel: Vessel, opt_in: Int, at: Moment) 
   require 0 <= opt_in < records.size, is_opt_in(records[opt_in])
 
   claim every kind: Cleaning {
-    rules.may_clean(vessel.holds, records, kind, at)
-      == rules.may_clean(vessel.holds, without(records, opt_in), kind, at)
+    rules.may_clean(vessel.original_holds, records, kind, at)
+      == rules.may_clean(vessel.original_holds, without(records, opt_in), kind, at)
   }
 
   claim every batch: BatchId {
@@ -162,16 +176,16 @@ pub proof fn opt_in_holds_nothing_back(vessel: Vessel, opt_in: Int, at: Moment) 
 
   claim every product: Text {
     if records[opt_in].product != product {
-      rules.may_enter(vessel.holds, records, product, at)
-        == rules.may_enter(vessel.holds, without(records, opt_in), product, at)
+      rules.may_enter(vessel.original_holds, records, product, at)
+        == rules.may_enter(vessel.original_holds, without(records, opt_in), product, at)
     }
   }
 
-  opt_in_leaves_the_rest(vessel.holds, records, opt_in)
+  opt_in_leaves_the_rest(vessel.original_holds, records, opt_in)
 }
 
-// No record is dated before a cleaning, entry or exit that the vessel already had. So neither a
-// late record nor a late opt-in can slip in before a batch that has been judged.
+// No record is dated before a cleaning, entry, exit or change that the vessel already had. So
+// neither a late record nor a late opt-in can slip in before a batch that has been judged.
 pub proof fn nothing_is_backdated(vessel: Vessel, work: Int, later: Int) {
   spec records = standing(vessel.history)
 
@@ -184,24 +198,56 @@ pub proof fn nothing_is_backdated(vessel: Vessel, work: Int, later: Int) {
 }
 
 // If nobody cleaned or refilled a vessel within the dirty-hold time of an exit, no later batch
-// entered without an extended cleaning in between.
-pub proof fn dried_residue_is_removed(vessel: Vessel, exit: Int, entry: Int) {
+// entered without an extended cleaning in between. `late` is any record that came after that time,
+// as it then stood, had run out. It may be a change to a longer time, or the batch's own entry.
+pub proof fn dried_residue_is_removed(vessel: Vessel, exit: Int, late: Int, entry: Int) {
   spec records = standing(vessel.history)
 
-  require 0 <= exit < entry < records.size
+  require 0 <= exit < late <= entry < records.size
   require records[exit].event is :exited(_), is_cleared(vessel, records[entry])
-  require every i in exit + 1..entry + 1 {
-    if is_cleaning(records[i]) or is_entry(records[i]) {
-      records[i].at - records[exit].at > vessel.holds.dirty
-    }
-  }
+  require every i in exit + 1..late { not is_cleaning(records[i]) and not is_entry(records[i]) }
+  require not is_opt_in(records[late])
+  require records[late].at - records[exit].at
+    > holds_before(vessel.original_holds, records, late).dirty
 
-  claim any i in exit + 1..entry { records[i].event == :cleaned(:extended) }
+  claim any i in late..entry { records[i].event == :cleaned(:extended) }
 
   had_a_yes(vessel, entry)
-  if every i in exit + 1..entry { records[i].event != :cleaned(:extended) } {
-    stays_overdue(vessel.holds, records[..entry], exit)
+  prefix_is_possible(records, late + 1)
+  stays_dirty(records[..late], exit)
+  hold_is_current(vessel.original_holds, records[..late])
+  if late < entry { expiry_stays(vessel.original_holds, records[..entry], late) }
+}
+
+// A hold that hasn't run out is never left on an old time, whether that was longer or shorter.
+pub proof fn running_hold_is_current(vessel: Vessel, at: Moment) {
+  spec records = standing(vessel.history)
+
+  require rules.is_in_order(records, at)
+
+  claim match vessel.condition {
+    :clean(until) if at <= until => last_handling(records) is some(start)
+      and is_cleaning(start)
+      and until == start.at + vessel.holds.clean
+    :dirty(until) if at <= until => last_handling(records) is some(start)
+      and start.event is :exited(_)
+      and until == start.at + vessel.holds.dirty
+    else => true
   }
+
+  hold_is_current(vessel.original_holds, records)
+}
+
+// A vessel's hold times are those of its latest standing change, or else those that it was added
+// with.
+pub proof fn holds_are_the_latest(vessel: Vessel) {
+  claim vessel.holds
+    == match standing(vessel.history).last_where(record => is_change(record))?.event {
+      some(:holds_changed(change)) => change.holds
+      else => vessel.original_holds
+    }
+
+  holds_have_a_record(vessel.original_holds, standing(vessel.history))
 }
 
 // The list has each batch that was recorded as a deviation, or that the rules would refuse given
@@ -212,11 +258,11 @@ pub proof fn deviations_are_listed(vessel: Vessel, entry: Int) {
   require 0 <= entry < records.size
 
   claim is_listed(vessel.deviations, records[entry])
-    == rules.is_deviation(vessel.holds, records[..entry], records[entry])
+    == rules.is_deviation(vessel.original_holds, records[..entry], records[entry])
   claim every deviation in vessel.deviations { not rules.is_new(records, deviation.batch) }
 
-  listed_are_recorded(vessel.holds, records, vessel.deviations)
-  listed_exactly(vessel.holds, records, vessel.deviations, entry)
+  listed_are_recorded(vessel.original_holds, records, vessel.deviations)
+  listed_exactly(vessel.original_holds, records, vessel.deviations, entry)
 }
 
 // After a deviation, no batch gets a yes until a cleaning, whatever the opt-ins. If the vessel was
@@ -228,14 +274,14 @@ pub proof fn deviation_is_cleaned_away(vessel: Vessel, deviation: Int, entry: In
   require is_listed(vessel.deviations, records[deviation]), is_cleared(vessel, records[entry])
 
   claim any i in deviation + 1..entry { is_cleaning(records[i]) }
-  claim if rules.is_overdue(vessel.holds, records[..deviation], records[deviation].at) {
+  claim if rules.is_overdue(vessel.original_holds, records[..deviation], records[deviation].at) {
     any i in deviation + 1..entry { records[i].event == :cleaned(:extended) }
   }
 
   had_a_yes(vessel, entry)
   deviations_are_listed(vessel, deviation)  // So the rules count it as a deviation too.
-  taint_stays(vessel.holds, records[..entry], deviation)
-  expiry_stays(vessel.holds, records[..entry], deviation)
+  taint_stays(vessel.original_holds, records[..entry], deviation)
+  expiry_stays(vessel.original_holds, records[..entry], deviation)
 }
 
 // A record is struck exactly if a strike names it, and then it could say anything at all, and the
@@ -275,35 +321,35 @@ proof fn had_a_yes(vessel: Vessel, entry: Int) {
 
   claim is_possible(records[..entry])
   claim records[entry].product is some(product)
-    and rules.may_enter(vessel.holds, records[..entry], product, records[entry].at)
+    and rules.may_enter(vessel.original_holds, records[..entry], product, records[entry].at)
 
   prefix_is_possible(records, entry + 1)
-  listed_exactly(vessel.holds, records, vessel.deviations, entry)
+  listed_exactly(vessel.original_holds, records, vessel.deviations, entry)
 }
 
-proof fn listed_exactly(holds: HoldTimes, records: [Record], list: [Deviation], entry: Int) {
+proof fn listed_exactly(original: HoldTimes, records: [Record], list: [Deviation], entry: Int) {
   spec earlier = records[..records.size - 1]
   spec last = records[records.size - 1]
 
   require 0 <= entry < records.size
-  require is_possible(records), rules.lists_deviations(holds, records, list)
+  require is_possible(records), rules.lists_deviations(original, records, list)
 
   claim is_listed(list, records[entry])
-    == rules.is_deviation(holds, records[..entry], records[entry])
+    == rules.is_deviation(original, records[..entry], records[entry])
 
-  rest = if rules.is_deviation(holds, earlier, last) { list[..list.size - 1] } else { list }
-  listed_are_recorded(holds, earlier, rest)
-  if entry < records.size - 1 { listed_exactly(holds, earlier, rest, entry) }
+  rest = if rules.is_deviation(original, earlier, last) { list[..list.size - 1] } else { list }
+  listed_are_recorded(original, earlier, rest)
+  if entry < records.size - 1 { listed_exactly(original, earlier, rest, entry) }
 }
 
-proof fn listed_are_recorded(holds: HoldTimes, records: [Record], list: [Deviation]) {
-  require rules.lists_deviations(holds, records, list)
+proof fn listed_are_recorded(original: HoldTimes, records: [Record], list: [Deviation]) {
+  require rules.lists_deviations(original, records, list)
   claim every deviation in list { not rules.is_new(records, deviation.batch) }
 
   if records.last() is some(last) {
     earlier = records[..records.size - 1]
-    rest = if rules.is_deviation(holds, earlier, last) { list[..list.size - 1] } else { list }
-    listed_are_recorded(holds, earlier, rest)
+    rest = if rules.is_deviation(original, earlier, last) { list[..list.size - 1] } else { list }
+    listed_are_recorded(original, earlier, rest)
   }
 }
 
@@ -314,51 +360,61 @@ proof fn prefix_is_possible(records: [Record], size: Int) {
   if size < records.size { prefix_is_possible(records[..records.size - 1], size) }
 }
 
-proof fn residue_stays(holds: HoldTimes, records: [Record], entry: Int) {
+proof fn residue_stays(original: HoldTimes, records: [Record], entry: Int) {
   require is_possible(records), 0 <= entry < records.size, is_entry(records[entry])
   require every i in entry..records.size { not is_cleaning(records[i]) }
-  claim last_contents(records) == records[entry].product or is_tainted(holds, records)
-  claim occupant(records) is not none or dirty_since(holds, records) is not none
+  claim last_contents(records) == records[entry].product or is_tainted(original, records)
+  claim occupant(records) is not none or dirty_until(original, records) is not none
 
-  if entry < records.size - 1 { residue_stays(holds, records[..records.size - 1], entry) }
+  if entry < records.size - 1 { residue_stays(original, records[..records.size - 1], entry) }
 }
 
-proof fn nothing_starts(holds: HoldTimes, records: [Record]) {
+proof fn nothing_starts(original: HoldTimes, records: [Record]) {
   require is_possible(records), every record in records { not is_cleaning(record) }
-  claim last_work(records) is none or is_tainted(holds, records)
+  claim last_handling(records) is none or is_tainted(original, records)
 
-  if records.size > 0 { nothing_starts(holds, records[..records.size - 1]) }
+  if records.size > 0 { nothing_starts(original, records[..records.size - 1]) }
 }
 
-proof fn stays_clean(holds: HoldTimes, records: [Record], cleaning: Int) {
+proof fn stays_clean(original: HoldTimes, records: [Record], cleaning: Int) {
   require is_possible(records), 0 <= cleaning < records.size, is_cleaning(records[cleaning])
   require every i in cleaning + 1..records.size {
     not is_cleaning(records[i]) and not is_entry(records[i])
   }
 
-  claim last_work(records) == records[cleaning]
-  claim dirty_since(holds, records) is none
-    or rules.is_overdue(holds, records, records[cleaning].at)
+  claim last_handling(records) == records[cleaning]
+  claim dirty_until(original, records) is none
+    or (last_work(records) is some(last) and rules.is_overdue(original, records, last.at))
+  claim if last_work(records) is some(last)
+      and clean_until(original, records) is some(until)
+      and last.at <= until {
+    every i in cleaning + 1..records.size {
+      if not is_opt_in(records[i]) {
+        records[i].at - records[cleaning].at <= holds_before(original, records, i).clean
+      }
+    }
+  }
 
-  if cleaning < records.size - 1 { stays_clean(holds, records[..records.size - 1], cleaning) }
+  hold_is_current(original, records[..records.size - 1])
+  if cleaning < records.size - 1 { stays_clean(original, records[..records.size - 1], cleaning) }
 }
 
 proof fn stays_occupied(records: [Record], entry: Int, batch: BatchId) {
   require is_possible(records), 0 <= entry < records.size
   require rules.entered_batch(records[entry]) == batch
   require every i in entry..records.size { records[i].event != :exited(batch) }
-  claim last_work(records) == records[entry]
+  claim last_handling(records) == records[entry]
 
   if entry < records.size - 1 { stays_occupied(records[..records.size - 1], entry, batch) }
 }
 
-proof fn count_is_capped(holds: HoldTimes, records: [Record], cap: Int) {
+proof fn count_is_capped(original: HoldTimes, records: [Record], cap: Int) {
   require every record in records {
     if record.event is :reuse_allowed(limit) { limit <= cap }
   }
 
-  claim if occupant(records) is none and dirty_since(holds, records) is none {
-    entries_since_cleaning(holds, records) == 0
+  claim if occupant(records) is none and dirty_until(original, records) is none {
+    entries_since_cleaning(original, records) == 0
   }
 
   claim every product: Text {
@@ -367,7 +423,7 @@ proof fn count_is_capped(holds: HoldTimes, records: [Record], cap: Int) {
     }
   }
 
-  if records.size > 0 { count_is_capped(holds, records[..records.size - 1], cap) }
+  if records.size > 0 { count_is_capped(original, records[..records.size - 1], cap) }
 }
 
 proof fn limit_has_a_record(records: [Record], product: Str, at: Moment) {
@@ -382,15 +438,18 @@ proof fn limit_has_a_record(records: [Record], product: Str, at: Moment) {
   if records.size > 0 { limit_has_a_record(records[..records.size - 1], product, at) }
 }
 
-proof fn opt_in_leaves_the_rest(holds: HoldTimes, records: [Record], opt_in: Int) {
+proof fn opt_in_leaves_the_rest(original: HoldTimes, records: [Record], opt_in: Int) {
   spec rest = without(records, opt_in)
 
   require 0 <= opt_in < records.size, is_opt_in(records[opt_in])
 
   claim last_work(records) == last_work(rest)
+  claim last_handling(records) == last_handling(rest)
+  claim holds_in_force(original, records) == holds_in_force(original, rest)
+  claim clean_until(original, records) == clean_until(original, rest)
   claim last_contents(records) == last_contents(rest)
-  claim dirty_since(holds, records) == dirty_since(holds, rest)
-  claim entries_since_cleaning(holds, records) == entries_since_cleaning(holds, rest)
+  claim dirty_until(original, records) == dirty_until(original, rest)
+  claim entries_since_cleaning(original, records) == entries_since_cleaning(original, rest)
   claim every product: Text {
     every at: Moment {
       if records[opt_in].product != product {
@@ -400,11 +459,11 @@ proof fn opt_in_leaves_the_rest(holds: HoldTimes, records: [Record], opt_in: Int
   }
 
   claim if last_contents(records) is some(product) and records[opt_in].product != product {
-    is_tainted(holds, records) == is_tainted(holds, rest)
+    is_tainted(original, records) == is_tainted(original, rest)
   }
 
   if opt_in < records.size - 1 {
-    opt_in_leaves_the_rest(holds, records[..records.size - 1], opt_in)
+    opt_in_leaves_the_rest(original, records[..records.size - 1], opt_in)
   }
 }
 
@@ -415,58 +474,76 @@ proof fn time_moves_on(records: [Record], work: Int) {
   if work < records.size - 1 { time_moves_on(records[..records.size - 1], work) }
 }
 
-proof fn count_covers(holds: HoldTimes, records: [Record], start: Int) {
+proof fn count_covers(original: HoldTimes, records: [Record], start: Int) {
   require 0 <= start <= records.size
   require every i in start..records.size { not is_cleaning(records[i]) }
-  claim records[start..].count(record => is_entry(record)) <= entries_since_cleaning(holds, records)
+  claim records[start..].count(record => is_entry(record))
+    <= entries_since_cleaning(original, records)
 
-  if start < records.size { count_covers(holds, records[..records.size - 1], start) }
+  if start < records.size { count_covers(original, records[..records.size - 1], start) }
 }
 
-proof fn stays_overdue(holds: HoldTimes, records: [Record], exit: Int) {
+proof fn stays_dirty(records: [Record], exit: Int) {
   require is_possible(records), 0 <= exit < records.size, records[exit].event is :exited(_)
   require every i in exit + 1..records.size {
-    records[i].event != :cleaned(:extended)
-      and if is_cleaning(records[i]) or is_entry(records[i]) {
-        records[i].at - records[exit].at > holds.dirty
-      }
+    not is_cleaning(records[i]) and not is_entry(records[i])
   }
 
-  claim dirty_since(holds, records) is some(since) and since <= records[exit].at
+  claim last_handling(records) == records[exit]
 
-  if exit < records.size - 1 {
-    stays_overdue(holds, records[..records.size - 1], exit)
-  } else {
-    hold_has_started(holds, records)
-  }
+  if exit < records.size - 1 { stays_dirty(records[..records.size - 1], exit) }
 }
 
-proof fn hold_has_started(holds: HoldTimes, records: [Record]) {
+// A hold had run out by the latest work, or else it goes by the times in force.
+proof fn hold_is_current(original: HoldTimes, records: [Record]) {
+  spec holds = holds_in_force(original, records)
+
   require is_possible(records)
-  claim if dirty_since(holds, records) is some(since) {
-    last_work(records) is some(last) and since <= last.at
+
+  claim if clean_until(original, records) is some(until) {
+    last_work(records) is some(last)
+      and last_handling(records) is some(start)
+      and (until < last.at or until == start.at + holds.clean)
   }
 
-  if records.size > 0 { hold_has_started(holds, records[..records.size - 1]) }
+  claim if dirty_until(original, records) is some(until) {
+    last_work(records) is some(last)
+      and last_handling(records) is some(start)
+      and (until < last.at or (start.event is :exited(_) and until == start.at + holds.dirty))
+  }
+
+  if records.size > 0 { hold_is_current(original, records[..records.size - 1]) }
 }
 
-proof fn taint_stays(holds: HoldTimes, records: [Record], deviation: Int) {
+proof fn holds_have_a_record(original: HoldTimes, records: [Record]) {
+  claim holds_in_force(original, records)
+    == match records.last_where(record => is_change(record))?.event {
+      some(:holds_changed(change)) => change.holds
+      else => original
+    }
+
+  if records.size > 0 { holds_have_a_record(original, records[..records.size - 1]) }
+}
+
+proof fn taint_stays(original: HoldTimes, records: [Record], deviation: Int) {
   require 0 <= deviation < records.size
-  require rules.is_deviation(holds, records[..deviation], records[deviation])
-  claim is_tainted(holds, records)
+  require rules.is_deviation(original, records[..deviation], records[deviation])
+  claim is_tainted(original, records)
     or any i in deviation + 1..records.size { is_cleaning(records[i]) }
 
-  if deviation < records.size - 1 { taint_stays(holds, records[..records.size - 1], deviation) }
+  if deviation < records.size - 1 {
+    taint_stays(original, records[..records.size - 1], deviation)
+  }
 }
 
-proof fn expiry_stays(holds: HoldTimes, records: [Record], entry: Int) {
-  require is_possible(records), 0 <= entry < records.size, is_entry(records[entry])
-  claim if rules.is_overdue(holds, records[..entry], records[entry].at) {
-    (last_work(records) is some(last) and rules.is_overdue(holds, records, last.at))
-      or any i in entry + 1..records.size { records[i].event == :cleaned(:extended) }
+proof fn expiry_stays(original: HoldTimes, records: [Record], late: Int) {
+  require is_possible(records), 0 <= late < records.size, not is_opt_in(records[late])
+  claim if rules.is_overdue(original, records[..late], records[late].at) {
+    (last_work(records) is some(last) and rules.is_overdue(original, records, last.at))
+      or any i in late..records.size { records[i].event == :cleaned(:extended) }
   }
 
-  if entry < records.size - 1 { expiry_stays(holds, records[..records.size - 1], entry) }
+  if late < records.size - 1 { expiry_stays(original, records[..records.size - 1], late) }
 }
 
 proof fn strike_has_a_record(history: [Record], position: Int) {

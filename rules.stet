@@ -2,34 +2,49 @@
 // They share no code with the decisions in vessel.stet, so that one slip can't change both.
 //
 // A `history` is all of a vessel's records, and `records` are just those that stand.
+// `original` is the hold times that the vessel was added with.
 
 import ./vessel {
   BatchId, BatchLimit, Cleaning, Condition, Deviation, HoldTimes, Record, Refusal, Report,
 }
 
-internal spec fn may_enter(holds: HoldTimes, records: [Record], product: Str, at: Moment) -> Bool {
-  is_ready(holds, records, product, at) and not is_tainted(holds, records)
+internal spec fn may_enter(
+  original: HoldTimes,
+  records: [Record],
+  product: Str,
+  at: Moment,
+) -> Bool {
+  is_ready(original, records, product, at) and not is_tainted(original, records)
 }
 
 // Whether the vessel could take the batch, leaving deviations aside.
-internal spec fn is_ready(holds: HoldTimes, records: [Record], product: Str, at: Moment) -> Bool {
-  last = last_work(records) else return false
-  is_in_order(records, at) and occupant(records) is none and match dirty_since(holds, records) {
-    none => at - last.at <= holds.clean
-    some(since) => at - since <= holds.dirty and continues_campaign(holds, records, product, at)
+internal spec fn is_ready(
+  original: HoldTimes,
+  records: [Record],
+  product: Str,
+  at: Moment,
+) -> Bool {
+  is_in_order(records, at) and occupant(records) is none and match dirty_until(original, records) {
+    none => clean_until(original, records) is some(until) and at <= until
+    some(until) => at <= until and continues_campaign(original, records, product, at)
   }
 }
 
-spec fn continues_campaign(holds: HoldTimes, records: [Record], product: Str, at: Moment) -> Bool {
+spec fn continues_campaign(
+  original: HoldTimes,
+  records: [Record],
+  product: Str,
+  at: Moment,
+) -> Bool {
   last_contents(records) == product
     and allowed_limit(records, product, at) is some(limit)
-    and entries_since_cleaning(holds, records) + 1 <= limit
+    and entries_since_cleaning(original, records) + 1 <= limit
 }
 
 // Whether a reason for refusing an entry tells the operator the truth. In particular, it never asks
 // for a plain cleaning when only an extended one will do.
 internal spec fn explains_refusal(
-  holds: HoldTimes,
+  original: HoldTimes,
   records: [Record],
   product: Str,
   at: Moment,
@@ -37,42 +52,43 @@ internal spec fn explains_refusal(
 ) -> Bool {
   if not is_in_order(records, at) { return quotes_last_work(records, reason) }
 
-  last = last_work(records) else return reason is :never_cleaned
+  if last_handling(records) is none { return reason is :never_cleaned }
   if occupant(records) is not none { return reason is :in_use }
 
-  is_dirty = dirty_since(holds, records) is not none
-  is_freshly_dirty = is_dirty and not is_overdue(holds, records, at)
-  limit_in_force = if last_contents(records) == product and not is_tainted(holds, records) {
+  is_dirty = dirty_until(original, records) is not none
+  is_freshly_dirty = is_dirty and not is_overdue(original, records, at)
+  limit_in_force = if last_contents(records) == product and not is_tainted(original, records) {
     allowed_limit(records, product, at)
   } else {
     none
   }
 
   match reason {
-    :clean_hold_expired(until) => not is_dirty and until - last.at == holds.clean and until < at
-    :needs_extended_cleaning(until) => is_missed_expiry(holds, records, at, until)
+    :clean_hold_expired(until) =>
+      not is_dirty and clean_until(original, records) == until and until < at
+    :needs_extended_cleaning(until) => is_missed_expiry(original, records, at, until)
     :needs_cleaning => is_freshly_dirty and limit_in_force is none
     :campaign_limit_reached(limit) => is_freshly_dirty
       and limit_in_force == limit
-      and entries_since_cleaning(holds, records) >= limit
+      and entries_since_cleaning(original, records) >= limit
     else => false
   }
 }
 
 internal spec fn may_clean(
-  holds: HoldTimes,
+  original: HoldTimes,
   records: [Record],
   kind: Cleaning,
   at: Moment,
 ) -> Bool {
   is_in_order(records, at)
     and occupant(records) is none
-    and (kind is :extended or not is_overdue(holds, records, at))
+    and (kind is :extended or not is_overdue(original, records, at))
 }
 
 // Whether a reason for refusing a cleaning tells the operator the truth.
 internal spec fn explains_refused_cleaning(
-  holds: HoldTimes,
+  original: HoldTimes,
   records: [Record],
   at: Moment,
   reason: Refusal,
@@ -80,11 +96,16 @@ internal spec fn explains_refused_cleaning(
   if not is_in_order(records, at) { return quotes_last_work(records, reason) }
   if occupant(records) is not none { return reason is :in_use }
 
-  reason is :needs_extended_cleaning(until) and is_missed_expiry(holds, records, at, until)
+  reason is :needs_extended_cleaning(until) and is_missed_expiry(original, records, at, until)
 }
 
-spec fn is_missed_expiry(holds: HoldTimes, records: [Record], at: Moment, until: Moment) -> Bool {
-  dirty_since(holds, records) is some(since) and until - since == holds.dirty and until < at
+spec fn is_missed_expiry(
+  original: HoldTimes,
+  records: [Record],
+  at: Moment,
+  until: Moment,
+) -> Bool {
+  dirty_until(original, records) == until and until < at
 }
 
 internal spec fn may_exit(records: [Record], batch: BatchId, at: Moment) -> Bool {
@@ -96,7 +117,8 @@ internal spec fn strike_refusal(history: [Record], position: Int) -> Refusal? {
   record = history.get(position) else return :unknown_record
   if not is_work(record) { return :cannot_strike }
   if is_struck(history, position) { return :already_struck }
-  if record.event is :cleaned(_) or is_latest(history, struck_positions(history), position) {
+  if record.event is :cleaned(_) | :holds_changed(_)
+      or is_latest(history, struck_positions(history), position) {
     none
   } else {
     :not_latest
@@ -146,26 +168,30 @@ internal spec fn is_new(records: [Record], batch: BatchId) -> Bool {
 }
 
 // Whether the list has just the deviations among these records, in order, each with its refusal.
-internal spec fn lists_deviations(holds: HoldTimes, records: [Record], list: [Deviation]) -> Bool {
+internal spec fn lists_deviations(
+  original: HoldTimes,
+  records: [Record],
+  list: [Deviation],
+) -> Bool {
   last = records.last() else return list.size == 0
   earlier = records[..records.size - 1]
-  if not is_deviation(holds, earlier, last) { return lists_deviations(holds, earlier, list) }
+  if not is_deviation(original, earlier, last) { return lists_deviations(original, earlier, list) }
 
   listed = list.last() else return false
-  describes(holds, earlier, last, listed)
-    and lists_deviations(holds, earlier, list[..list.size - 1])
+  describes(original, earlier, last, listed)
+    and lists_deviations(original, earlier, list[..list.size - 1])
 }
 
 // Whether this was recorded as a deviation, or is an entry that the rules would refuse.
-internal spec fn is_deviation(holds: HoldTimes, earlier: [Record], record: Record) -> Bool {
+internal spec fn is_deviation(original: HoldTimes, earlier: [Record], record: Record) -> Bool {
   record.event is :deviated(_)
     or (record.event is :entered(_)
       and record.product is some(product)
-      and not may_enter(holds, earlier, product, record.at))
+      and not may_enter(original, earlier, product, record.at))
 }
 
 internal spec fn describes(
-  holds: HoldTimes,
+  original: HoldTimes,
   earlier: [Record],
   record: Record,
   listed: Deviation,
@@ -175,77 +201,99 @@ internal spec fn describes(
       listed.refusal == report.refusal
     } else {
       record.product is some(product)
-        and explains_refusal(holds, earlier, product, record.at, listed.refusal)
+        and explains_refusal(original, earlier, product, record.at, listed.refusal)
     }
 }
 
 // Whether a deviation has entered since the latest cleaning.
-internal spec fn is_tainted(holds: HoldTimes, records: [Record]) -> Bool {
+internal spec fn is_tainted(original: HoldTimes, records: [Record]) -> Bool {
   claim if result {
-    occupant(records) is not none or dirty_since(holds, records) is not none
+    occupant(records) is not none or dirty_until(original, records) is not none
   }
 
   last = records.last() else return false
   earlier = records[..records.size - 1]
   match last.event {
-    :cleaned(_) => is_tainted(holds, earlier) and not cleans(holds, earlier, last)
+    :cleaned(_) => is_tainted(original, earlier) and not cleans(original, earlier, last)
     :deviated(_) => true
-    :entered(_) => is_tainted(holds, earlier)
-      or (last.product is some(product) and not is_ready(holds, earlier, product, last.at))
-    :exited(_) | :reuse_allowed(_) | :struck(_) | :holds_changed(_) => is_tainted(holds, earlier)
+    :entered(_) => is_tainted(original, earlier)
+      or (last.product is some(product) and not is_ready(original, earlier, product, last.at))
+    :exited(_) | :reuse_allowed(_) | :struck(_) | :holds_changed(_) => is_tainted(original, earlier)
   }
 }
 
 // Whether this is a cleaning that counts as one, which a late full cleaning doesn't.
-internal spec fn cleans(holds: HoldTimes, earlier: [Record], record: Record) -> Bool {
+internal spec fn cleans(original: HoldTimes, earlier: [Record], record: Record) -> Bool {
   record.event is :cleaned(kind)
-    and (kind is :extended or not is_overdue(holds, earlier, record.at))
+    and (kind is :extended or not is_overdue(original, earlier, record.at))
 }
 
-internal spec fn is_overdue(holds: HoldTimes, records: [Record], at: Moment) -> Bool {
-  dirty_since(holds, records) is some(since) and at - since > holds.dirty
+internal spec fn is_overdue(original: HoldTimes, records: [Record], at: Moment) -> Bool {
+  dirty_until(original, records) is some(until) and at > until
 }
 
-internal spec fn condition(holds: HoldTimes, records: [Record]) -> Condition {
-  last = last_work(records) else return :never_cleaned
+internal spec fn condition(original: HoldTimes, records: [Record]) -> Condition {
   if occupant(records) is some(batch) { return :in_use(batch) }
-  if dirty_until(holds, records) is some(until) {
-    :dirty(until)
-  } else {
-    :clean(last.at + holds.clean)
+  if dirty_until(original, records) is some(until) { return :dirty(until) }
+  if clean_until(original, records) is some(until) { :clean(until) } else { :never_cleaned }
+}
+
+// The hold times of the latest change, or else the original ones.
+internal spec fn holds_in_force(original: HoldTimes, records: [Record]) -> HoldTimes {
+  last = records.last() else return original
+  if last.event is :holds_changed(change) { return change.holds }
+  holds_in_force(original, records[..records.size - 1])
+}
+
+// When the clean-hold time of the latest cleaning ends, if no batch has entered since.
+internal spec fn clean_until(original: HoldTimes, records: [Record]) -> Moment? {
+  claim (result is not none) == (last_handling(records) is some(last) and last.event is :cleaned(_))
+
+  last = try records.last()
+  earlier = records[..records.size - 1]
+  until = clean_until(original, earlier)
+  match last.event {
+    :cleaned(_) => last.at + holds_in_force(original, earlier).clean
+    :entered(_) | :deviated(_) | :exited(_) => none
+    :holds_changed(change) => changed_expiry(earlier, try until, last.at, change.holds.clean)
+    :reuse_allowed(_) | :struck(_) => until
   }
 }
 
-internal spec fn dirty_until(holds: HoldTimes, records: [Record]) -> Moment? {
-  since = try dirty_since(holds, records)
-  since + holds.dirty
-}
-
-// The time of the exit from which the dirty-hold time is running. Once that has run out, only an
-// extended cleaning stops it.
-internal spec fn dirty_since(holds: HoldTimes, records: [Record]) -> Moment? {
-  claim match last_work(records) {
+// When the dirty-hold time ends, if an exit has started it. Once it has run out, only an extended
+// cleaning stops it.
+internal spec fn dirty_until(original: HoldTimes, records: [Record]) -> Moment? {
+  claim match last_handling(records) {
     none => result is none
     some(last) => if last.event is :exited(_) { result is not none }
   }
 
   last = try records.last()
-  since = dirty_since(holds, records[..records.size - 1])
+  earlier = records[..records.size - 1]
+  until = dirty_until(original, earlier)
   match last.event {
-    :exited(_) => since else last.at
+    :exited(_) => until else (last.at + holds_in_force(original, earlier).dirty)
     :cleaned(:extended) => none
-    :cleaned(:full) | :entered(_) | :deviated(_) => if since is some(start)
-        and last.at - start > holds.dirty {
-      since
+    :cleaned(:full) | :entered(_) | :deviated(_) => if until is some(end) and last.at > end {
+      until
     } else {
       none
     }
-    :reuse_allowed(_) | :struck(_) | :holds_changed(_) => since
+    :holds_changed(change) => changed_expiry(earlier, try until, last.at, change.holds.dirty)
+    :reuse_allowed(_) | :struck(_) => until
   }
 }
 
+// When a hold ends, after its time is changed at `at`. Only a hold that's running is measured
+// again.
+spec fn changed_expiry(earlier: [Record], until: Moment, at: Moment, time: Duration) -> Moment {
+  if at <= until and last_handling(earlier) is some(start) { start.at + time } else { until }
+}
+
 // The batch that's in the vessel.
-internal spec fn occupant(records: [Record]) -> BatchId? { entered_batch(try last_work(records)) }
+internal spec fn occupant(records: [Record]) -> BatchId? {
+  entered_batch(try last_handling(records))
+}
 
 // The batch of an entry or a deviation.
 internal spec fn entered_batch(record: Record) -> BatchId? {
@@ -256,11 +304,23 @@ internal spec fn entered_batch(record: Record) -> BatchId? {
   }
 }
 
-internal spec fn is_work(record: Record) -> Bool {
+internal spec fn is_handling(record: Record) -> Bool {
   record.event is :cleaned(_) | :entered(_) | :deviated(_) | :exited(_)
 }
 
 // The latest cleaning, entry, deviation or exit.
+internal spec fn last_handling(records: [Record]) -> Record? {
+  claim if result is some(found) { is_handling(found) }
+
+  last = try records.last()
+  if is_handling(last) { last } else { last_handling(records[..records.size - 1]) }
+}
+
+internal spec fn is_work(record: Record) -> Bool {
+  is_handling(record) or record.event is :holds_changed(_)
+}
+
+// The latest cleaning, entry, deviation, exit or change of hold times.
 internal spec fn last_work(records: [Record]) -> Record? {
   claim if result is some(found) { is_work(found) }
 
@@ -277,13 +337,13 @@ internal spec fn last_contents(records: [Record]) -> Text? {
   }
 }
 
-internal spec fn entries_since_cleaning(holds: HoldTimes, records: [Record]) -> Int {
+internal spec fn entries_since_cleaning(original: HoldTimes, records: [Record]) -> Int {
   claim 0 <= result <= records.size
 
   last = records.last() else return 0
   earlier = records[..records.size - 1]
-  if cleans(holds, earlier, last) { return 0 }
-  entries_since_cleaning(holds, earlier) + Int(entered_batch(last) is not none)
+  if cleans(original, earlier, last) { return 0 }
+  entries_since_cleaning(original, earlier) + Int(entered_batch(last) is not none)
 }
 
 // Of this product's opt-ins that are dated at or before this time, the limit of the one made last.

@@ -144,11 +144,12 @@ pub type Vessel {
   claim every position in rules.struck_positions(@history) { 0 <= position < @history.size }
 
   // The summary is never out of step with the standing records.
+  claim @holds == rules.holds_in_force(@original_holds, rules.standing(@history))
   claim @last_product == rules.last_contents(rules.standing(@history))
-  claim @batch_count == rules.entries_since_cleaning(@holds, rules.standing(@history))
+  claim @batch_count == rules.entries_since_cleaning(@original_holds, rules.standing(@history))
   claim @last_work_at == rules.last_work(rules.standing(@history))?.at
-  claim @is_tainted == rules.is_tainted(@holds, rules.standing(@history))
-  claim rules.lists_deviations(@holds, rules.standing(@history), @deviations)
+  claim @is_tainted == rules.is_tainted(@original_holds, rules.standing(@history))
+  claim rules.lists_deviations(@original_holds, rules.standing(@history), @deviations)
   claim every product: Text {
     @campaign_limits.get(product)?.final_limit()
       == rules.newest_limit(rules.standing(@history), product)
@@ -159,9 +160,13 @@ pub type Vessel {
         == rules.allowed_limit(rules.standing(@history), product, at)
     }
   }
-  claim @condition == rules.condition(@holds, rules.standing(@history))
+  claim @condition == rules.condition(@original_holds, rules.standing(@history))
   claim if @condition is :in_use(_) {
-    @kept_expiry == rules.dirty_until(@holds, rules.standing(@history))
+    @kept_expiry == rules.dirty_until(@original_holds, rules.standing(@history))
+  }
+  claim if @kept_expiry is some(expiry) { @last_work_at is some(latest) and expiry < latest }
+  claim if @condition is not :in_use(_) {
+    @hold_started_at == rules.last_handling(rules.standing(@history))?.at
   }
 
   // cleanhold.stet limits who may call `set_campaign_limit`, so no other method may do its job.
@@ -194,9 +199,9 @@ pub fn Vessel.is_struck(self, position: Int) -> Bool {
 }
 
 internal fn Vessel.check_entry(self, product: Str, at: Moment) -> Verdict {
-  claim (result is :yes) == rules.may_enter(@holds, rules.standing(@history), product, at)
+  claim (result is :yes) == rules.may_enter(@original_holds, rules.standing(@history), product, at)
   claim if result is :no(reason) {
-    rules.explains_refusal(@holds, rules.standing(@history), product, at, reason)
+    rules.explains_refusal(@original_holds, rules.standing(@history), product, at, reason)
   }
 
   if @order_refusal(at) is some(reason) { return :no(reason) }
@@ -283,7 +288,7 @@ internal fn Vessel.strike(edit self, position: Int, at: Moment, note: Str) -> Ev
   }
 
   claim if fails { identical(self, old self) }
-  claim @id == old @id and @name == old @name and @holds == old @holds
+  claim @id == old @id and @name == old @name and @original_holds == old @original_holds
   claim identical(@campaign_limits, old @campaign_limits)
   claim if succeeds {
     @history.last() is some(added)
@@ -361,7 +366,7 @@ fn Vessel.replay_without(self, left_out: Size) -> Vessel {
   spec struck = rules.struck_positions(@history) + [Int(left_out)]
 
   proved require rules.is_possible(rules.leaving_out(@history, struck))
-  claim result.id == @id and result.name == @name and result.holds == @holds
+  claim result.id == @id and result.name == @name and result.original_holds == @original_holds
   claim rules.standing(result.history) == rules.leaving_out(@history, struck)
 
   var replayed = Vessel {
@@ -372,7 +377,9 @@ fn Vessel.replay_without(self, left_out: Size) -> Vessel {
   }
 
   for position, record in @history {
-    invariant replayed.id == @id and replayed.name == @name and replayed.holds == @holds
+    invariant replayed.id == @id
+      and replayed.name == @name
+      and replayed.original_holds == @original_holds
     invariant rules.standing(replayed.history) == rules.leaving_out(@history[..position], struck)
 
     proof lemmas.start_is_possible(@history, struck, position + 1)
