@@ -32,14 +32,15 @@ This prints `Stop: the vessel hasn't been cleaned since its last batch.` demo/ma
 | `record_exit(batch, at)` | Records the exit, which starts the dirty-hold time. |
 | `record_cleaning(vessel, kind, at)` | Records a `:full` or `:extended` cleaning. Past the dirty-hold time, only `:extended` is accepted. |
 | `allow_campaign_reuse(vessel, product, limit, at)` | Opts in to campaigns (below). |
+| `change_hold_times(vessel, holds, at, note)` | Gives the vessel its revalidated hold times (below). |
 | `record_deviation(vessel, product, at, note)` | Records a forbidden entry that happened anyway (below), and returns the batch's id. |
 | `strike_record(vessel, position, at, note)` | Strikes a wrong record (below). |
 | `deviations_of(vessel)` | Lists the `batch` and `refusal` of each standing deviation, oldest first. These are the batches to hold. |
-| `vessel(id)` | Returns the vessel, with its `name`, `holds`, `last_product`, `batch_count`, `campaign_limit(product)`, `history` and `is_struck(position)`. Its `condition`, such as `:clean(until)` or `:dirty(until)`, has the expiry. |
+| `vessel(id)` | Returns the vessel, with its `name`, `holds`, `original_holds`, `last_product`, `batch_count`, `campaign_limit(product)`, `history` and `is_struck(position)`. Its `condition`, such as `:clean(until)` or `:dirty(until)`, has the expiry. |
 | `batch(id)` | Returns a batch's `product`, `entered_at`, `exited_at` and `is_struck`. |
 | `find_vessel(name)`, `vessel_ids()`, `batches_of(vessel)`, `vessel_of(batch)` | Find ids. Both lists are oldest first. |
 
-A vessel's standing cleanings, entries, deviations and exits go in time order. Any call or question that's dated before the latest of them, apart from a strike, is refused with `:out_of_order`, which quotes that time. (A repeated exit gets `:already_exited`, and a struck batch's gets `:already_struck`, whatever its date.) `history` keeps its records in the order that the calls were made, each with the time it was given, so an opt-in, a strike or a struck record may come before a record with an earlier time.
+A vessel's standing cleanings, entries, deviations, exits and changes of hold times go in time order. Any call or question that's dated before the latest of them, apart from a strike, is refused with `:out_of_order`, which quotes that time. (A repeated exit gets `:already_exited`, and a struck batch's gets `:already_struck`, whatever its date.) `history` keeps its records in the order that the calls were made, each with the time it was given, so an opt-in, a strike or a struck record may come before a record with an earlier time.
 
 A call that's refused fails with a `Refusal`, which you can match on or print. vessel.stet lists them. For a hold time or a limit that comes from outside, use `HoldTime.of` or `BatchLimit.of`, which return none for a negative time or a limit under 1.
 
@@ -80,14 +81,24 @@ The function is `restricted`, and has a `weakens` clause, so it shows up as an o
   ledger.strike_record(mixer, 2, start + 7h, "It was Mixer 2 that was emptied.")
 ```
 
-The record stays in the history, and the strike is added after it, with a time that's only noted. The vessel's condition, last contents, campaign count and time order then go by the records that *stand*, which are those that aren't struck. If you read `history` yourself, check `is_struck(position)`.
+The record stays in the history, and the strike is added after it, with a time that's only noted. The vessel's hold times, condition, last contents, campaign count and time order then go by the records that *stand*, which are those that aren't struck. If you read `history` yourself, check `is_struck(position)`.
 
 - **A strike can't be undone.** Check the position first.
 - **A replacement record has to come in time order,** like any other. So if you strike an old cleaning, you can't record the right one before a batch that still stands, and that batch may be left listed as a deviation.
-- Any cleaning can be struck, however old. An entry, a deviation or an exit can be struck only if no standing cleaning, entry, deviation or exit follows it, so work backward. The refusals, in order, are `:unknown_vessel`, `:unknown_record`, `:cannot_strike` for an opt-in or a strike, `:already_struck` and `:not_latest`.
+- Any cleaning or change of hold times can be struck, however old. An entry, a deviation or an exit can be struck only if no standing cleaning, entry, deviation, exit or change follows it, so work backward. The refusals, in order, are `:unknown_vessel`, `:unknown_record`, `:cannot_strike` for an opt-in or a strike, `:already_struck` and `:not_latest`.
 - Striking an exit puts the batch back in its vessel. A struck entry's or deviation's batch keeps its id and its place in `batches_of`, has `is_struck` set, and can't exit.
-- Striking a cleaning has the later records judged again, each by the opt-ins that were made before it. An entry that would have been refused becomes a deviation, so **ask `deviations_of` after each strike.** A full cleaning that would have been refused still counts for time order, but cleans nothing.
+- Striking a cleaning or a change has the later records judged again, each by the opt-ins and the standing changes that were made before it. An entry that would have been refused becomes a deviation, so **ask `deviations_of` after each strike.** A full cleaning that would have been refused still counts for time order, but cleans nothing.
 - A deviation that was recorded as one keeps the refusal that it had then. One that a strike exposed has the refusal that its entry would get now, so a further strike can change that, or take it off the list.
+
+## Changing hold times
+When a vessel's hold times are revalidated, call `change_hold_times` with both of them. Each may be longer, shorter or the same. The call is marked as the opt-in is, so the same line bans it. It's refused with `:no_note`, `:unknown_vessel` or `:out_of_order`, in that order, and a batch in the vessel doesn't stop it.
+
+The history gains a `:holds_changed(change)` record, with the new `holds`, the `note` and no product. The vessel's `holds` are then the new times, and its `original_holds` are still those that it was added with. Its last contents, campaign count, opt-ins and deviations stay as they were.
+
+- **Record a change when it takes effect, and not ahead.** Unlike an opt-in, it doesn't wait for its time. It counts for time order as a cleaning does, so one that's dated ahead blocks its vessel until then.
+- **A hold that's running is measured by the new time,** from the cleaning or exit that started it. So a shorter time may end it on the spot.
+- **A hold that has already run out keeps its expiry.** An overdue vessel still needs its extended cleaning, and one past its clean-hold time still needs a cleaning, however long the new times are.
+- **If a change is wrong, strike it.** A second change won't bring back a hold that the first one ended, or expose a batch that it let in.
 
 ## Rules
 - **A full cleaning** is the plant's normal validated cleaning, and an extended cleaning counts as one too. A rinse between campaign batches is neither, and must not be recorded as a cleaning.
@@ -102,15 +113,16 @@ NOTES.md has the finer rules.
 - **Not all that the rules forbid can be recorded.** A full cleaning that came too late leaves no record, and nor does a batch that was charged into an occupied vessel, so you have to log those yourself. A refused entry leaves none until you call `record_deviation`.
 - **A wrong record counts until it's struck.** The package has no clock, so a record that's dated far in the future can be accepted, and blocks its vessel until then. To strike an old entry or exit, you have to strike all the work after it and record that again, which gives its batches new ids. An opt-in can't be struck, though a later call can replace it.
 - **A program should keep only one ledger.** Every ledger numbers its ids from 0, so a cleaning that's recorded with another ledger's id is credited to the wrong vessel, which then gets a yes. One ledger can serve several sites, as long as each vessel has a name of its own, such as "Cork/Mixer 1".
-- **A vessel's hold times can't be revalidated.** New times need a new vessel under a new name, which starts with no history.
 
 ## What's proved
-For any sequence of calls on one ledger, these hold of the standing records. A deviation counts as an entry, and "work" is a cleaning, an entry or an exit.
+For any sequence of calls on one ledger, these hold of the standing records. A deviation counts as an entry, and "work" is a cleaning, an entry, an exit or a change of hold times.
 - The answer is yes exactly when the time isn't before the vessel's latest work, and the vessel is either clean and within its clean-hold time, or is empty, within its dirty-hold time and continuing a same-product campaign that's under its limit and has had no deviation. `record_entry` does what the answer says.
 - When the answer is no, or any call is refused, the reason is true of the ledger's records, and so is the time or limit that it quotes. It never asks for a plain cleaning when only an extended one will do. A late full cleaning is refused.
 - `deviations_of` lists, oldest first, just the batches that were recorded as deviations and the entries that the rules would refuse, given the standing records before them. The first kind keep the refusal that they had, and the second have a true one. Only a deviation or a strike changes the list.
 - After a deviation, no batch enters with a yes until a cleaning, which is an extended one if the vessel was overdue when the deviation entered.
-- A deviation and a strike are accepted just when this page says, and their notes are kept. Only a strike strikes a record or takes back an exit time, and it changes no batch but the one whose record it strikes.
+- A vessel's hold times are those of its latest change, or else those that it was added with, which never change. A hold that's running goes by them, from the cleaning or exit that started it.
+- A change leaves a hold that had run out as it was, and so too the last contents, the campaign count, the opt-ins and the list of deviations.
+- A deviation, a change and a strike are accepted just when this page says, and their notes are kept. Only a strike strikes a record or takes back an exit time, and it changes no batch but the one whose record it strikes.
 - A struck record has no part in an answer, and any other record stands.
 - Until a batch has left a vessel, no other enters it and no cleaning of it is recorded.
 - No work or opt-in is dated before work that its vessel already had. An opt-in with any other date is accepted.
@@ -119,12 +131,12 @@ For any sequence of calls on one ledger, these hold of the standing records. A d
 - The campaign count is the number of batches since the latest cleaning that cleaned anything, and only a cleaning or a strike lowers it.
 
 These hold of every standing batch that isn't listed as a deviation:
-- Its vessel had been cleaned. If it's the first batch after a cleaning, it entered within the clean-hold time.
+- Its vessel had been cleaned. If it's the first batch after a cleaning, it entered within the clean-hold time that the vessel then had, and that hold hadn't run out before a change.
 - A cleaning comes between it and any earlier batch of another product. If it follows a batch with no cleaning, it's within the limit of an opt-in for its own product in that vessel, which wasn't dated after its entry and hadn't been replaced by then.
-- An extended cleaning comes between it and any dirty-hold time that was missed before it.
+- An extended cleaning comes between it and any dirty-hold time that was missed before it, even if that time was made longer afterward.
 
 And these hold of all the records, struck or not:
-- Each accepted cleaning, entry, deviation, exit, opt-in or strike adds one record to one vessel's history. No record is lost or rewritten, an id keeps finding its vessel or batch, and a refused call changes nothing.
+- Each accepted cleaning, entry, deviation, exit, opt-in, change or strike adds one record to one vessel's history. No record is lost or rewritten, an id keeps finding its vessel or batch, and a refused call changes nothing.
 - A batch's vessel, product and entry time match its entry in the history, and it's struck just if that is. Its exit time matches any exit of it that stands, and it has none while it's in its vessel or struck.
 - A name keeps finding its vessel, and can't be used again. `vessel_ids` lists every vessel, and `batches_of` each of a vessel's batches, oldest first.
 - No call panics.
@@ -134,7 +146,7 @@ The claims are in cleanhold.stet, vessel.stet and schedule.stet. rules.stet stat
 ### Where the proofs stop
 - They go by the times, products and hold times that you pass in, and can't tell whether those are true.
 - They're about one `Ledger` value. A program that starts a new ledger or repeats only some of its saved calls loses records, and an id from another ledger may find the wrong vessel or batch.
-- What a call may change is proved of the Ledger's methods. The compiler checks that only the three marked functions reach a vessel's methods that set a limit, record a deviation or strike a record. That no other public function takes or returns a ledger, apart from `Ledger.new`, is only tested.
+- What a call may change is proved of the Ledger's methods. The compiler checks that only the four marked functions reach a vessel's methods that set a limit, change its hold times, record a deviation or strike a record. That no other public function takes or returns a ledger, apart from `Ledger.new`, is only tested.
 - They assume that Stet's standard library, including idmap, keeps its own claims, and that memory doesn't run out.
 
 ### Checked at run time
@@ -142,8 +154,8 @@ A negative hold time or a limit under 1 panics in your code, before it reaches t
 
 ### Only tested
 - How each of the seventeen reasons is worded.
-- That the opt-in, the deviation and the strike are marked: a program's limits can ban each, and a `uses` list has to name it. A program also can't read a ledger from JSON or bytes.
+- That the opt-in, the deviation, the change of hold times and the strike are marked: a program's limits can ban each, and a `uses` list has to name it. A program also can't read a ledger from JSON or bytes.
 - That a ledger can't be copied. The compiler refuses a program that tries. The tests check that it does, and fail at any change to the public interface, which might hand out a copy.
 - That repeating the accepted calls in order gives the same records and ids, including calls that an earlier version accepted.
 - The examples on this page, which test/readme.sh runs as they're written here, and the demo.
-- Speed. An optimized build has to record half a million batches within 30 s, and again with an opt-in dated ahead for each one. Measured by hand, the first takes about 0.2 s and 140 MB, and the second about 0.3 s and 190 MB. A third run, with the same limit, adds a strike that exposes half a million deviations and 100,000 strikes in small vessels, and takes about 0.3 s and 240 MB. Each strike goes once through its own vessel's history, and briefly copies it. In a development build, each entry gets slower as the ledger grows, which shows at tens of thousands of batches.
+- Speed. An optimized build has to record half a million batches within 30 s, and again with an opt-in dated ahead for each one. Measured by hand, the first takes about 0.2 s and 140 MB, and the second about 0.3 s and 190 MB. A third run, with the same limit, adds a strike that exposes half a million deviations and 100,000 strikes in small vessels, and takes about 0.3 s and 240 MB. A fourth changes the hold times before each of half a million batches, strikes the first change, and takes about 0.2 s and 390 MB. Each strike goes once through its own vessel's history, and briefly copies it. In a development build, each entry gets slower as the ledger grows, which shows at tens of thousands of batches.

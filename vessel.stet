@@ -58,7 +58,8 @@ pub type Event =
 pub data Record { at: Moment, vessel: VesselId, product: Text?, event: Event }
 
 // What the latest cleaning, entry or exit left behind. `until` is the last instant of the
-// clean-hold or dirty-hold time, and may have passed.
+// clean-hold or dirty-hold time, and may have passed. Until it has, a change of hold times moves
+// it.
 pub type Condition = never_cleaned | clean(until: Moment) | in_use(BatchId) | dirty(until: Moment)
 
 pub type Refusal =
