@@ -97,7 +97,7 @@ The history gains a `:holds_changed(change)` record, with the new `holds`, the `
 
 - **Record a change when it takes effect, and not ahead.** Unlike an opt-in, it doesn't wait for its time. It counts for time order as a cleaning does, so one that's dated ahead blocks its vessel until then.
 - **A hold that's running is measured by the new time,** from the cleaning or exit that started it. So a shorter time may end it on the spot.
-- **A hold that has already run out keeps its expiry.** An overdue vessel still needs its extended cleaning, and one past its clean-hold time still needs a cleaning, however long the new times are.
+- **A hold that had run out by the change's date keeps its expiry.** An overdue vessel still needs its extended cleaning, and one past its clean-hold time still needs a cleaning, however long the new times are.
 - **If a change is wrong, strike it.** A second change won't bring back a hold that the first one ended, or expose a batch that it let in.
 
 ## Rules
@@ -115,29 +115,42 @@ NOTES.md has the finer rules.
 - **A program should keep only one ledger.** Every ledger numbers its ids from 0, so a cleaning that's recorded with another ledger's id is credited to the wrong vessel, which then gets a yes. One ledger can serve several sites, as long as each vessel has a name of its own, such as "Cork/Mixer 1".
 
 ## What's proved
-For any sequence of calls on one ledger, these hold of the standing records. A deviation counts as an entry, and "work" is a cleaning, an entry, an exit or a change of hold times.
-- The answer is yes exactly when the time isn't before the vessel's latest work, and the vessel is either clean and within its clean-hold time, or is empty, within its dirty-hold time and continuing a same-product campaign that's under its limit and has had no deviation. `record_entry` does what the answer says.
-- When the answer is no, or any call is refused, the reason is true of the ledger's records, and so is the time or limit that it quotes. It never asks for a plain cleaning when only an extended one will do. A late full cleaning is refused.
-- `deviations_of` lists, oldest first, just the batches that were recorded as deviations and the entries that the rules would refuse, given the standing records before them. The first kind keep the refusal that they had, and the second have a true one. Only a deviation or a strike changes the list.
-- After a deviation, no batch enters with a yes until a cleaning, which is an extended one if the vessel was overdue when the deviation entered.
-- A vessel's hold times are those of its latest change, or else those that it was added with, which never change. A hold that's running goes by them, from the cleaning or exit that started it.
-- A change leaves a hold that had run out as it was, and so too the last contents, the campaign count, the opt-ins and the list of deviations.
-- A deviation, a change and a strike are accepted just when this page says, and their notes are kept. Only a strike strikes a record or takes back an exit time, and it changes no batch but the one whose record it strikes.
-- A struck record has no part in an answer, and any other record stands.
+These hold for any sequence of calls on one ledger. Here a deviation counts as an entry, and "work" is a cleaning, an entry, an exit or a change of hold times. The first three lists leave out the records that have been struck.
+
+Answers and refusals:
+- `check_entry` says yes exactly when the time isn't before the vessel's latest work, and one of these is true:
+  - The vessel is clean, and within its clean-hold time.
+  - It's empty, within its dirty-hold time, and continuing a same-product campaign that's under its limit and has had no deviation.
+- `record_entry` does what that answer says.
+- The reason for a no, or for refusing any call, is true of the ledger's records, and so is the time or limit that it quotes. It never asks for a plain cleaning when only an extended one will do.
+- A full cleaning is refused once the dirty-hold time has run out.
 - Until a batch has left a vessel, no other enters it and no cleaning of it is recorded.
-- No work or opt-in is dated before work that its vessel already had. An opt-in with any other date is accepted.
+- Work or an opt-in is refused if it's dated before the vessel's latest work. An opt-in with any other date is accepted.
 - An opt-in never gets a cleaning or an exit refused, nor an entry of another product.
+- A deviation, a change of hold times and a strike are accepted exactly when this page says, and their notes are kept.
+
+For each batch that isn't listed as a deviation:
+- Its vessel had been cleaned.
+- If it's the first batch after a cleaning, it entered within the clean-hold time that was in force at its entry. A longer time doesn't count if the hold had run out by the date of that change.
+- A cleaning comes between it and any earlier batch of another product.
+- If it follows a batch with no cleaning, it's within the limit of an opt-in for its own product and vessel. That opt-in wasn't dated after the entry, and hadn't been replaced by then.
+- If the vessel missed a dirty-hold time earlier, it had an extended cleaning before this batch. A longer time doesn't excuse that if the hold had run out by the date of that change.
+
+Deviations, hold times and campaigns:
+- `deviations_of` lists just two kinds of batch, oldest first. One was recorded as a deviation, and keeps the refusal that it had then, even if a strike has since made that untrue. The other is an entry that the rules would refuse, given the records before it, and has the true reason.
+- Only a deviation or a strike changes that list, so recording a change of hold times never does.
+- After a deviation, no batch gets a yes until a cleaning. That has to be an extended one if the vessel was overdue when the deviation entered.
+- A vessel's `holds` are those of its latest change, or else its `original_holds`, which are always the times that it was added with.
+- A hold that's running is measured by `holds`, from the cleaning or exit that started it. One that had run out by the date of a change keeps its expiry.
+- A change of hold times leaves the last contents, the campaign count and the opt-ins as they were.
 - Only `allow_campaign_reuse` sets or changes a campaign limit, for any date. `campaign_limit` gives the one that was set last.
-- The campaign count is the number of batches since the latest cleaning that cleaned anything, and only a cleaning or a strike lowers it.
+- The campaign count is the number of batches since the latest cleaning. Only a cleaning or a strike lowers it, and a full cleaning that a strike has shown to be late doesn't reset it.
 
-These hold of every standing batch that isn't listed as a deviation:
-- Its vessel had been cleaned. If it's the first batch after a cleaning, it entered within the clean-hold time that the vessel then had, and that hold hadn't run out before a change.
-- A cleaning comes between it and any earlier batch of another product. If it follows a batch with no cleaning, it's within the limit of an opt-in for its own product in that vessel, which wasn't dated after its entry and hadn't been replaced by then.
-- An extended cleaning comes between it and any dirty-hold time that was missed before it, even if that time was made longer afterward.
-
-And these hold of all the records, struck or not:
+All the records, struck or not:
 - Each accepted cleaning, entry, deviation, exit, opt-in, change or strike adds one record to one vessel's history. No record is lost or rewritten, an id keeps finding its vessel or batch, and a refused call changes nothing.
-- A batch's vessel, product and entry time match its entry in the history, and it's struck just if that is. Its exit time matches any exit of it that stands, and it has none while it's in its vessel or struck.
+- `check_entry` goes by all the standing records, and by no struck one.
+- Only `strike_record` strikes a record or takes back an exit time. It changes no `Batch` but the one whose entry or exit it strikes.
+- A batch's vessel, product and entry time match its entry in the history, and it's marked as struck exactly when that entry is. Its exit time matches its standing exit, and it has none while it's in its vessel or struck.
 - A name keeps finding its vessel, and can't be used again. `vessel_ids` lists every vessel, and `batches_of` each of a vessel's batches, oldest first.
 - No call panics.
 
@@ -145,6 +158,7 @@ The claims are in cleanhold.stet, vessel.stet and schedule.stet. rules.stet stat
 
 ### Where the proofs stop
 - They go by the times, products and hold times that you pass in, and can't tell whether those are true.
+- A change of hold times goes by the date that you give it, and not by when you make the call. So a longer time that's dated back to when a hold was still running does extend that hold, and can spare an overdue vessel its extended cleaning. A shorter time says nothing about batches that were recorded before it.
 - They're about one `Ledger` value. A program that starts a new ledger or repeats only some of its saved calls loses records, and an id from another ledger may find the wrong vessel or batch.
 - What a call may change is proved of the Ledger's methods. The compiler checks that only the four marked functions reach a vessel's methods that set a limit, change its hold times, record a deviation or strike a record. That no other public function takes or returns a ledger, apart from `Ledger.new`, is only tested.
 - They assume that Stet's standard library, including idmap, keeps its own claims, and that memory doesn't run out.
