@@ -1,12 +1,8 @@
 // A vessel's hold times are revalidated, and it keeps its history.
 import cleanhold { Deviation, HoldChange, HoldTimes, Ledger, Record, VesselId }
-import ./plant { add_clean_vessel, holds, hour, run_batch }
+import ./plant { add_clean_vessel, holds, hour, hours, run_batch }
 
 const note = "VR-17"
-
-fn hours(clean: Size, dirty: Size) -> HoldTimes {
-  HoldTimes { clean: clean * 1h, dirty: dirty * 1h }
-}
 
 test "a running clean hold is measured by the new time, and the history has the change" {
   var ledger = Ledger.new()

@@ -5,6 +5,10 @@ pub const holds = HoldTimes { clean: 72h, dirty: 24h }
 
 pub fn hour(n: Int) -> Moment { Moment.epoch() + n * 1h }
 
+pub fn hours(clean: Size, dirty: Size) -> HoldTimes {
+  HoldTimes { clean: clean * 1h, dirty: dirty * 1h }
+}
+
 // The batch enters at this hour, and leaves an hour later.
 pub fn run_batch(edit ledger: Ledger, vessel: VesselId, product: Str, start: Int) {
   batch = ledger.record_entry(vessel, product, hour(start))
