@@ -398,6 +398,15 @@ pub restricted fn Ledger.change_hold_times(
       }
   }
 
+  // It alters no answer for an earlier date.
+  claim every product: Text {
+    every earlier: Moment {
+      if earlier < at {
+        @check_entry(id, product, earlier) == (old self).check_entry(id, product, earlier)
+      }
+    }
+  }
+
   if note.is_blank() { fail :no_note }
   if not @vessels.has(id) { fail :unknown_vessel }
   @vessels.at(id).change_holds(holds, at, note)

@@ -9,7 +9,7 @@ type Product = aspirin | ibuprofen
 type Limit = Int where 1 <= it <= 4
 type Wait = Int where -1 <= it <= 4
 
-// How many hours ahead an opt-in is dated.
+// How many hours ahead an opt-in or a change is dated.
 type Lead = Int where 0 <= it <= 8
 
 type Length = Int where 0 <= it <= 6
@@ -36,7 +36,7 @@ type Action =
   | deviate(Product)
   | strike(Back)
   | exit_newest
-  | change(Hours)
+  | change(Hours, Lead)
 
 data Step { place: Place, wait: Wait, action: Action }
 
@@ -49,7 +49,7 @@ fn product_of(done: Done) -> Product? {
 
 fn is_entry(done: Done) -> Bool { product_of(done) is not none }
 fn is_exit(done: Done) -> Bool { done.action is :exit | :exit_newest }
-fn is_change(done: Done) -> Bool { done.action is :change(_) }
+fn is_change(done: Done) -> Bool { done.action is :change(_, _) }
 fn is_work(done: Done) -> Bool { done.action is not :allow(_, _, _) | :strike(_) }
 
 fn is_struck(own: [Done], position: Int) -> Bool {
@@ -60,16 +60,24 @@ fn is_struck(own: [Done], position: Int) -> Bool {
   false
 }
 
-// Returns the standing records, each judged by those before it.
+// Returns the standing records, each judged by those before it. One that's dated before a change is
+// put before it, as if it had been made first.
 fn standing(own: [Done]) -> List<Done> {
   var judged = List<Done>()
   for position, done in own {
     if is_struck(own, position) or done.action is :strike(_) { continue }
     refusal = done.refusal else rule_refusal(judged, done)
-    judged.push(Done { ..done, refusal })
+    waiting = judged.filter(other => is_waiting(other, done.at))
+    judged = as_of(judged, done.at) + [Done { ..done, refusal }] + waiting
   }
 
   judged
+}
+
+fn is_waiting(done: Done, at: Int) -> Bool { is_change(done) and done.at > at }
+
+fn as_of(records: [Done], at: Int) -> List<Done> {
+  records.filter(done => not is_waiting(done, at))
 }
 
 fn cleans(done: Done) -> Bool { done.action is :clean(_) and done.refusal is none }
@@ -82,7 +90,7 @@ fn since_cleaning(records: [Done]) -> List<Done> {
 fn run_start(records: [Done]) -> Int { records.find_last_where(cleans) else 0 }
 
 fn hours_in_force(records: [Done], place: Place) -> Hours {
-  if records.last_where(is_change)?.action is some(:change(hours)) {
+  if records.last_where(is_change)?.action is some(:change(hours, _)) {
     hours
   } else {
     original_hours(place)
@@ -95,7 +103,7 @@ fn hold_end(records: [Done], start: Int) -> Int {
   first = records[start]
   var hours = hours_in_force(records[..start], first.place)
   for done in records[start..] {
-    if done.action is :change(new) and done.at <= end_by(first, hours) { hours = new }
+    if done.action is :change(new, _) and done.at <= end_by(first, hours) { hours = new }
   }
 
   end_by(first, hours)
@@ -119,7 +127,7 @@ fn strike_refusal(own: [Done], position: Int) -> Refusal? {
   target = own.get(position) else return :unknown_record
   if not is_work(target) { return :cannot_strike }
   if is_struck(own, position) { return :already_struck }
-  if target.action is :clean(_) | :change(_) { return none }
+  if target.action is :clean(_) | :change(_, _) { return none }
   for later, done in own {
     if later > position and is_work(done) and not is_struck(own, later) { return :not_latest }
   }
@@ -127,14 +135,15 @@ fn strike_refusal(own: [Done], position: Int) -> Refusal? {
   none
 }
 
-fn rule_refusal(records: [Done], next: Done) -> Refusal? {
+fn rule_refusal(all: [Done], next: Done) -> Refusal? {
+  records = if is_change(next) { copy all } else { as_of(all, next.at) }
   work = records.filter(is_work)
   is_occupied = work.last_where(done => not is_change(done)) is some(last) and is_entry(last)
   if is_exit(next) and not is_occupied { return :already_exited }
   if work.last() is some(latest) and next.at < latest.at { return :out_of_order(hour(latest.at)) }
 
   match next.action {
-    :exit | :exit_newest | :allow(_, _, _) | :strike(_) | :change(_) => none
+    :exit | :exit_newest | :allow(_, _, _) | :strike(_) | :change(_, _) => none
     _ if is_occupied => :in_use
     :clean(:extended) => none
     :clean(:full) => overdue(records, next)
@@ -204,7 +213,7 @@ fn perform(edit ledger: Ledger, id: VesselId, next: Done) {
     }
     :allow(product, limit, _) => ledger.allow_campaign_reuse(id, product.name, limit, at)
     :deviate(product) => _ = ledger.record_deviation(id, product.name, at, "why")
-    :change(hours) => ledger.change_hold_times(id, hold_times(hours), at, "why")
+    :change(hours, _) => ledger.change_hold_times(id, hold_times(hours), at, "why")
     :strike(back) => {
       size = ledger.vessel(id)?.history.size else panic("the vessel was added")
       ledger.strike_record(id, size - 1 - back, at, "why")
@@ -308,12 +317,15 @@ fn compare(steps: [Step]) {
       expect verdict == if refusal is some(reason) { :no(reason) } else { :yes }
     }
 
-    ahead = if action is :allow(_, _, lead) { lead } else { 0 }
+    ahead = if action is :allow(_, _, lead) | :change(_, lead) { lead } else { 0 }
     var next = Done { place, at: at + ahead, action }
     refusal = expected_refusal(own, next)
     expect actual_refusal(edit ledger, id, next) == refusal
     if refusal is none {
-      if action is :deviate(product) { next.refusal = entry_refusal(standing(own), next, product) }
+      if action is :deviate(product) {
+        next.refusal = entry_refusal(as_of(standing(own), at), next, product)
+      }
+
       log.push(next)
       clocks[Int(place)] = at
     }
@@ -408,5 +420,31 @@ test "the ledger agrees with the model as hold times change" (limit: Limit, roun
 
 fn push_change(edit steps: List<Step>, change: Change?) {
   (wait, hours) = change else return
-  steps.push(Step { place: :mixer, wait, action: :change(hours) })
+  steps.push(Step { place: :mixer, wait, action: :change(hours, 0) })
+}
+
+type Plan = List<(Lead, Hours)> where it.size <= 3
+type Shifts = List<(Plan, Cleaning?, Wait, Back?)> where it.size <= 12
+
+// Nor do they often work in a vessel that has several changes waiting.
+test "the ledger agrees with the model as changes come due" (limit: Limit, shifts: Shifts) {
+  var steps: List<Step> = [Step { place: :mixer, wait: 0, action: :allow(:aspirin, limit, 0) }]
+  for (plan, cleaning, wait, strike) in shifts {
+    for (lead, hours) in plan.sorted_by(change => change.0) {
+      steps.push(Step { place: :mixer, wait: 0, action: :change(hours, lead) })
+    }
+
+    if cleaning is some(kind) {
+      steps.push(Step { place: :mixer, wait: 1, action: :clean(kind) })
+    }
+
+    steps.push(Step { place: :mixer, wait, action: :enter(:aspirin) })
+    steps.push(Step { place: :mixer, wait, action: :deviate(:aspirin) })
+    steps.push(Step { place: :mixer, wait: 1, action: :exit })
+    if strike is some(back) {
+      steps.push(Step { place: :mixer, wait: 0, action: :strike(back) })
+    }
+  }
+
+  compare(steps)
 }
