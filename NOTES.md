@@ -1,9 +1,7 @@
 # Notes
 
 ## Open questions about the spec
-- **Should longer hold times revive a hold that had already run out?** The ticket only speaks of "a hold that's running". For now, one that ran out before the change keeps its old expiry. For the dirty-hold time, rule 4 requires that. For the clean-hold time it's the safer reading, and costs a full cleaning: a vessel whose 72 hours ended at hour 72 is still refused after a change to 96 hours at hour 80.
-
-README.md has the owner's earlier answers, as rules and known limits.
+None. README.md has the owner's answers, as rules and known limits.
 
 ## Rules that must always hold
 Rules 1 to 4, 7, 8, 10, 11 and 13 are about the standing records, which are those that haven't been struck. So striking an entry can lower a campaign count.
@@ -11,7 +9,7 @@ Rules 1 to 4, 7, 8, 10, 11 and 13 are about the standing records, which are thos
 1. A batch enters only a vessel that was cleaned and is within its clean-hold time, or one that is continuing a same-product campaign under its limit, unless it's listed as a deviation.
 2. Campaign reuse happens only through the marked function.
 3. The campaign count resets only on a full cleaning.
-4. A vessel left dirty past its dirty-hold time is refused until an extended cleaning is recorded, even if its hold times are changed afterward.
+4. A vessel left dirty past its dirty-hold time is refused until an extended cleaning is recorded, even after a change of hold times that's dated later than that time's end. A change goes by its date, even if it's backdated.
 5. The answer that an operator gets is the one that the ledger acts on, and a batch that the rules allow is never refused.
 6. No record is lost or rewritten, an id never stops finding its record, and a refused call changes nothing.
 7. An opt-in never gets a cleaning or an exit refused, nor an entry of another product.
@@ -20,8 +18,9 @@ Rules 1 to 4, 7, 8, 10, 11 and 13 are about the standing records, which are thos
 10. Every standing entry that the rules would refuse, given the standing records before it, is listed as a deviation.
 11. After a deviation, no batch gets a yes until a cleaning, which must be extended if the vessel was overdue.
 12. A strike erases and rewrites nothing in the history, and a struck record never counts toward a yes.
-13. A vessel's hold times are those of its latest standing change, or else those that it was added with.
+13. A vessel's hold times are those of its latest standing change, whatever its date, or else those that it was added with.
 14. Recording a change of hold times never puts a batch on the list of deviations, or takes one off.
+15. Recording a change of hold times never alters the answer to a cleaning, entry, deviation, exit, opt-in or question that's dated before it.
 
 ## Other rules
 - A hold time includes its last instant: with a clean-hold time of 72 hours, a batch may enter exactly 72 hours after the cleaning. A change of hold times at that instant still finds the hold running.

@@ -325,9 +325,9 @@ pub fn Ledger.record_exit(edit self, batch: BatchId, at: Moment) fails Refusal {
 // Calling it again replaces the limit from the new call's time on, and leaves the campaign count as
 // it is, so a limit of 1 turns reuse off.
 //
-// `at` can't be before the vessel's latest cleaning, entry, exit or change of hold times. If it's
-// ahead, the opt-in waits for its time and holds back no other call, and a later call with an
-// earlier date replaces it for good.
+// `at` can't be before the vessel's latest cleaning, entry, deviation or exit. If it's ahead, the
+// opt-in waits for its time and holds back no other call, and a later call with an earlier date
+// replaces it for good.
 pub restricted fn Ledger.allow_campaign_reuse(
   edit self,
   id: VesselId,
@@ -356,9 +356,10 @@ pub restricted fn Ledger.allow_campaign_reuse(
 }
 
 // Gives a vessel its revalidated hold times. A hold that's running is measured by the new time,
-// from the cleaning or exit that started it. One that has already run out keeps its expiry.
+// from the cleaning or exit that started it. One that had run out by `at` keeps its expiry.
 //
-// Record a change when it takes effect, and not ahead, since nothing can then be dated before it.
+// `at` can't be before the vessel's latest cleaning, entry, deviation, exit or change. If it's
+// ahead, the change waits for its time, but `holds` and `condition` show it at once.
 pub restricted fn Ledger.change_hold_times(
   edit self,
   id: VesselId,

@@ -1,6 +1,7 @@
 // One vessel, and the rules for what may happen to it next.
 
 import idmap { Id }
+import ./hold_schedule { HoldSchedule }
 import ./lemmas
 import ./rules
 import ./schedule { Schedule }
@@ -58,8 +59,8 @@ pub type Event =
 pub data Record { at: Moment, vessel: VesselId, product: Text?, event: Event }
 
 // What the latest cleaning, entry or exit left behind. `until` is the last instant of the
-// clean-hold or dirty-hold time, and may have passed. Until it has, a change of hold times moves
-// it.
+// clean-hold or dirty-hold time, and may have passed. A change of hold times moves it, unless the
+// change is dated after it.
 pub type Condition = never_cleaned | clean(until: Moment) | in_use(BatchId) | dirty(until: Moment)
 
 pub type Refusal =
@@ -109,6 +110,9 @@ Refusal is Shown {
 
 pub type Verdict = yes | no(Refusal)
 
+// Every change of hold times is due by then, since a sum of times is clamped to its range.
+internal const end_of_time = Moment.epoch() + Duration.from_ms(Int.max_value())
+
 pub type Vessel {
   pub readonly id: VesselId,
   pub readonly name: Text,
@@ -120,8 +124,9 @@ pub type Vessel {
   // The positions in the history that have been struck.
   struck: Set<Int> = Set(),
   // The fields from here on sum up the standing records, so that no decision has to search them.
+  // The condition is the one after all the changes of hold times, even those that are dated ahead.
   pub readonly condition: Condition = :never_cleaned,
-  // The hold times of the latest change, or else the original ones.
+  // The hold times of the latest change, whatever its date, or else the original ones.
   pub readonly holds: HoldTimes,
   // The product of the latest batch to enter. A cleaning doesn't erase it.
   pub readonly last_product: Text? = none,
@@ -129,15 +134,18 @@ pub type Vessel {
   pub readonly batch_count: Size = 0,
   // Those that were recorded as deviations and those that a strike exposed, oldest first.
   internal readonly deviations: List<Deviation> = [],
-  // The time of the latest cleaning, entry, deviation, exit or change of hold times.
+  // The time of the latest cleaning, entry, deviation or exit. If a hold is running, that's when it
+  // started.
+  last_handled_at: Moment? = none,
+  // The later of that and the date of the latest change of hold times.
   last_work_at: Moment? = none,
-  // The time of the latest cleaning or exit. If a hold is running, that's when it started.
-  hold_started_at: Moment? = none,
   // Whether a deviation has entered since the latest cleaning.
   is_tainted: Bool = false,
-  // The dirty-hold expiry that had already passed when the latest batch entered, if any.
+  // The dirty-hold expiry that had already passed at the latest entry or full cleaning, if any.
   kept_expiry: Moment? = none,
   campaign_limits: Map<Text, Schedule> = Map(),
+  clean_time: HoldSchedule,
+  dirty_time: HoldSchedule,
 }
   claim rules.is_possible(rules.standing(@history))
   claim every record in @history { record.vessel == @id }
@@ -166,9 +174,7 @@ pub type Vessel {
     @kept_expiry == rules.dirty_until(@original_holds, rules.standing(@history))
   }
   claim if @kept_expiry is some(expiry) { @last_work_at is some(latest) and expiry < latest }
-  claim if @condition is not :in_use(_) {
-    @hold_started_at == rules.last_handling(rules.standing(@history))?.at
-  }
+  claim @last_handled_at == rules.last_handling(rules.standing(@history))?.at
 
   // cleanhold.stet limits who may call `set_campaign_limit`, so no other method may do its job.
   // `apply` is private, and this covers the methods that call it.
@@ -181,7 +187,14 @@ pub type Vessel {
   }
 
 internal fn Vessel.new(id: VesselId, name: Str, holds: HoldTimes) -> Vessel {
-  Vessel { id, name, original_holds: holds, holds }
+  Vessel {
+    id,
+    name,
+    original_holds: holds,
+    holds,
+    clean_time: HoldSchedule.new(holds.clean),
+    dirty_time: HoldSchedule.new(holds.dirty),
+  }
 }
 
 // Returns the limit of this product's opt-in that was made last, even if its date is still to come,
@@ -207,7 +220,7 @@ internal fn Vessel.check_entry(self, product: Str, at: Moment) -> Verdict {
 
   if @order_refusal(at) is some(reason) { return :no(reason) }
 
-  match @condition {
+  match @condition_at(at) {
     :never_cleaned => :no(:never_cleaned)
     :in_use(_) => :no(:in_use)
     :clean(until) if at > until => :no(:clean_hold_expired(until))
@@ -227,7 +240,7 @@ fn Vessel.check_reuse(self, product: Str, at: Moment) -> Verdict {
 internal fn Vessel.clean(edit self, kind: Cleaning, at: Moment) fails Refusal {
   if @order_refusal(at) is some(reason) { fail reason }
   if @condition is :in_use(_) { fail :in_use }
-  if @cleaning_refusal(kind, at) is some(reason) { fail reason }
+  if kind is :full and @missed_expiry(at) is some(until) { fail :needs_extended_cleaning(until) }
 
   @apply(Record { at, vessel: @id, product: @last_product, event: :cleaned(kind) })
 }
@@ -275,7 +288,7 @@ internal fn Vessel.set_campaign_limit(edit self, product: Str, limit: BatchLimit
 }
 
 internal fn Vessel.change_holds(edit self, holds: HoldTimes, at: Moment, note: Str) fails Refusal {
-  if @order_refusal(at) is some(reason) { fail reason }
+  if @last_work_at is some(latest) and at < latest { fail :out_of_order(latest) }
 
   change = HoldChange { holds, note }
   @apply(Record { at, vessel: @id, product: none, event: :holds_changed(Box.of(change)) })
@@ -362,7 +375,7 @@ fn Vessel.has_work_after(self, position: Size) -> Bool {
 
 // Returns the vessel as it would be if it had only ever had its other standing records. They're
 // judged in the order they were made, so each only sees the opt-ins and the changes of hold times
-// that were made before it.
+// that were made before it, and were due by its time.
 fn Vessel.replay_without(self, left_out: Size) -> Vessel {
   spec struck = rules.struck_positions(@history) + [Int(left_out)]
 
@@ -375,6 +388,8 @@ fn Vessel.replay_without(self, left_out: Size) -> Vessel {
     name: @name,
     original_holds: @original_holds,
     holds: @original_holds,
+    clean_time: HoldSchedule.new(@original_holds.clean),
+    dirty_time: HoldSchedule.new(@original_holds.dirty),
   }
 
   for position, record in @history {
@@ -411,8 +426,11 @@ fn Vessel.apply(edit self, take record: Record, exposed: Refusal? = none) {
 
   match record.event {
     // A cleaning that a strike has made late cleans nothing.
-    :cleaned(kind) => if @cleaning_refusal(kind, record.at) is none {
-      @condition = :clean(record.at + @holds.clean)
+    :cleaned(kind) => if kind is :full and @missed_expiry(record.at) is some(until) {
+      @kept_expiry = until
+    } else {
+      @kept_expiry = none
+      @condition = :clean(@clean_time.expiry(record.at, end_of_time))
       @batch_count = 0
       @is_tainted = false
     }
@@ -422,7 +440,7 @@ fn Vessel.apply(edit self, take record: Record, exposed: Refusal? = none) {
       @last_product = record.product
       @batch_count += 1
     }
-    :exited(_) => @condition = :dirty(@kept_expiry else (record.at + @holds.dirty))
+    :exited(_) => @condition = :dirty(@kept_expiry else @dirty_time.expiry(record.at, end_of_time))
     :reuse_allowed(limit) => if record.product is some(product) {
       @campaign_limits.get_or_insert(product, Schedule.new()).set(limit, record.at)
     }
@@ -430,6 +448,8 @@ fn Vessel.apply(edit self, take record: Record, exposed: Refusal? = none) {
     :holds_changed(change) => {
       @condition = @condition_under(change.holds, record.at)
       @holds = change.holds
+      @clean_time.set(change.holds.clean, record.at)
+      @dirty_time.set(change.holds.dirty, record.at)
     }
   }
 
@@ -438,19 +458,29 @@ fn Vessel.apply(edit self, take record: Record, exposed: Refusal? = none) {
     @is_tainted = true
   }
 
-  if record.event is :cleaned(_) | :exited(_) { @hold_started_at = record.at }
-  if is_work(record.event) { @last_work_at = record.at }
+  if is_handling(record.event) { @last_handled_at = record.at }
+  if is_work(record.event) { @last_work_at = max(@last_work_at else record.at, record.at) }
   @history.push(record)
 }
 
 // Returns the condition after the hold times are changed at this time. A hold that has already run
 // out keeps its expiry, or a longer time would spare an overdue vessel its extended cleaning.
 fn Vessel.condition_under(self, holds: HoldTimes, at: Moment) -> Condition {
-  start = @hold_started_at else return @condition
+  start = @last_handled_at else return @condition
   match @condition {
     :clean(until) if at <= until => :clean(start + holds.clean)
     :dirty(until) if at <= until => :dirty(start + holds.dirty)
     else => @condition
+  }
+}
+
+// Returns the condition without the changes of hold times that are dated after this time.
+fn Vessel.condition_at(self, at: Moment) -> Condition {
+  start = @last_handled_at else return @condition
+  match @condition {
+    :clean(_) => :clean(@clean_time.expiry(start, at))
+    :dirty(_) => :dirty(@kept_expiry else @dirty_time.expiry(start, at))
+    :never_cleaned | :in_use(_) => @condition
   }
 }
 
@@ -462,28 +492,25 @@ fn deviation_in(event: Event, exposed: Refusal?) -> Deviation? {
   }
 }
 
-// Says whether this happened to the vessel itself, or to its hold times. Only such records go in
-// time order, and only they can be struck.
-fn is_work(event: Event) -> Bool {
+// Says whether this happened to the vessel itself, so that nothing can then be dated before it.
+fn is_handling(event: Event) -> Bool {
   match event {
-    :cleaned(_) | :entered(_) | :deviated(_) | :exited(_) | :holds_changed(_) => true
-    :reuse_allowed(_) | :struck(_) => false
+    :cleaned(_) | :entered(_) | :deviated(_) | :exited(_) => true
+    :reuse_allowed(_) | :struck(_) | :holds_changed(_) => false
   }
 }
 
-// Returns why this kind of cleaning is too late to clean the vessel, if it is.
-fn Vessel.cleaning_refusal(self, kind: Cleaning, at: Moment) -> Refusal? {
-  if kind is :extended { none } else { :needs_extended_cleaning(try @missed_expiry(at)) }
-}
+// Says whether this happened to the vessel or to its hold times. Only such records can be struck.
+fn is_work(event: Event) -> Bool { is_handling(event) or event is :holds_changed(_) }
 
 // Returns when the dirty-hold time ended, if the vessel is overdue at this time.
 fn Vessel.missed_expiry(self, at: Moment) -> Moment? {
-  if @condition is :dirty(until) and at > until { until } else { none }
+  if @condition_at(at) is :dirty(until) and at > until { until } else { none }
 }
 
-// The condition only describes the vessel from its latest cleaning, entry, exit or change of hold
-// times on, so an earlier time can't be judged by it.
+// The condition only describes the vessel from its latest cleaning, entry or exit on, so an earlier
+// time can't be judged by it.
 fn Vessel.order_refusal(self, at: Moment) -> Refusal? {
-  latest = try @last_work_at
+  latest = try @last_handled_at
   if at < latest { :out_of_order(latest) } else { none }
 }

@@ -9,7 +9,7 @@ test "a running clean hold is measured by the new time, and the history has the 
   vessel = add_clean_vessel(edit ledger, "mixer")
   dryer = add_clean_vessel(edit ledger, "dryer")
   ledger.change_hold_times(vessel, hours(96, 48), hour(10), note)
-  expect ledger.check_entry(vessel, "aspirin", hour(9)) == :no(:out_of_order(hour(10)))
+  expect ledger.check_entry(vessel, "aspirin", hour(9)) == :yes
   expect ledger.check_entry(vessel, "aspirin", hour(96)) == :yes
   expect ledger.check_entry(vessel, "aspirin", hour(97)) == :no(:clean_hold_expired(hour(96)))
 
@@ -58,7 +58,7 @@ test "a batch in the vessel doesn't stop a change, and its campaign goes on by t
   batch = ledger.record_entry(mixer, "aspirin", hour(1))
   ledger.change_hold_times(mixer, hours(72, 6), hour(3), note)
   expect ledger.check_entry(mixer, "aspirin", hour(3)) == :no(:in_use)
-  expect ledger.record_exit(batch, hour(2)) fails :out_of_order(hour(3))
+  expect ledger.record_exit(batch, hour(0)) fails :out_of_order(hour(1))
   ledger.record_exit(batch, hour(4))
   expect ledger.vessel(mixer)?.condition == :dirty(hour(10))
   expect ledger.check_entry(mixer, "aspirin", hour(10)) == :yes
@@ -79,13 +79,15 @@ test "a change is refused for its note, then its vessel and then its time" {
   expect ledger.vessel(mixer) is some(found) and found.holds == holds and found.history.size == 3
 }
 
-test "a vessel that was never cleaned stays so, and its change counts for time order" {
+test "a vessel that was never cleaned stays so, and its change holds back only a change" {
   var ledger = Ledger.new()
   mixer = ledger.add_vessel("mixer", holds)
   ledger.change_hold_times(mixer, hours(96, 48), hour(5), note)
   expect ledger.check_entry(mixer, "aspirin", hour(5)) == :no(:never_cleaned)
-  expect ledger.allow_campaign_reuse(mixer, "aspirin", 2, hour(4)) fails :out_of_order(hour(5))
-  expect ledger.record_cleaning(mixer, :full, hour(4)) fails :out_of_order(hour(5))
+  expect ledger.change_hold_times(mixer, holds, hour(4), note) fails :out_of_order(hour(5))
+  ledger.allow_campaign_reuse(mixer, "aspirin", 2, hour(4))
+  ledger.record_cleaning(mixer, :full, hour(4))
+  expect ledger.vessel(mixer)?.condition == :clean(hour(100))
   ledger.record_cleaning(mixer, :full, hour(5))
   expect ledger.vessel(mixer)?.condition == :clean(hour(101))
 }

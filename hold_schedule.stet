@@ -1,0 +1,36 @@
+// One of a vessel's two hold times, as it changes over time.
+
+import ./vessel { HoldTime }
+
+// A hold that started before `earliest_start` has run out by this step's date, or by an earlier
+// step's, so this step doesn't measure it again.
+data Step { from: Moment, time: HoldTime, earliest_start: Moment }
+
+fn Step.measures(self, start: Moment, at: Moment) -> Bool {
+  @from <= at and @earliest_start <= start
+}
+
+// Neither `from` nor `earliest_start` ever goes down, so the steps that measure a hold come first,
+// and one search finds the last of them, however many are waiting.
+internal type HoldSchedule { original: HoldTime, steps: List<Step> = [] }
+
+internal fn HoldSchedule.new(original: HoldTime) -> HoldSchedule { HoldSchedule { original } }
+
+// Returns the last instant of a hold that began at `start`, leaving out the steps after `at`.
+internal fn HoldSchedule.expiry(self, start: Moment, at: Moment) -> Moment {
+  // Usually no step is waiting, and that needs no search.
+  if @steps.last() is some(last) and last.measures(start, at) { return start + last.time }
+
+  count = @steps.partition_point(step => step.measures(start, at))
+  start + (@steps[..count].last()?.time else @original)
+}
+
+// From this date on, the new time measures each hold that's still running then.
+internal fn HoldSchedule.set(edit self, time: HoldTime, from: Moment) {
+  earliest_start = match @steps.last() {
+    none => from - @original
+    some(last) => max(last.earliest_start, from - last.time)
+  }
+
+  @steps.push(Step { from, time, earliest_start })
+}
