@@ -6,7 +6,7 @@ set -e
 folder=$(mktemp -d)
 trap 'rm -r "$folder"' EXIT
 
-for bench in large opt_ins strikes hold_changes; do
+for bench in large opt_ins strikes hold_changes waiting_changes; do
   stet build "bench/$bench.stet" -o "$folder/$bench"
   timeout 30 "$folder/$bench"
 done
