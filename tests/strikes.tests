@@ -200,3 +200,56 @@ test "a strike is refused for its note first, and for any position outside the h
   expect ledger.strike_record(mixer, position, hour(1), note) fails :unknown_record
   expect ledger.vessel(mixer)?.history.size == 1
 }
+
+test "striking an opt-in exposes the batches that it let in, and the one it replaced counts again" {
+  var ledger = Ledger.new()
+  mixer = add_clean_vessel(edit ledger, "mixer")
+  for limit in [2, 20] {
+    ledger.allow_campaign_reuse(mixer, "aspirin", limit, hour(0))
+  }
+
+  for start in [1, 3, 5] { run_batch(edit ledger, mixer, "aspirin", start) }
+
+  ledger.strike_record(mixer, 2, hour(7), note)
+  expect ledger.deviations_of(mixer) == listing(ledger, mixer, [(2, :campaign_limit_reached(2))])
+  expect ledger.vessel(mixer)?.campaign_limit("aspirin") == 2
+  expect ledger.check_entry(mixer, "aspirin", hour(7)) == :no(:needs_cleaning)
+
+  ledger.strike_record(mixer, 1, hour(7), note)
+  expect ledger.deviations_of(mixer)
+    == listing(ledger, mixer, [(1, :needs_cleaning), (2, :needs_cleaning)])
+  expect ledger.vessel(mixer) is some(found) and found.campaign_limit("aspirin") is none
+  expect ledger.strike_record(mixer, 1, hour(7), note) fails :already_struck
+  expect ledger.strike_record(mixer, 9, hour(7), note) fails :cannot_strike
+}
+
+test "striking an opt-in brings back one that was dated ahead, which waits for its time again" {
+  var ledger = Ledger.new()
+  mixer = add_clean_vessel(edit ledger, "mixer")
+  ledger.allow_campaign_reuse(mixer, "ibuprofen", 4, hour(0))
+  ledger.allow_campaign_reuse(mixer, "aspirin", 5, hour(20))
+  ledger.allow_campaign_reuse(mixer, "aspirin", 1, hour(0))
+  run_batch(edit ledger, mixer, "aspirin", 1)
+  expect ledger.check_entry(mixer, "aspirin", hour(20)) == :no(:campaign_limit_reached(1))
+
+  ledger.strike_record(mixer, 3, hour(3), note)
+  expect ledger.check_entry(mixer, "aspirin", hour(19)) == :no(:needs_cleaning)
+  expect ledger.check_entry(mixer, "aspirin", hour(20)) == :yes
+  expect ledger.vessel(mixer) is some(found)
+    and found.campaign_limit("aspirin") == 5
+    and found.campaign_limit("ibuprofen") == 4
+}
+
+test "a deviation that's recorded again stays listed, once the opt-in after it is struck too" {
+  var ledger = Ledger.new()
+  mixer = add_clean_vessel(edit ledger, "mixer")
+  ledger.record_exit(ledger.record_entry(mixer, "aspirin", hour(0)), hour(0))
+  ledger.record_exit(ledger.record_deviation(mixer, "aspirin", hour(24), note), hour(24))
+  ledger.allow_campaign_reuse(mixer, "aspirin", 3, hour(24))
+
+  for position in [5, 4, 3] { ledger.strike_record(mixer, position, hour(24), note) }
+  ledger.record_exit(ledger.record_deviation(mixer, "aspirin", hour(24), note), hour(24))
+  ledger.allow_campaign_reuse(mixer, "aspirin", 3, hour(24))
+  expect ledger.deviations_of(mixer) == listing(ledger, mixer, [(2, :needs_cleaning)])
+  expect ledger.check_entry(mixer, "aspirin", hour(25)) == :no(:needs_cleaning)
+}
