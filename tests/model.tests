@@ -125,9 +125,9 @@ fn expected_refusal(own: [Done], next: Done) -> Refusal? {
 
 fn strike_refusal(own: [Done], position: Int) -> Refusal? {
   target = own.get(position) else return :unknown_record
-  if not is_work(target) { return :cannot_strike }
+  if target.action is :strike(_) { return :cannot_strike }
   if is_struck(own, position) { return :already_struck }
-  if target.action is :clean(_) | :change(_, _) { return none }
+  if target.action is :clean(_) | :change(_, _) | :allow(_, _, _) { return none }
   for later, done in own {
     if later > position and is_work(done) and not is_struck(own, later) { return :not_latest }
   }
@@ -191,8 +191,8 @@ fn entry_refusal(records: [Done], next: Done, product: Product) -> Refusal? {
   if entries.size + 1 > limit { :campaign_limit_reached(limit) } else { none }
 }
 
-fn opt_ins(own: [Done], product: Product) -> List<Done> {
-  own.filter(done => done.action is :allow(allowed, _, _) and allowed == product)
+fn opt_ins(records: [Done], product: Product) -> List<Done> {
+  records.filter(done => done.action is :allow(allowed, _, _) and allowed == product)
 }
 
 fn last_limit(log: [Done]) -> Limit? {
@@ -260,7 +260,7 @@ fn check_vessel(ledger: Ledger, id: VesselId, place: Place, own: [Done]) {
   expect vessel.last_product == records.filter_map(product_of).last()?.name
   expect vessel.batch_count == run.count(is_entry)
   for product in Product.all {
-    expect vessel.campaign_limit(product.name) == last_limit(opt_ins(own, product))
+    expect vessel.campaign_limit(product.name) == last_limit(opt_ins(records, product))
   }
 
   ids = ledger.batches_of(id)
@@ -390,6 +390,30 @@ test "the ledger agrees with the model as records are struck" (limit: Limit, run
     steps.push(Step { place: :dryer, wait: 1, action: :exit })
     if strike is some(back) {
       steps.push(Step { place: :dryer, wait: 0, action: :strike(back) })
+    }
+  }
+
+  compare(steps)
+}
+
+type Campaign = List<((Limit, Lead)?, Bool, Back?)> where it.size <= 16
+
+// Nor do they often strike an opt-in that replaced another, or that batches have relied on.
+test "the ledger agrees with the model as opt-ins are struck" (campaign: Campaign) {
+  var steps: List<Step> = [Step { place: :mixer, wait: 0, action: :clean(:full) }]
+  for (opt_in, has_cleaning, strike) in campaign {
+    if opt_in is some((limit, lead)) {
+      steps.push(Step { place: :mixer, wait: 0, action: :allow(:aspirin, limit, lead / 3) })
+    }
+
+    steps.push(Step { place: :mixer, wait: 1, action: :enter(:aspirin) })
+    steps.push(Step { place: :mixer, wait: 0, action: :exit })
+    if has_cleaning {
+      steps.push(Step { place: :mixer, wait: 0, action: :clean(:extended) })
+    }
+
+    if strike is some(back) {
+      steps.push(Step { place: :mixer, wait: 0, action: :strike(back) })
     }
   }
 
