@@ -4,7 +4,7 @@
 None. README.md has the owner's answers, as rules and known limits.
 
 ## Rules that must always hold
-Rules 1 to 4, 7, 8, 10, 11 and 13 are about the standing records, which are those that haven't been struck. So striking an entry can lower a campaign count.
+Rules 1 to 4, 7, 8, 10, 11, 13 and 16 are about the standing records, which are those that haven't been struck. So striking an entry can lower a campaign count, and striking an opt-in brings back one that it replaced.
 
 1. A batch enters only a vessel that was cleaned and is within its clean-hold time, or one that is continuing a same-product campaign under its limit, unless it's listed as a deviation.
 2. Campaign reuse happens only through the marked function.
@@ -21,6 +21,7 @@ Rules 1 to 4, 7, 8, 10, 11 and 13 are about the standing records, which are thos
 13. A vessel's hold times are those of its latest standing change, whatever its date, or else those that it was added with.
 14. Recording a change of hold times never puts a batch on the list of deviations, or takes one off.
 15. Recording a change of hold times never alters the answer to a cleaning, entry, deviation, exit, opt-in or question that's dated before it.
+16. A batch that reused a vessel with no standing opt-in to allow it is listed as a deviation.
 
 ## Other rules
 - A hold time includes its last instant: with a clean-hold time of 72 hours, a batch may enter exactly 72 hours after the cleaning. A change of hold times at that instant still finds the hold running.

@@ -327,7 +327,7 @@ pub fn Ledger.record_exit(edit self, batch: BatchId, at: Moment) fails Refusal {
 //
 // `at` can't be before the vessel's latest cleaning, entry, deviation or exit. If it's ahead, the
 // opt-in waits for its time and holds back no other call, and a later call with an earlier date
-// replaces it for good.
+// replaces it, unless that call is struck.
 pub restricted fn Ledger.allow_campaign_reuse(
   edit self,
   id: VesselId,
@@ -416,8 +416,8 @@ pub restricted fn Ledger.change_hold_times(
 // Strikes the record at this position in the vessel's history, counting from 0. It stays there, but
 // the vessel then goes by its other records, which may expose deviations. This can't be undone.
 //
-// Any cleaning or change of hold times can be struck. An entry, a deviation or an exit can be
-// struck only if none of those five stands after it. `at` is only noted.
+// Any cleaning, opt-in or change of hold times can be struck. An entry, a deviation or an exit can
+// be struck only if nothing but opt-ins stands after it. `at` is only noted.
 pub restricted fn Ledger.strike_record(
   edit self,
   id: VesselId,
@@ -425,7 +425,7 @@ pub restricted fn Ledger.strike_record(
   at: Moment,
   note: Str,
 ) fails Refusal {
-  weakens "A cleaning, an entry, a deviation, an exit or a change of hold times may stop counting."
+  weakens "A cleaning, entry, deviation, exit, opt-in or change of hold times may stop counting."
   claim match (old self).vessel(id) {
     _ if note.is_blank() => fails :no_note
     none => fails :unknown_vessel

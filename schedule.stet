@@ -4,8 +4,8 @@ import ./vessel { BatchLimit }
 
 data Step { from: Moment, limit: BatchLimit }
 
-// Each step holds until the next one. An opt-in that has been replaced for good isn't kept, which
-// leaves the steps in order of both their dates and their calls.
+// Each step holds until the next one. An opt-in that has been wholly replaced isn't kept, which
+// leaves the steps in order of both their dates and their calls. A strike builds them afresh.
 internal type Schedule { steps: List<Step> = [] }
   claim every later in 0..@steps.size {
     every earlier in 0..later { @steps[earlier].from < @steps[later].from }

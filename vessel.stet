@@ -101,7 +101,7 @@ Refusal is Shown {
       :no_note => "the record needs a note that says why it's being made"
       :not_a_deviation => "the entry is allowed, so record it as an ordinary one"
       :unknown_record => "the vessel's history has no such record"
-      :cannot_strike => "an opt-in or a strike can't be struck"
+      :cannot_strike => "a strike can't be struck"
       :already_struck => "the record, or the batch's entry, has been struck"
       :not_latest => "a later cleaning, entry, deviation, exit or change of hold times still stands"
     }
@@ -197,8 +197,8 @@ internal fn Vessel.new(id: VesselId, name: Str, holds: HoldTimes) -> Vessel {
   }
 }
 
-// Returns the limit of this product's opt-in that was made last, even if its date is still to come,
-// or none if there has never been one. To learn whether a batch may enter, use `check_entry`.
+// Returns the limit of this product's standing opt-in that was made last, even if its date is still
+// to come, or none if none stands. To learn whether a batch may enter, use `check_entry`.
 pub fn Vessel.campaign_limit(self, product: Str) -> BatchLimit? {
   claim result == rules.newest_limit(rules.standing(@history), product)
 
@@ -341,9 +341,11 @@ internal fn Vessel.strike(edit self, position: Int, at: Moment, note: Str) -> Ev
   }
 
   event = @history.get(position)?.event else fail :unknown_record
-  if not is_work(event) { fail :cannot_strike }
+  if event is :struck(_) { fail :cannot_strike }
   if @is_struck(position) { fail :already_struck }
-  if event is not :cleaned(_) | :holds_changed(_) and @has_work_after(position) { fail :not_latest }
+  if event is :entered(_) | :deviated(_) | :exited(_) and @has_work_after(position) {
+    fail :not_latest
+  }
 
   proof lemmas.strike_leaves_the_rest(@history, rules.struck_positions(@history), position)
   spec struck = rules.struck_positions(@history) + [position]
@@ -357,7 +359,6 @@ internal fn Vessel.strike(edit self, position: Int, at: Moment, note: Str) -> Ev
     ..replayed,
     history: replace(edit @history, []),
     struck: replace(edit @struck, Set()),
-    campaign_limits: replace(edit @campaign_limits, Map()),
   }
 
   event
@@ -500,7 +501,7 @@ fn is_handling(event: Event) -> Bool {
   }
 }
 
-// Says whether this happened to the vessel or to its hold times. Only such records can be struck.
+// Says whether this happened to the vessel, or to its hold times.
 fn is_work(event: Event) -> Bool { is_handling(event) or event is :holds_changed(_) }
 
 // Returns when the dirty-hold time ended, if the vessel is overdue at this time.

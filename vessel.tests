@@ -93,7 +93,7 @@ test wording {
   :no_note                           => "the record needs a note that says why it's being made"
   :not_a_deviation                   => "the entry is allowed, so record it as an ordinary one"
   :unknown_record                    => "the vessel's history has no such record"
-  :cannot_strike                     => "an opt-in or a strike can't be struck"
+  :cannot_strike                     => "a strike can't be struck"
   :already_struck                    => "the record, or the batch's entry, has been struck"
   :not_latest                        => "a later cleaning, entry, deviation, exit or change of hold times still stands"
 }

@@ -26,7 +26,7 @@ pub restricted fn Ledger.record_deviation(edit self, id: VesselId, product: Str,
 pub fn Ledger.record_exit(edit self, batch: BatchId, at: Moment) fails Refusal
 pub restricted fn Ledger.allow_campaign_reuse(edit self, id: VesselId, product: Str, limit: BatchLimit, at: Moment) fails Refusal weakens "Batches of this product may follow one another in the vessel without a cleaning."
 pub restricted fn Ledger.change_hold_times(edit self, id: VesselId, holds: HoldTimes, at: Moment, note: Str) fails Refusal weakens "A vessel may be given longer hold times than it was added with."
-pub restricted fn Ledger.strike_record(edit self, id: VesselId, position: Int, at: Moment, note: Str) fails Refusal weakens "A cleaning, an entry, a deviation, an exit or a change of hold times may stop counting."
+pub restricted fn Ledger.strike_record(edit self, id: VesselId, position: Int, at: Moment, note: Str) fails Refusal weakens "A cleaning, entry, deviation, exit, opt-in or change of hold times may stop counting."
 pub fn Ledger.find_vessel(self, name: Str) -> VesselId?
 pub fn Ledger.vessel_ids(self) -> List<VesselId>
 pub fn Ledger.vessel(self, id: VesselId) -> read Vessel?

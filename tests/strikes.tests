@@ -181,7 +181,6 @@ test "a struck deviation leaves the list, and its campaign goes on" {
   batch = run_deviation(edit ledger, mixer, "penicillin", 3)
   ledger.allow_campaign_reuse(mixer, "aspirin", 2, hour(4))
   expect ledger.strike_record(mixer, 3, hour(5), note) fails :not_latest
-  expect ledger.strike_record(mixer, 5, hour(5), note) fails :cannot_strike
 
   // Neither an opt-in nor a strike holds back a strike, or a later call, whatever its time.
   for position in [4, 3] {
