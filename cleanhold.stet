@@ -90,15 +90,11 @@ pub unique type Ledger {
     }
   }
 
-  // Only the marked function can turn campaign reuse on, or change its limit.
-  claim every pub method except [allow_campaign_reuse] {
+  // Only the marked function can turn campaign reuse on, or change its limit, apart from a strike
+  // of one of its records.
+  claim every pub method except [allow_campaign_reuse, strike_record] {
     every id: VesselId {
-      every product: Text {
-        @vessel(id)?.campaign_limit(product) == (old self).vessel(id)?.campaign_limit(product)
-          and every at: Moment {
-            @allowed_limit(id, product, at) == (old self).allowed_limit(id, product, at)
-          }
-      }
+      every product: Text { @keeps_limit_of(old self, id, product) }
     }
   }
 
@@ -309,7 +305,7 @@ pub fn Ledger.record_exit(edit self, batch: BatchId, at: Moment) fails Refusal {
       some(found) if found.exited_at is not none => reason is :already_exited
       some(_) => (old self).vessel_of(batch) is some(owner)
         and (old self).vessel(owner) is some(was)
-        and rules.quotes_last_work(standing(was), reason)
+        and rules.quotes_last_handling(standing(was), reason)
     }
   }
 
@@ -347,7 +343,7 @@ pub restricted fn Ledger.allow_campaign_reuse(
   claim if fails reason {
     match (old self).vessel(id) {
       none => reason is :unknown_vessel
-      some(was) => rules.quotes_last_work(standing(was), reason)
+      some(was) => rules.quotes_last_handling(standing(was), reason)
     }
   }
 
@@ -371,8 +367,8 @@ pub restricted fn Ledger.change_hold_times(
   claim match (old self).vessel(id) {
     _ if note.is_blank() => fails :no_note
     none => fails :unknown_vessel
-    some(was) if rules.is_in_order(standing(was), at) => succeeds
-    some(was) => fails reason and rules.quotes_last_work(standing(was), reason)
+    some(was) if rules.may_change(standing(was), at) => succeeds
+    some(was) => fails :out_of_order(latest) and rules.last_work_at(standing(was)) == latest
   }
 
   claim if fails { identical(self, old self) }
@@ -443,6 +439,16 @@ pub restricted fn Ledger.strike_record(
       and strike.position == position
       and strike.note == note
       and @adds_record(old self, id, at, event)
+  }
+
+  // Only the limit of the product whose opt-in is struck changes.
+  claim every other: VesselId {
+    every product: Text {
+      @keeps_limit_of(old self, other, product)
+        or (other == id
+          and (old self).vessel(id) is some(was)
+          and rules.is_opt_in_for(was.history, position, product))
+    }
   }
 
   // Only the batch whose entry or exit is struck changes.
@@ -544,6 +550,13 @@ spec fn Ledger.matches_apart_from(self, before: Ledger, id: VesselId) -> Bool {
   every other: VesselId {
     other == id or identical(@vessel(other), before.vessel(other))
   }
+}
+
+spec fn Ledger.keeps_limit_of(self, before: Ledger, id: VesselId, product: Str) -> Bool {
+  @vessel(id)?.campaign_limit(product) == before.vessel(id)?.campaign_limit(product)
+    and every at: Moment {
+      @allowed_limit(id, product, at) == before.allowed_limit(id, product, at)
+    }
 }
 
 spec fn Ledger.allowed_limit(self, id: VesselId, product: Str, at: Moment) -> BatchLimit? {

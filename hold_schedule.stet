@@ -13,6 +13,25 @@ fn Step.measures(self, start: Moment, at: Moment) -> Bool {
 // Neither `from` nor `earliest_start` ever goes down, so the steps that measure a hold come first,
 // and one search finds the last of them, however many are waiting.
 internal type HoldSchedule { original: HoldTime, steps: List<Step> = [] }
+  claim every later in 0..@steps.size {
+    every earlier in 0..later {
+      @steps[earlier].from <= @steps[later].from
+        and @steps[earlier].earliest_start <= @steps[later].earliest_start
+    }
+  }
+  claim every i in 0..@steps.size {
+    @steps[i].earliest_start
+      == if i == 0 {
+        @steps[i].from - @original
+      } else {
+        max(@steps[i - 1].earliest_start, @steps[i].from - @steps[i - 1].time)
+      }
+  }
+
+internal spec fn HoldSchedule.is_due_by(self, at: Moment?) -> Bool {
+  last = @steps.last() else return true
+  at is some(date) and last.from <= date
+}
 
 internal fn HoldSchedule.new(original: HoldTime) -> HoldSchedule { HoldSchedule { original } }
 
@@ -27,6 +46,19 @@ internal fn HoldSchedule.expiry(self, start: Moment, at: Moment) -> Moment {
 
 // From this date on, the new time measures each hold that's still running then.
 internal fn HoldSchedule.set(edit self, time: HoldTime, from: Moment) {
+  proved require @is_due_by(from)
+  claim @is_due_by(from)
+  claim every start: Moment {
+    every at: Moment {
+      @expiry(start, at)
+        == if from <= at and from <= (old self).expiry(start, at) {
+          start + time
+        } else {
+          (old self).expiry(start, at)
+        }
+    }
+  }
+
   earliest_start = match @steps.last() {
     none => from - @original
     some(last) => max(last.earliest_start, from - last.time)

@@ -1,18 +1,22 @@
-// What a strike does to the standing records. The proofs in vessel.stet need these.
+// What a strike does to the standing records, and a change to a hold. The proofs in vessel.stet
+// need these.
 
 import ./rules {
-  allowed_limit, entered_batch, is_in_order, is_latest, is_new, is_possible, is_work, last_contents,
-  leaving_out, newest_limit, occupant,
+  Hold, entered_batch, has_same_limits, hold_end, holds_in_force, is_in_order, is_latest, is_new,
+  is_opt_in_for, is_possible, last_contents, leaving_out, may_change, occupant,
 }
-import ./vessel { BatchId, Record }
+import ./vessel { BatchId, HoldTimes, Record, end_of_time }
 
-// The records that are left could still have happened, and have the same opt-ins.
+// The records that are left could still have happened, and have the same opt-ins, but for one
+// that's struck.
 internal proof fn strike_leaves_the_rest(history: [Record], struck: [Int], position: Int) {
   spec before = leaving_out(history, struck)
   spec after = leaving_out(history, struck + [position])
 
-  require 0 <= position < history.size, is_work(history[position]), not struck.has(position)
-  require history[position].event is :cleaned(_) | :holds_changed(_)
+  require 0 <= position < history.size,
+    history[position].event is not :struck(_),
+    not struck.has(position)
+  require history[position].event is :cleaned(_) | :reuse_allowed(_) | :holds_changed(_)
     or is_latest(history, struck, position)
   require is_possible(before)
 
@@ -26,18 +30,16 @@ internal proof fn strike_leaves_the_rest(history: [Record], struck: [Int], posit
     if is_in_order(before, at) { is_in_order(after, at) }
   }
 
-  claim every product: Text {
-    newest_limit(after, product) == newest_limit(before, product)
+  claim every at: Moment {
+    if may_change(before, at) { may_change(after, at) }
   }
 
   claim every product: Text {
-    every at: Moment {
-      allowed_limit(after, product, at) == allowed_limit(before, product, at)
-    }
+    is_opt_in_for(history, position, product) or has_same_limits(after, before, product)
   }
 
   claim match history[position].event {
-    :cleaned(_) | :holds_changed(_) =>
+    :cleaned(_) | :reuse_allowed(_) | :holds_changed(_) =>
       occupant(after) == occupant(before) and last_contents(after) == last_contents(before)
     :exited(batch) => occupant(before) is none and occupant(after) == batch
     else => occupant(before) == entered_batch(history[position]) and occupant(after) is none
@@ -82,4 +84,44 @@ internal proof fn start_is_possible(history: [Record], struck: [Int], size: Int)
   claim is_possible(leaving_out(history[..size], struck))
 
   if size < history.size { start_is_possible(history[..history.size - 1], struck, size) }
+}
+
+// No change that's still waiting can move a hold that has run out.
+internal proof fn ended_hold_stays_ended(
+  original: HoldTimes,
+  records: [Record],
+  hold: Hold,
+  start: Moment,
+  at: Moment,
+) {
+  spec until = hold_end(original, records, hold, start, at)
+
+  require is_possible(records)
+
+  claim if until < at {
+    hold_end(original, records, hold, start, end_of_time) == until
+  }
+
+  if records.size > 0 {
+    nothing_waits(original, records[..records.size - 1], hold, start, at)
+    ended_hold_stays_ended(original, records[..records.size - 1], hold, start, at)
+  }
+}
+
+internal proof fn nothing_waits(
+  original: HoldTimes,
+  records: [Record],
+  hold: Hold,
+  start: Moment,
+  at: Moment,
+) {
+  claim if may_change(records, at) {
+    hold_end(original, records, hold, start, at)
+        == hold_end(original, records, hold, start, end_of_time)
+      and holds_in_force(original, records, at) == holds_in_force(original, records, end_of_time)
+  }
+
+  if records.size > 0 {
+    nothing_waits(original, records[..records.size - 1], hold, start, at)
+  }
 }

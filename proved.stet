@@ -2,12 +2,14 @@
 // worded from the records as an auditor reads them, and not from the rules, so they'd expose a bad
 // rule. `records` are a vessel's standing records.
 
-import ./cleanhold { BatchId, Cleaning, Deviation, HoldTimes, Record, Vessel }
+import ./cleanhold { BatchId, Cleaning, Deviation, HoldTimes, Record, Refusal, Vessel }
 import ./lemmas
 import ./rules {
-  allowed_limit, dirty_until, entries_since_cleaning, is_possible, is_tainted, last_contents,
-  clean_until, holds_in_force, last_handling, last_work, occupant, standing,
+  Hold, allowed_limit, entries_since_cleaning, hold_end, holds_in_force, is_dirty, is_handling,
+  is_possible, is_tainted, last_contents, last_handling, last_work_at, missed_expiry, occupant,
+  standing, time_of,
 }
+import ./vessel { end_of_time }
 
 spec fn is_entry(record: Record) -> Bool { record.event is :entered(_) | :deviated(_) }
 spec fn is_cleaning(record: Record) -> Bool { record.event is :cleaned(_) }
@@ -16,11 +18,20 @@ spec fn is_opt_in(record: Record) -> Bool { record.event is :reuse_allowed(_) }
 
 spec fn is_change(record: Record) -> Bool { record.event is :holds_changed(_) }
 
-// The hold times that the vessel had just before this record was made.
+// The hold times that this record found: those of the latest change that was made before it, and
+// wasn't dated after it.
 spec fn holds_before(original: HoldTimes, records: [Record], position: Int) -> HoldTimes {
-  require 0 <= position <= records.size
+  require 0 <= position < records.size
 
-  holds_in_force(original, records[..position])
+  holds_in_force(original, records[..position], records[position].at)
+}
+
+// Whether a hold is judged at `position` when the record at `next` ends it. It is at that record,
+// and at each change that was made before that record and wasn't dated after it.
+spec fn is_checkpoint(records: [Record], position: Int, next: Int) -> Bool {
+  require 0 <= position <= next < records.size
+
+  position == next or (is_change(records[position]) and records[position].at <= records[next].at)
 }
 
 spec fn is_listed(list: [Deviation], record: Record) -> Bool {
@@ -87,15 +98,22 @@ pub proof fn cleaning_is_fresh(vessel: Vessel, cleaning: Int, entry: Int) {
     not is_cleaning(records[i]) and not is_entry(records[i])
   }
 
-  claim every i in cleaning + 1..entry + 1 {
-    if not is_opt_in(records[i]) {
+  claim every i in 0..entry + 1 {
+    if is_checkpoint(records, i, entry) {
       records[i].at - records[cleaning].at <= holds_before(vessel.original_holds, records, i).clean
     }
   }
 
   had_a_yes(vessel, entry)
-  stays_clean(vessel.original_holds, records[..entry], cleaning)
-  hold_is_current(vessel.original_holds, records[..entry])
+  stays_clean(records[..entry], cleaning)
+  missed_expiry_has_passed(vessel.original_holds, records[..entry])
+  hold_is_current(
+    vessel.original_holds,
+    records[..entry],
+    :clean,
+    records[cleaning].at,
+    records[entry].at,
+  )
 }
 
 // Until a batch has left, no other joins it, and no cleaning is credited to its vessel.
@@ -184,12 +202,45 @@ pub proof fn opt_in_holds_nothing_back(vessel: Vessel, opt_in: Int, at: Moment) 
   opt_in_leaves_the_rest(vessel.original_holds, records, opt_in)
 }
 
-// No record is dated before a cleaning, entry, exit or change that the vessel already had. So
-// neither a late record nor a late opt-in can slip in before a batch that has been judged.
+// A change of hold times never alters the answer to a call that's dated before it, however long ago
+// it was made. These rules settle whether the ledger accepts a cleaning, an entry, a deviation, an
+// exit or an opt-in, and what it says if not. Each would say the same without the change.
+pub proof fn change_waits_for_its_time(vessel: Vessel, change: Int, at: Moment, reason: Refusal) {
+  spec original = vessel.original_holds
+  spec records = standing(vessel.history)
+  spec rest = without(records, change)
+
+  require 0 <= change < records.size, is_change(records[change]), at < records[change].at
+
+  claim rules.is_in_order(records, at) == rules.is_in_order(rest, at)
+  claim rules.quotes_last_handling(records, reason) == rules.quotes_last_handling(rest, reason)
+  claim every kind: Cleaning {
+    rules.may_clean(original, records, kind, at) == rules.may_clean(original, rest, kind, at)
+  }
+
+  claim rules.explains_refused_cleaning(original, records, at, reason)
+    == rules.explains_refused_cleaning(original, rest, at, reason)
+  claim every batch: BatchId {
+    rules.may_exit(records, batch, at) == rules.may_exit(rest, batch, at)
+  }
+
+  claim every product: Text {
+    rules.may_enter(original, records, product, at) == rules.may_enter(original, rest, product, at)
+      and rules.explains_refusal(original, records, product, at, reason)
+        == rules.explains_refusal(original, rest, product, at, reason)
+  }
+
+  change_leaves_the_rest(original, records, change)
+}
+
+// No record is dated before a cleaning, entry or exit that the vessel already had, and no change
+// before a change. So no late record, opt-in or change can slip in before a batch that has been
+// judged.
 pub proof fn nothing_is_backdated(vessel: Vessel, work: Int, later: Int) {
   spec records = standing(vessel.history)
 
-  require 0 <= work < later < records.size, not is_opt_in(records[work])
+  require 0 <= work < later < records.size
+  require is_handling(records[work]) or (is_change(records[work]) and is_change(records[later]))
 
   claim records[work].at <= records[later].at
 
@@ -198,32 +249,43 @@ pub proof fn nothing_is_backdated(vessel: Vessel, work: Int, later: Int) {
 }
 
 // If nobody cleaned or refilled a vessel within the dirty-hold time of an exit, no later batch
-// entered without an extended cleaning in between. `late` is any record that came after that time,
-// as it then stood, had run out. It may be a change to a longer time, or the batch's own entry.
-pub proof fn dried_residue_is_removed(vessel: Vessel, exit: Int, late: Int, entry: Int) {
+// entered without an extended cleaning in between. `next` is the first cleaning or entry after the
+// exit. `late` is dated after that time, as it then stood, had run out. It may be a change to a
+// longer time, or the batch's own entry.
+pub proof fn dried_residue_is_removed(vessel: Vessel, exit: Int, late: Int, next: Int, entry: Int) {
   spec records = standing(vessel.history)
 
-  require 0 <= exit < late <= entry < records.size
+  require 0 <= exit < next <= entry < records.size
   require records[exit].event is :exited(_), is_cleared(vessel, records[entry])
-  require every i in exit + 1..late { not is_cleaning(records[i]) and not is_entry(records[i]) }
-  require not is_opt_in(records[late])
+  require is_cleaning(records[next]) or is_entry(records[next])
+  require every i in exit + 1..next { not is_cleaning(records[i]) and not is_entry(records[i]) }
+  require 0 <= late <= next, is_checkpoint(records, late, next)
   require records[late].at - records[exit].at
     > holds_before(vessel.original_holds, records, late).dirty
 
-  claim any i in late..entry { records[i].event == :cleaned(:extended) }
+  claim any i in next..entry { records[i].event == :cleaned(:extended) }
 
   had_a_yes(vessel, entry)
-  prefix_is_possible(records, late + 1)
-  stays_dirty(records[..late], exit)
-  hold_is_current(vessel.original_holds, records[..late])
-  if late < entry { expiry_stays(vessel.original_holds, records[..entry], late) }
+  prefix_is_possible(records, next + 1)
+  stays_dirty(records[..next], exit)
+  missed_expiry_has_passed(vessel.original_holds, records[..next])
+  missed_expiry_has_passed(vessel.original_holds, records[..entry])
+  hold_is_current(
+    vessel.original_holds,
+    records[..next],
+    :dirty,
+    records[exit].at,
+    records[next].at,
+  )
+  if next < entry { expiry_stays(vessel.original_holds, records[..entry], next) }
 }
 
-// A hold that hasn't run out is never left on an old time, whether that was longer or shorter.
+// Once every change is due, a hold that hasn't run out is never left on an old time, whether that
+// was longer or shorter.
 pub proof fn running_hold_is_current(vessel: Vessel, at: Moment) {
   spec records = standing(vessel.history)
 
-  require rules.is_in_order(records, at)
+  require rules.may_change(records, at)
 
   claim match vessel.condition {
     :clean(until) if at <= until => last_handling(records) is some(start)
@@ -235,7 +297,11 @@ pub proof fn running_hold_is_current(vessel: Vessel, at: Moment) {
     else => true
   }
 
-  hold_is_current(vessel.original_holds, records)
+  missed_expiry_has_passed(vessel.original_holds, records)
+  if last_handling(records) is some(start) {
+    hold_is_current(vessel.original_holds, records, :clean, start.at, end_of_time)
+    hold_is_current(vessel.original_holds, records, :dirty, start.at, end_of_time)
+  }
 }
 
 // A vessel's hold times are those of its latest standing change, or else those that it was added
@@ -282,6 +348,7 @@ pub proof fn deviation_is_cleaned_away(vessel: Vessel, deviation: Int, entry: In
   deviations_are_listed(vessel, deviation)  // So the rules count it as a deviation too.
   taint_stays(vessel.original_holds, records[..entry], deviation)
   expiry_stays(vessel.original_holds, records[..entry], deviation)
+  missed_expiry_has_passed(vessel.original_holds, records[..entry])
 }
 
 // A record is struck exactly if a strike names it, and then it could say anything at all, and the
@@ -290,7 +357,9 @@ pub proof fn deviation_is_cleaned_away(vessel: Vessel, deviation: Int, entry: In
 pub proof fn struck_record_counts_for_nothing(vessel: Vessel, position: Int, other: Record) {
   spec history = vessel.history
 
-  require 0 <= position < history.size, rules.is_work(history[position]), rules.is_work(other)
+  require 0 <= position < history.size,
+    history[position].event is not :struck(_),
+    other.event is not :struck(_)
 
   claim vessel.is_struck(position) == any record in history { names(record, position) }
   claim if vessel.is_struck(position) {
@@ -364,7 +433,7 @@ proof fn residue_stays(original: HoldTimes, records: [Record], entry: Int) {
   require is_possible(records), 0 <= entry < records.size, is_entry(records[entry])
   require every i in entry..records.size { not is_cleaning(records[i]) }
   claim last_contents(records) == records[entry].product or is_tainted(original, records)
-  claim occupant(records) is not none or dirty_until(original, records) is not none
+  claim occupant(records) is not none or is_dirty(original, records)
 
   if entry < records.size - 1 { residue_stays(original, records[..records.size - 1], entry) }
 }
@@ -376,27 +445,15 @@ proof fn nothing_starts(original: HoldTimes, records: [Record]) {
   if records.size > 0 { nothing_starts(original, records[..records.size - 1]) }
 }
 
-proof fn stays_clean(original: HoldTimes, records: [Record], cleaning: Int) {
+proof fn stays_clean(records: [Record], cleaning: Int) {
   require is_possible(records), 0 <= cleaning < records.size, is_cleaning(records[cleaning])
   require every i in cleaning + 1..records.size {
     not is_cleaning(records[i]) and not is_entry(records[i])
   }
 
   claim last_handling(records) == records[cleaning]
-  claim dirty_until(original, records) is none
-    or (last_work(records) is some(last) and rules.is_overdue(original, records, last.at))
-  claim if last_work(records) is some(last)
-      and clean_until(original, records) is some(until)
-      and last.at <= until {
-    every i in cleaning + 1..records.size {
-      if not is_opt_in(records[i]) {
-        records[i].at - records[cleaning].at <= holds_before(original, records, i).clean
-      }
-    }
-  }
 
-  hold_is_current(original, records[..records.size - 1])
-  if cleaning < records.size - 1 { stays_clean(original, records[..records.size - 1], cleaning) }
+  if cleaning < records.size - 1 { stays_clean(records[..records.size - 1], cleaning) }
 }
 
 proof fn stays_occupied(records: [Record], entry: Int, batch: BatchId) {
@@ -413,7 +470,7 @@ proof fn count_is_capped(original: HoldTimes, records: [Record], cap: Int) {
     if record.event is :reuse_allowed(limit) { limit <= cap }
   }
 
-  claim if occupant(records) is none and dirty_until(original, records) is none {
+  claim if occupant(records) is none and not is_dirty(original, records) {
     entries_since_cleaning(original, records) == 0
   }
 
@@ -443,12 +500,10 @@ proof fn opt_in_leaves_the_rest(original: HoldTimes, records: [Record], opt_in: 
 
   require 0 <= opt_in < records.size, is_opt_in(records[opt_in])
 
-  claim last_work(records) == last_work(rest)
   claim last_handling(records) == last_handling(rest)
-  claim holds_in_force(original, records) == holds_in_force(original, rest)
-  claim clean_until(original, records) == clean_until(original, rest)
+  claim every at: Moment { has_same_holds(original, records, rest, at) }
   claim last_contents(records) == last_contents(rest)
-  claim dirty_until(original, records) == dirty_until(original, rest)
+  claim missed_expiry(original, records) == missed_expiry(original, rest)
   claim entries_since_cleaning(original, records) == entries_since_cleaning(original, rest)
   claim every product: Text {
     every at: Moment {
@@ -467,9 +522,52 @@ proof fn opt_in_leaves_the_rest(original: HoldTimes, records: [Record], opt_in: 
   }
 }
 
+proof fn change_leaves_the_rest(original: HoldTimes, records: [Record], change: Int) {
+  spec rest = without(records, change)
+
+  require is_possible(records), 0 <= change < records.size, is_change(records[change])
+
+  claim last_handling(records) == last_handling(rest)
+  claim last_contents(records) == last_contents(rest)
+  claim every product: Text {
+    every at: Moment {
+      allowed_limit(records, product, at) == allowed_limit(rest, product, at)
+    }
+  }
+
+  claim every at: Moment {
+    if at < records[change].at { has_same_holds(original, records, rest, at) }
+  }
+
+  claim (last_handling(records) is some(last) and last.at >= records[change].at)
+    or (missed_expiry(original, records) == missed_expiry(original, rest)
+      and entries_since_cleaning(original, records) == entries_since_cleaning(original, rest)
+      and is_tainted(original, records) == is_tainted(original, rest))
+
+  if change < records.size - 1 {
+    change_leaves_the_rest(original, records[..records.size - 1], change)
+  }
+}
+
+spec fn has_same_holds(
+  original: HoldTimes,
+  records: [Record],
+  others: [Record],
+  at: Moment,
+) -> Bool {
+  every hold: Hold {
+    every start: Moment {
+      hold_end(original, records, hold, start, at) == hold_end(original, others, hold, start, at)
+    }
+  }
+}
+
 proof fn time_moves_on(records: [Record], work: Int) {
-  require is_possible(records), 0 <= work < records.size, not is_opt_in(records[work])
-  claim last_work(records) is some(last) and records[work].at <= last.at
+  require is_possible(records), 0 <= work < records.size, rules.is_work(records[work])
+  claim last_work_at(records) is some(latest) and records[work].at <= latest
+  claim if is_handling(records[work]) {
+    last_handling(records) is some(last) and records[work].at <= last.at
+  }
 
   if work < records.size - 1 { time_moves_on(records[..records.size - 1], work) }
 }
@@ -494,29 +592,48 @@ proof fn stays_dirty(records: [Record], exit: Int) {
   if exit < records.size - 1 { stays_dirty(records[..records.size - 1], exit) }
 }
 
-// A hold had run out by the latest work, or else it goes by the times in force.
-proof fn hold_is_current(original: HoldTimes, records: [Record]) {
-  spec holds = holds_in_force(original, records)
+// A change that's due found that the hold had run out, or else none did, and it goes by the times
+// in force.
+proof fn hold_is_current(
+  original: HoldTimes,
+  records: [Record],
+  hold: Hold,
+  start: Moment,
+  at: Moment,
+) {
+  spec until = hold_end(original, records, hold, start, at)
 
   require is_possible(records)
 
-  claim if clean_until(original, records) is some(until) {
-    last_work(records) is some(last)
-      and last_handling(records) is some(start)
-      and (until < last.at or until == start.at + holds.clean)
+  claim (until < at and not rules.may_change(records, until))
+    or (until == start + time_of(holds_in_force(original, records, at), hold)
+      and every i in 0..records.size {
+        if is_change(records[i]) and records[i].at <= at {
+          records[i].at - start <= time_of(holds_before(original, records, i), hold)
+        }
+      })
+
+  if records.last() is some(last) {
+    earlier = records[..records.size - 1]
+    hold_is_current(original, earlier, hold, start, at)
+    lemmas.nothing_waits(original, earlier, hold, start, at)
+    lemmas.nothing_waits(original, earlier, hold, start, last.at)
+  }
+}
+
+proof fn missed_expiry_has_passed(original: HoldTimes, records: [Record]) {
+  require is_possible(records)
+  claim if missed_expiry(original, records) is some(until) {
+    last_handling(records) is some(last) and until < last.at
   }
 
-  claim if dirty_until(original, records) is some(until) {
-    last_work(records) is some(last)
-      and last_handling(records) is some(start)
-      and (until < last.at or (start.event is :exited(_) and until == start.at + holds.dirty))
+  if records.size > 0 {
+    missed_expiry_has_passed(original, records[..records.size - 1])
   }
-
-  if records.size > 0 { hold_is_current(original, records[..records.size - 1]) }
 }
 
 proof fn holds_have_a_record(original: HoldTimes, records: [Record]) {
-  claim holds_in_force(original, records)
+  claim holds_in_force(original, records, end_of_time)
     == match records.last_where(record => is_change(record))?.event {
       some(:holds_changed(change)) => change.holds
       else => original
@@ -537,12 +654,14 @@ proof fn taint_stays(original: HoldTimes, records: [Record], deviation: Int) {
 }
 
 proof fn expiry_stays(original: HoldTimes, records: [Record], late: Int) {
-  require is_possible(records), 0 <= late < records.size, not is_opt_in(records[late])
+  require is_possible(records), 0 <= late < records.size
+  require is_cleaning(records[late]) or is_entry(records[late])
   claim if rules.is_overdue(original, records[..late], records[late].at) {
-    (last_work(records) is some(last) and rules.is_overdue(original, records, last.at))
+    missed_expiry(original, records) is not none
       or any i in late..records.size { records[i].event == :cleaned(:extended) }
   }
 
+  missed_expiry_has_passed(original, records[..records.size - 1])
   if late < records.size - 1 { expiry_stays(original, records[..records.size - 1], late) }
 }
 

@@ -2,11 +2,14 @@
 // They share no code with the decisions in vessel.stet, so that one slip can't change both.
 //
 // A `history` is all of a vessel's records, and `records` are just those that stand.
-// `original` is the hold times that the vessel was added with.
+// `original` is the hold times that the vessel was added with. A rule that's given a time, `at`,
+// leaves out the changes of hold times that are dated after it.
 
 import ./vessel {
   BatchId, BatchLimit, Cleaning, Condition, Deviation, HoldTimes, Record, Refusal, Report,
 }
+
+internal type Hold = clean | dirty
 
 internal spec fn may_enter(
   original: HoldTimes,
@@ -24,10 +27,12 @@ internal spec fn is_ready(
   product: Str,
   at: Moment,
 ) -> Bool {
-  is_in_order(records, at) and occupant(records) is none and match dirty_until(original, records) {
-    none => clean_until(original, records) is some(until) and at <= until
-    some(until) => at <= until and continues_campaign(original, records, product, at)
-  }
+  is_in_order(records, at)
+    and occupant(records) is none
+    and match dirty_until(original, records, at) {
+      none => clean_until(original, records, at) is some(until) and at <= until
+      some(until) => at <= until and continues_campaign(original, records, product, at)
+    }
 }
 
 spec fn continues_campaign(
@@ -50,13 +55,12 @@ internal spec fn explains_refusal(
   at: Moment,
   reason: Refusal,
 ) -> Bool {
-  if not is_in_order(records, at) { return quotes_last_work(records, reason) }
+  if not is_in_order(records, at) { return quotes_last_handling(records, reason) }
 
   if last_handling(records) is none { return reason is :never_cleaned }
   if occupant(records) is not none { return reason is :in_use }
 
-  is_dirty = dirty_until(original, records) is not none
-  is_freshly_dirty = is_dirty and not is_overdue(original, records, at)
+  is_freshly_dirty = is_dirty(original, records) and not is_overdue(original, records, at)
   limit_in_force = if last_contents(records) == product and not is_tainted(original, records) {
     allowed_limit(records, product, at)
   } else {
@@ -65,7 +69,7 @@ internal spec fn explains_refusal(
 
   match reason {
     :clean_hold_expired(until) =>
-      not is_dirty and clean_until(original, records) == until and until < at
+      not is_dirty(original, records) and clean_until(original, records, at) == until and until < at
     :needs_extended_cleaning(until) => is_missed_expiry(original, records, at, until)
     :needs_cleaning => is_freshly_dirty and limit_in_force is none
     :campaign_limit_reached(limit) => is_freshly_dirty
@@ -93,7 +97,7 @@ internal spec fn explains_refused_cleaning(
   at: Moment,
   reason: Refusal,
 ) -> Bool {
-  if not is_in_order(records, at) { return quotes_last_work(records, reason) }
+  if not is_in_order(records, at) { return quotes_last_handling(records, reason) }
   if occupant(records) is not none { return reason is :in_use }
 
   reason is :needs_extended_cleaning(until) and is_missed_expiry(original, records, at, until)
@@ -105,7 +109,7 @@ spec fn is_missed_expiry(
   at: Moment,
   until: Moment,
 ) -> Bool {
-  dirty_until(original, records) == until and until < at
+  dirty_until(original, records, at) == until and until < at
 }
 
 internal spec fn may_exit(records: [Record], batch: BatchId, at: Moment) -> Bool {
@@ -115,9 +119,9 @@ internal spec fn may_exit(records: [Record], batch: BatchId, at: Moment) -> Bool
 // Why the record at this position can't be struck, if it can't.
 internal spec fn strike_refusal(history: [Record], position: Int) -> Refusal? {
   record = history.get(position) else return :unknown_record
-  if not is_work(record) { return :cannot_strike }
+  if record.event is :struck(_) { return :cannot_strike }
   if is_struck(history, position) { return :already_struck }
-  if record.event is :cleaned(_) | :holds_changed(_)
+  if record.event is :cleaned(_) | :reuse_allowed(_) | :holds_changed(_)
       or is_latest(history, struck_positions(history), position) {
     none
   } else {
@@ -132,13 +136,19 @@ internal spec fn is_latest(history: [Record], struck: [Int], position: Int) -> B
 }
 
 // Whether a reason says that a call is out of order, and gives the time that it comes before.
-internal spec fn quotes_last_work(records: [Record], reason: Refusal) -> Bool {
-  reason is :out_of_order(latest) and last_work(records)?.at == latest
+internal spec fn quotes_last_handling(records: [Record], reason: Refusal) -> Bool {
+  reason is :out_of_order(latest) and last_handling(records)?.at == latest
 }
 
 internal spec fn is_in_order(records: [Record], at: Moment) -> Bool {
-  last = last_work(records) else return true
+  last = last_handling(records) else return true
   last.at <= at
+}
+
+// A change of hold times has to follow the other changes too.
+internal spec fn may_change(records: [Record], at: Moment) -> Bool {
+  latest = last_work_at(records) else return true
+  latest <= at
 }
 
 // Whether each record could have happened after those before it. That holds of deviations too, and
@@ -156,7 +166,7 @@ internal spec fn can_follow(earlier: [Record], record: Record) -> Bool {
       occupant(earlier) is none and record.product is not none and is_new(earlier, batch)
     :exited(batch) => occupant(earlier) == batch and record.product == last_contents(earlier)
     :reuse_allowed(_) => true
-    :holds_changed(_) => record.product is none
+    :holds_changed(_) => may_change(earlier, record.at) and record.product is none
     :struck(_) => false
   }
 }
@@ -207,9 +217,7 @@ internal spec fn describes(
 
 // Whether a deviation has entered since the latest cleaning.
 internal spec fn is_tainted(original: HoldTimes, records: [Record]) -> Bool {
-  claim if result {
-    occupant(records) is not none or dirty_until(original, records) is not none
-  }
+  claim if result { occupant(records) is not none or is_dirty(original, records) }
 
   last = records.last() else return false
   earlier = records[..records.size - 1]
@@ -229,65 +237,80 @@ internal spec fn cleans(original: HoldTimes, earlier: [Record], record: Record) 
 }
 
 internal spec fn is_overdue(original: HoldTimes, records: [Record], at: Moment) -> Bool {
-  dirty_until(original, records) is some(until) and at > until
+  dirty_until(original, records, at) is some(until) and at > until
 }
 
-internal spec fn condition(original: HoldTimes, records: [Record]) -> Condition {
+internal spec fn condition(original: HoldTimes, records: [Record], at: Moment) -> Condition {
   if occupant(records) is some(batch) { return :in_use(batch) }
-  if dirty_until(original, records) is some(until) { return :dirty(until) }
-  if clean_until(original, records) is some(until) { :clean(until) } else { :never_cleaned }
+  if dirty_until(original, records, at) is some(until) { return :dirty(until) }
+  if clean_until(original, records, at) is some(until) { :clean(until) } else { :never_cleaned }
 }
 
 // The hold times of the latest change, or else the original ones.
-internal spec fn holds_in_force(original: HoldTimes, records: [Record]) -> HoldTimes {
+internal spec fn holds_in_force(original: HoldTimes, records: [Record], at: Moment) -> HoldTimes {
   last = records.last() else return original
-  if last.event is :holds_changed(change) { return change.holds }
-  holds_in_force(original, records[..records.size - 1])
+  if last.event is :holds_changed(change) and last.at <= at { return change.holds }
+  holds_in_force(original, records[..records.size - 1], at)
 }
 
 // When the clean-hold time of the latest cleaning ends, if no batch has entered since.
-internal spec fn clean_until(original: HoldTimes, records: [Record]) -> Moment? {
-  claim (result is not none) == (last_handling(records) is some(last) and last.event is :cleaned(_))
-
-  last = try records.last()
-  earlier = records[..records.size - 1]
-  until = clean_until(original, earlier)
-  match last.event {
-    :cleaned(_) => last.at + holds_in_force(original, earlier).clean
-    :entered(_) | :deviated(_) | :exited(_) => none
-    :holds_changed(change) => changed_expiry(earlier, try until, last.at, change.holds.clean)
-    :reuse_allowed(_) | :struck(_) => until
-  }
+internal spec fn clean_until(original: HoldTimes, records: [Record], at: Moment) -> Moment? {
+  last = try last_handling(records)
+  if last.event is :cleaned(_) { hold_end(original, records, :clean, last.at, at) } else { none }
 }
 
-// When the dirty-hold time ends, if an exit has started it. Once it has run out, only an extended
-// cleaning stops it.
-internal spec fn dirty_until(original: HoldTimes, records: [Record]) -> Moment? {
-  claim match last_handling(records) {
-    none => result is none
-    some(last) => if last.event is :exited(_) { result is not none }
-  }
+internal spec fn is_dirty(original: HoldTimes, records: [Record]) -> Bool {
+  missed_expiry(original, records) is not none or last_handling(records)?.event is some(:exited(_))
+}
+
+// When the dirty-hold time ends, if an exit has started it.
+internal spec fn dirty_until(original: HoldTimes, records: [Record], at: Moment) -> Moment? {
+  missed_expiry(original, records) else exit_hold_end(original, records, at)
+}
+
+spec fn exit_hold_end(original: HoldTimes, records: [Record], at: Moment) -> Moment? {
+  last = try last_handling(records)
+  if last.event is :exited(_) { hold_end(original, records, :dirty, last.at, at) } else { none }
+}
+
+// The end of a dirty-hold time that an entry or a full cleaning came too late for. It stays until
+// an extended cleaning.
+internal spec fn missed_expiry(original: HoldTimes, records: [Record]) -> Moment? {
+  claim if last_handling(records) is none { result is none }
 
   last = try records.last()
   earlier = records[..records.size - 1]
-  until = dirty_until(original, earlier)
+  missed = missed_expiry(original, earlier)
   match last.event {
-    :exited(_) => until else (last.at + holds_in_force(original, earlier).dirty)
     :cleaned(:extended) => none
-    :cleaned(:full) | :entered(_) | :deviated(_) => if until is some(end) and last.at > end {
-      until
-    } else {
-      none
+    :cleaned(:full) | :entered(_) | :deviated(_) => {
+      until = try (missed else exit_hold_end(original, earlier, last.at))
+      if last.at > until { until } else { none }
     }
-    :holds_changed(change) => changed_expiry(earlier, try until, last.at, change.holds.dirty)
-    :reuse_allowed(_) | :struck(_) => until
+    :exited(_) | :reuse_allowed(_) | :struck(_) | :holds_changed(_) => missed
   }
 }
 
-// When a hold ends, after its time is changed at `at`. Only a hold that's running is measured
-// again.
-spec fn changed_expiry(earlier: [Record], until: Moment, at: Moment, time: Duration) -> Moment {
-  if at <= until and last_handling(earlier) is some(start) { start.at + time } else { until }
+// When a hold that began at `start` ends. Each change in turn measures it again, unless it had run
+// out by that change's date, which it never has if the change is dated before it began.
+internal spec fn hold_end(
+  original: HoldTimes,
+  records: [Record],
+  hold: Hold,
+  start: Moment,
+  at: Moment,
+) -> Moment {
+  last = records.last() else return start + time_of(original, hold)
+  until = hold_end(original, records[..records.size - 1], hold, start, at)
+  if last.event is :holds_changed(change) and last.at <= at and last.at <= until {
+    start + time_of(change.holds, hold)
+  } else {
+    until
+  }
+}
+
+internal spec fn time_of(holds: HoldTimes, hold: Hold) -> Duration {
+  if hold is :clean { holds.clean } else { holds.dirty }
 }
 
 // The batch that's in the vessel.
@@ -320,12 +343,19 @@ internal spec fn is_work(record: Record) -> Bool {
   is_handling(record) or record.event is :holds_changed(_)
 }
 
-// The latest cleaning, entry, deviation, exit or change of hold times.
-internal spec fn last_work(records: [Record]) -> Record? {
-  claim if result is some(found) { is_work(found) }
+// The latest date of any cleaning, entry, deviation, exit or change of hold times.
+internal spec fn last_work_at(records: [Record]) -> Moment? {
+  claim if last_handling(records) is some(handled) {
+    result is some(latest) and handled.at <= latest
+  }
 
   last = try records.last()
-  if is_work(last) { last } else { last_work(records[..records.size - 1]) }
+  earlier = last_work_at(records[..records.size - 1])
+  if not is_work(last) or (earlier is some(latest) and latest > last.at) {
+    earlier
+  } else {
+    last.at
+  }
 }
 
 internal spec fn last_contents(records: [Record]) -> Text? {
@@ -361,6 +391,19 @@ internal spec fn newest_limit(records: [Record], product: Str) -> BatchLimit? {
   last = try records.last()
   if last.event is :reuse_allowed(limit) and last.product == product { return limit }
   newest_limit(records[..records.size - 1], product)
+}
+
+internal spec fn is_opt_in_for(history: [Record], position: Int, product: Str) -> Bool {
+  history.get(position) is some(record)
+    and record.event is :reuse_allowed(_)
+    and record.product == product
+}
+
+// Whether two lists of records give this product the same limit, for every date.
+internal spec fn has_same_limits(records: [Record], others: [Record], product: Str) -> Bool {
+  newest_limit(records, product) == newest_limit(others, product) and every at: Moment {
+    allowed_limit(records, product, at) == allowed_limit(others, product, at)
+  }
 }
 
 // The history without its strikes, and without the records that they name.

@@ -153,10 +153,10 @@ pub type Vessel {
   claim every position in rules.struck_positions(@history) { 0 <= position < @history.size }
 
   // The summary is never out of step with the standing records.
-  claim @holds == rules.holds_in_force(@original_holds, rules.standing(@history))
+  claim @holds == rules.holds_in_force(@original_holds, rules.standing(@history), end_of_time)
   claim @last_product == rules.last_contents(rules.standing(@history))
   claim @batch_count == rules.entries_since_cleaning(@original_holds, rules.standing(@history))
-  claim @last_work_at == rules.last_work(rules.standing(@history))?.at
+  claim @last_work_at == rules.last_work_at(rules.standing(@history))
   claim @is_tainted == rules.is_tainted(@original_holds, rules.standing(@history))
   claim rules.lists_deviations(@original_holds, rules.standing(@history), @deviations)
   claim every product: Text {
@@ -169,16 +169,25 @@ pub type Vessel {
         == rules.allowed_limit(rules.standing(@history), product, at)
     }
   }
-  claim @condition == rules.condition(@original_holds, rules.standing(@history))
-  claim if @condition is :in_use(_) {
-    @kept_expiry == rules.dirty_until(@original_holds, rules.standing(@history))
+  claim every start: Moment {
+    every at: Moment {
+      @clean_time.expiry(start, at)
+          == rules.hold_end(@original_holds, rules.standing(@history), :clean, start, at)
+        and @dirty_time.expiry(start, at)
+          == rules.hold_end(@original_holds, rules.standing(@history), :dirty, start, at)
+    }
   }
-  claim if @kept_expiry is some(expiry) { @last_work_at is some(latest) and expiry < latest }
+  claim @clean_time.is_due_by(@last_work_at) and @dirty_time.is_due_by(@last_work_at)
+  claim @condition == rules.condition(@original_holds, rules.standing(@history), end_of_time)
+  claim @kept_expiry == rules.missed_expiry(@original_holds, rules.standing(@history))
+  claim if @kept_expiry is some(expiry) { @last_handled_at is some(latest) and expiry < latest }
   claim @last_handled_at == rules.last_handling(rules.standing(@history))?.at
 
-  // cleanhold.stet limits who may call `set_campaign_limit`, so no other method may do its job.
-  // `apply` is private, and this covers the methods that call it.
-  claim every method except [set_campaign_limit, apply] { @campaign_limits == old @campaign_limits }
+  // cleanhold.stet limits who may call `set_campaign_limit` and `strike`, so no other method may do
+  // their job. `apply` is private, and this covers the methods that call it.
+  claim every method except [set_campaign_limit, strike, apply] {
+    @campaign_limits == old @campaign_limits
+  }
 
   // A history only grows. With the summary's claims, that leaves a cleaning's record or a strike's
   // as the one way to lower the campaign count.
@@ -303,7 +312,11 @@ internal fn Vessel.strike(edit self, position: Int, at: Moment, note: Str) -> Ev
 
   claim if fails { identical(self, old self) }
   claim @id == old @id and @name == old @name and @original_holds == old @original_holds
-  claim identical(@campaign_limits, old @campaign_limits)
+  claim every product: Text {
+    rules.is_opt_in_for(old @history, position, product)
+      or rules.has_same_limits(rules.standing(@history), rules.standing(old @history), product)
+  }
+
   claim if succeeds {
     @history.last() is some(added)
       and @history == old @history + [added]
@@ -425,6 +438,8 @@ fn Vessel.apply(edit self, take record: Record, exposed: Refusal? = none) {
   claim rules.struck_positions(@history) == rules.struck_positions(old @history)
   claim identical(@struck, old @struck) and not @struck.has(old @history.size)
 
+  spec start = @last_handled_at else record.at
+  proof lemmas.ended_hold_stays_ended(@original_holds, earlier, :dirty, start, record.at)
   match record.event {
     // A cleaning that a strike has made late cleans nothing.
     :cleaned(kind) => if kind is :full and @missed_expiry(record.at) is some(until) {
@@ -477,6 +492,8 @@ fn Vessel.condition_under(self, holds: HoldTimes, at: Moment) -> Condition {
 
 // Returns the condition without the changes of hold times that are dated after this time.
 fn Vessel.condition_at(self, at: Moment) -> Condition {
+  claim result == rules.condition(@original_holds, rules.standing(@history), at)
+
   start = @last_handled_at else return @condition
   match @condition {
     :clean(_) => :clean(@clean_time.expiry(start, at))
