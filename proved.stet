@@ -297,7 +297,6 @@ pub proof fn running_hold_is_current(vessel: Vessel, at: Moment) {
     else => true
   }
 
-  missed_expiry_has_passed(vessel.original_holds, records)
   if last_handling(records) is some(start) {
     hold_is_current(vessel.original_holds, records, :clean, start.at, end_of_time)
     hold_is_current(vessel.original_holds, records, :dirty, start.at, end_of_time)
