@@ -43,6 +43,17 @@ insert_block() {
     > src/main.stet
 }
 
+# The same, with the block in place of the `match`.
+end_with_block() {
+  { sed '/^  match /,$d' example.txt; block "$1"; echo '}'; } > src/main.stet
+}
+
+end_with_block 5
+expect_output 4
+
+end_with_block 6
+expect_output 5
+
 insert_block 4
 expect_output 3
 
