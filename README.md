@@ -84,7 +84,7 @@ The function is `restricted`, and has a `weakens` clause, so it shows up as an o
 The record stays in the history, and the strike is added after it, with a time that's only noted. The vessel's hold times, condition, last contents, campaign count and time order then go by the records that *stand*, which are those that aren't struck. If you read `history` yourself, check `is_struck(position)`.
 
 - **A strike can't be undone.** Check the position first.
-- **A replacement record has to come in time order,** like any other. So if you strike an old cleaning, you can't record the right one before a batch that still stands, and that batch may be left listed as a deviation.
+- **A replacement record has to come in time order,** like any other. To put one before a batch that still stands, follow the steps for a missing record, below.
 - Any cleaning or change of hold times can be struck, however old. An entry, a deviation or an exit can be struck only if no standing cleaning, entry, deviation, exit or change follows it, so work backward. The refusals, in order, are `:unknown_vessel`, `:unknown_record`, `:cannot_strike` for an opt-in or a strike, `:already_struck` and `:not_latest`.
 - Striking an exit puts the batch back in its vessel. A struck entry's or deviation's batch keeps its id and its place in `batches_of`, has `is_struck` set, and can't exit.
 - Striking a cleaning or a change has the later records judged again, each by the opt-ins and the standing changes that were made before it. An entry that would have been refused becomes a deviation, so **ask `deviations_of` after each strike.** A full cleaning that would have been refused still counts for time order, but cleans nothing.
@@ -100,6 +100,56 @@ The history gains a `:holds_changed(change)` record, with the new `holds`, the `
 - **A hold that had run out by the change's date keeps its expiry.** An overdue vessel still needs its extended cleaning, and one past its clean-hold time still needs a cleaning, however long the new times are.
 - **If a change is wrong, strike it.** A second change won't bring back a hold that the first one ended, or expose a batch that it let in.
 
+## Putting in a missing record
+**Never alter a time to get a record accepted.** A deviation that's moved later leaves the batches that it contaminated off the list, and an exit or a cleaning that's moved later makes its hold end too late. If a true record gets `:out_of_order`, or shares its time with records that should have followed it, take these steps. The missing record may be of any kind, including a change of hold times.
+
+1. Work backward from the end of the vessel's `history`, and strike each standing record that was made since the missing one happened. Stop early if you reach one that's dated before it. **Strike the opt-ins and the changes of hold times too.** An opt-in that's left standing can clear a real deviation that shares its time.
+2. If the missing record is a change of hold times, also strike each change that still stands and is dated after it.
+3. Make the missing record, with its true time. For a batch, that's both its entry or deviation and its exit.
+4. Make everything that you struck again, **in its first order** and with its first times. The batches get new ids. If an entry is now refused, record it as a deviation, and if a deviation gets `:not_a_deviation`, record it as an entry. A full cleaning that's now refused came too late and cleaned nothing, so log it yourself.
+5. Ask `deviations_of`. Don't act on the vessel's answers before this step, since they go by an unfinished history.
+
+The same steps correct an old record that's wrong. Strike it too, and make the right one in step 3.
+
+Here a campaign goes on after the first example's batch, and it turns out that penicillin ran in the middle of it. In place of the `match`, this prints `Hold penicillin, aspirin.`
+
+```stet
+  ledger.allow_campaign_reuse(mixer, "aspirin", 5, start + 6h)
+  second = ledger.record_entry(mixer, "aspirin", start + 9h)  // Position 4
+  ledger.record_exit(second, start + 10h)
+  ledger.allow_campaign_reuse(mixer, "aspirin", 8, start + 10h)
+  longer = HoldTimes { clean: 96h, dirty: 24h }
+  ledger.change_hold_times(mixer, longer, start + 11h, "VR-17")  // Position 7
+
+  // The penicillin ran from hour 7 to hour 8.
+  for position in reverse 4..8 {
+    ledger.strike_record(mixer, position, start + 12h, "To be made again after a missing batch.")
+  }
+
+  missed = ledger.record_deviation(mixer, "penicillin", start + 7h, "Found in the logbook.")
+  ledger.record_exit(missed, start + 8h)
+  again = ledger.record_deviation(mixer, "aspirin", start + 9h, "It followed the penicillin.")
+  ledger.record_exit(again, start + 10h)
+  ledger.allow_campaign_reuse(mixer, "aspirin", 8, start + 10h)
+  ledger.change_hold_times(mixer, longer, start + 11h, "VR-17")
+
+  held = ledger.deviations_of(mixer).filter_map(listed => ledger.batch(listed.batch)?.product)
+  Console.print("Hold {held.join(", ")}.")
+```
+
+Here it's a change that's missing: the clean-hold time had been cut to one hour before the first example's batch entered. In place of the `match`, this prints `Batches to hold: 1.`
+
+```stet
+  for position in [2, 1] {
+    ledger.strike_record(mixer, position, start + 7h, "To be made again after a missing change.")
+  }
+
+  ledger.change_hold_times(mixer, HoldTimes { clean: 1h, dirty: 24h }, start + 1h, "VR-16")
+  again = ledger.record_deviation(mixer, "aspirin", start + 2h, "The clean hold had ended.")
+  ledger.record_exit(again, start + 6h)
+  Console.print("Batches to hold: {ledger.deviations_of(mixer).size}.")
+```
+
 ## Rules
 - **A full cleaning** is the plant's normal validated cleaning, and an extended cleaning counts as one too. A rinse between campaign batches is neither, and must not be recorded as a cleaning.
 - **An opt-in covers one product in one vessel,** and stays in force across cleanings.
@@ -111,7 +161,7 @@ NOTES.md has the finer rules.
 
 ## Known limits
 - **Not all that the rules forbid can be recorded.** A full cleaning that came too late leaves no record, and nor does a batch that was charged into an occupied vessel, so you have to log those yourself. A refused entry leaves none until you call `record_deviation`.
-- **A wrong record counts until it's struck.** The package has no clock, so a record that's dated far in the future can be accepted, and blocks its vessel until then. To strike an old entry or exit, you have to strike all the work after it and record that again, which gives its batches new ids. An opt-in can't be struck, though a later call can replace it.
+- **A wrong record counts until it's struck.** The package has no clock, so a record that's dated far in the future can be accepted, and blocks its vessel until then. Correcting an old entry or exit takes the steps for a missing record, which give the later batches new ids.
 - **A program should keep only one ledger.** Every ledger numbers its ids from 0, so a cleaning that's recorded with another ledger's id is credited to the wrong vessel, which then gets a yes. One ledger can serve several sites, as long as each vessel has a name of its own, such as "Cork/Mixer 1".
 
 ## What's proved
