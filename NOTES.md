@@ -9,7 +9,7 @@ Rules 1 to 4, 7, 8, 10, 11, 13 and 16 are about the standing records, which are 
 1. A batch enters only a vessel that was cleaned and is within its clean-hold time, or one that is continuing a same-product campaign under its limit, unless it's listed as a deviation.
 2. Campaign reuse happens only through the marked function.
 3. The campaign count resets only on a full cleaning.
-4. A vessel left dirty past its dirty-hold time is refused until an extended cleaning is recorded, even after a change of hold times that's dated later than that time's end. A change goes by its date, even if it's backdated.
+4. A vessel left dirty past its dirty-hold time is refused until an extended cleaning is recorded, even if its hold times are changed with a date after that time ran out. A change goes by its date, even if it's backdated.
 5. The answer that an operator gets is the one that the ledger acts on, and a batch that the rules allow is never refused.
 6. No record is lost or rewritten, an id never stops finding its record, and a refused call changes nothing.
 7. An opt-in never gets a cleaning or an exit refused, nor an entry of another product.
