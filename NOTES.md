@@ -1,27 +1,19 @@
 # Notes
 
-## Open questions about the spec
-None. README.md has the owner's answers, as rules and known limits.
-
 ## Rules that must always hold
-Rules 1 to 4, 7, 8, 10, 11, 13 and 16 are about the standing records, which are those that haven't been struck. So striking an entry can lower a campaign count, and striking an opt-in brings back one that it replaced.
+Rules 1 to 8 go by the standing records, which are those that haven't been struck.
 
-1. A batch enters only a vessel that was cleaned and is within its clean-hold time, or one that is continuing a same-product campaign under its limit, unless it's listed as a deviation.
+1. A batch enters only a vessel that was cleaned and is within its clean-hold time, or one that is continuing a same-product campaign under its limit. Any other batch is listed as a deviation, judged by the records before it. That includes one that reused a vessel with no opt-in, or under one that was dated after its entry or had been replaced by then.
 2. Campaign reuse happens only through the marked function.
 3. The campaign count resets only on a full cleaning.
-4. A vessel left dirty past its dirty-hold time is refused until an extended cleaning is recorded, even if its hold times are changed with a date after that time ran out. A change goes by its date, even if it's backdated.
-5. The answer that an operator gets is the one that the ledger acts on, and a batch that the rules allow is never refused.
-6. No record is lost or rewritten, an id never stops finding its record, and a refused call changes nothing.
-7. An opt-in never gets a cleaning or an exit refused, nor an entry of another product.
-8. No batch reuses a vessel under an opt-in that's dated after its entry, or that had been replaced by then, unless it's listed as a deviation.
-9. A ledger can't be copied.
-10. Every standing entry that the rules would refuse, given the standing records before it, is listed as a deviation.
-11. After a deviation, no batch gets a yes until a cleaning, which must be extended if the vessel was overdue.
-12. A strike erases and rewrites nothing in the history, and a struck record never counts toward a yes.
-13. A vessel's hold times are those of its latest standing change, whatever its date, or else those that it was added with.
-14. Recording a change of hold times never puts a batch on the list of deviations, or takes one off.
-15. Recording a change of hold times never alters the answer to a cleaning, entry, deviation, exit, opt-in or question that's dated before it.
-16. A batch that reused a vessel with no standing opt-in to allow it is listed as a deviation.
+4. A vessel left dirty past its dirty-hold time is refused until an extended cleaning is recorded, even if its hold times are changed with a date after that time ran out.
+5. After a deviation, no batch gets a yes until a cleaning, which must be extended if the vessel was overdue.
+6. An opt-in never gets a cleaning or an exit refused, nor an entry of another product.
+7. A vessel's hold times are those of its latest change, whatever its date, or else those that it was added with.
+8. A change of hold times goes by its date, even if it's backdated. Recording one never alters the list of deviations, or the answer to a cleaning, entry, deviation, exit, opt-in or question that's dated before it.
+9. The answer that an operator gets is the one that the ledger acts on, and a batch that the rules allow is never refused.
+10. No record is lost or rewritten, even by a strike, and a struck record never counts toward a yes. An id never stops finding its record, and a refused call changes nothing.
+11. A ledger can't be copied.
 
 ## Other rules
 - A hold time includes its last instant: with a clean-hold time of 72 hours, a batch may enter exactly 72 hours after the cleaning. A change of hold times at that instant still finds the hold running.
