@@ -1,6 +1,6 @@
 // A vessel's hold times are revalidated, and it keeps its history.
 import cleanhold { Deviation, HoldChange, HoldTimes, Ledger, Record, VesselId }
-import ./plant { add_clean_vessel, holds, hour, hours, run_batch }
+import ./plant { add_clean_vessel, holds, hour, hours, listing, run_batch, vessel_in }
 
 const note = "VR-17"
 
@@ -14,7 +14,7 @@ test "a running clean hold is measured by the new time, and the history has the 
   expect ledger.check_entry(vessel, "aspirin", hour(97)) == :no(:clean_hold_expired(hour(96)))
 
   change = HoldChange { holds: hours(96, 48), note }
-  mixer = ledger.vessel(vessel) else panic("the vessel was added")
+  mixer = vessel_in(ledger, vessel)
   expect mixer.holds == hours(96, 48) and mixer.original_holds == hours(72, 24)
   expect mixer.condition == :clean(hour(96)) and mixer.history.size == 2
   expect mixer.history[1]
@@ -160,8 +160,7 @@ test "striking an old change exposes the batch that relied on it" {
   ledger.change_hold_times(mixer, hours(720, 48), hour(1), note)
   run_batch(edit ledger, mixer, "aspirin", 100)
   ledger.strike_record(mixer, 1, hour(102), note)
-  expect ledger.deviations_of(mixer)
-    == [Deviation { batch: ledger.batches_of(mixer)[0], refusal: :clean_hold_expired(hour(72)) }]
+  expect ledger.deviations_of(mixer) == listing(ledger, mixer, [(0, :clean_hold_expired(hour(72)))])
   expect ledger.vessel(mixer) is some(found)
     and found.holds == hours(72, 24)
     and found.condition == :dirty(hour(125))

@@ -1,6 +1,6 @@
 // A record is found to be missing, and is put in by README.md's steps.
 import cleanhold { Cleaning, Deviation, Ledger, Record, Refusal, VesselId }
-import ./plant { add_clean_vessel, hour, hours, run_batch, run_deviation }
+import ./plant { add_clean_vessel, hour, hours, run_batch, run_deviation, vessel_in }
 
 const note = "found in the logbook"
 
@@ -122,14 +122,14 @@ test "the steps leave a vessel as if the missing record had been made on time" (
   }
 
   missed_at = at
-  place = late.vessel(id)?.history.size else panic("the vessel was added")
+  place = vessel_in(late, id).history.size
   _ = perform(edit on_time, id, missing, missed_at)
   for (is_next_day, action) in after {
     if is_next_day { at += 24h }
     if perform(edit late, id, action, at) { _ = perform(edit on_time, id, action, at) }
   }
 
-  history = late.vessel(id)?.history else panic("the vessel was added")
+  history = vessel_in(late, id).history
   for position in reverse place..history.size { late.strike_record(id, position, at, note) }
   _ = perform(edit late, id, missing, missed_at)
   for record in history[place..] { make_again(edit late, record) }

@@ -1,7 +1,7 @@
 // Compares the ledger with a slow model, which keeps one list of what it has accepted and searches
 // that for every decision.
 import cleanhold { Batch, BatchId, Cleaning, Deviation, HoldTimes, Ledger, Refusal, VesselId }
-import ./plant { hour }
+import ./plant { hour, vessel_in }
 
 // There are few of each thing, and the hold times are short, so that random steps meet every rule.
 type Place = mixer | dryer
@@ -215,7 +215,7 @@ fn perform(edit ledger: Ledger, id: VesselId, next: Done) {
     :deviate(product) => _ = ledger.record_deviation(id, product.name, at, "why")
     :change(hours, _) => ledger.change_hold_times(id, hold_times(hours), at, "why")
     :strike(back) => {
-      size = ledger.vessel(id)?.history.size else panic("the vessel was added")
+      size = vessel_in(ledger, id).history.size
       ledger.strike_record(id, size - 1 - back, at, "why")
     }
   }
@@ -251,7 +251,7 @@ fn check_replay(original: Ledger, log: [Done]) {
 
 // Checks all that a caller can read of one vessel.
 fn check_vessel(ledger: Ledger, id: VesselId, place: Place, own: [Done]) {
-  vessel = ledger.vessel(id) else panic("the vessel was added")
+  vessel = vessel_in(ledger, id)
   records = standing(own)
   run = since_cleaning(records)
   expect vessel.history.map(record => record.at) == own.map(done => hour(done.at))

@@ -1,5 +1,5 @@
 // What the tests of the ledger share.
-import cleanhold { BatchId, HoldTimes, Ledger, VesselId }
+import cleanhold { BatchId, Deviation, HoldTimes, Ledger, Refusal, Vessel, VesselId }
 
 pub const holds = HoldTimes { clean: 72h, dirty: 24h }
 
@@ -26,4 +26,13 @@ pub fn add_clean_vessel(edit ledger: Ledger, name: Str) -> VesselId {
   vessel = ledger.add_vessel(name, holds)
   ledger.record_cleaning(vessel, :full, hour(0))
   vessel
+}
+
+pub fn vessel_in(ledger: Ledger, id: VesselId) -> read Vessel {
+  ledger.vessel(id) else panic("the vessel was added")
+}
+
+// Pairs each of these of the vessel's batches, counting from 0, with its refusal.
+pub fn listing(ledger: Ledger, vessel: VesselId, refused: [(Int, Refusal)]) -> List<Deviation> {
+  refused.map(((n, refusal)) => Deviation { batch: ledger.batches_of(vessel)[n], refusal })
 }

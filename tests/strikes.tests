@@ -1,13 +1,8 @@
 // A wrong record is struck, and the vessel then goes by the records that stand.
-import cleanhold { Batch, Deviation, HoldTimes, Ledger, Record, Refusal, Strike, VesselId }
-import ./plant { add_clean_vessel, hour, run_batch, run_deviation }
+import cleanhold { Batch, HoldTimes, Ledger, Record, Refusal, Strike, VesselId }
+import ./plant { add_clean_vessel, hour, listing, run_batch, run_deviation, vessel_in }
 
 const note = "booked by mistake"
-
-// Pairs each of these of the vessel's batches, counting from 0, with its refusal.
-fn listing(ledger: Ledger, vessel: VesselId, refused: [(Int, Refusal)]) -> List<Deviation> {
-  refused.map(((n, refusal)) => Deviation { batch: ledger.batches_of(vessel)[n], refusal })
-}
 
 test "striking a cleaning with a mistyped year frees the vessel, and keeps every record" {
   var ledger = Ledger.new()
@@ -15,7 +10,7 @@ test "striking a cleaning with a mistyped year frees the vessel, and keeps every
   run_batch(edit ledger, vessel, "aspirin", 1)
   ledger.record_cleaning(vessel, :extended, hour(8765))
   expect ledger.check_entry(vessel, "aspirin", hour(6)) == :no(:out_of_order(hour(8765)))
-  before = ledger.vessel(vessel)?.history else panic("the vessel was added")
+  before = vessel_in(ledger, vessel).history
 
   ledger.strike_record(vessel, 3, hour(6), "wrong year")
   expect ledger.check_entry(vessel, "aspirin", hour(6)) == :no(:needs_cleaning)
@@ -23,7 +18,7 @@ test "striking a cleaning with a mistyped year frees the vessel, and keeps every
   expect ledger.check_entry(vessel, "aspirin", hour(6)) == :yes
 
   strike = Strike { position: 3, note: "wrong year" }
-  mixer = ledger.vessel(vessel) else panic("the vessel was added")
+  mixer = vessel_in(ledger, vessel)
   expect mixer.history.size == 6 and mixer.history[..4] == before
   expect mixer.history[4]
     == Record { at: hour(6), vessel, product: none, event: :struck(Box.of(strike)) }
