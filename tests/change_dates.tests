@@ -107,13 +107,3 @@ test "a hold can be measured at either end of time" {
   expect ledger.check_entry(mixer, "aspirin", hour(-1)) == :yes
   expect ledger.vessel(mixer)?.condition == :clean(first + 1h)
 }
-
-test "whether a change holds back a strike goes by its position, and not by its date" {
-  var ledger = Ledger.new()
-  mixer = add_clean_vessel(edit ledger, "mixer")
-  batch = ledger.record_entry(mixer, "aspirin", hour(2))
-  ledger.change_hold_times(mixer, hours(96, 24), hour(9), note)
-  ledger.record_exit(batch, hour(6))
-  ledger.strike_record(mixer, 3, hour(10), note)
-  expect ledger.strike_record(mixer, 1, hour(10), note) fails :not_latest
-}

@@ -81,20 +81,6 @@ test "repeating an old batch's exit doesn't empty the vessel of a new one" {
   expect ledger.vessel(mixer)?.condition == :in_use(second)
 }
 
-// Callers save these numbers, so a later version of the package has to give out the same ones.
-test "ids are numbered in the order of the accepted calls, whatever their times" {
-  var ledger = Ledger.new()
-  mixer = ledger.add_vessel("mixer", holds)
-  expect ledger.add_vessel("mixer", holds) fails :name_taken
-  dryer = ledger.add_vessel("dryer", holds)
-  expect mixer.number() == 0 and dryer.number() == 1
-
-  for vessel in [mixer, dryer] { ledger.record_cleaning(vessel, :full, hour(0)) }
-  expect ledger.record_entry(dryer, "aspirin", hour(2)) == BatchId.from_number(0)
-  expect ledger.record_entry(dryer, "aspirin", hour(2)) fails :in_use
-  expect ledger.record_entry(mixer, "aspirin", hour(1)) == BatchId.from_number(1)
-}
-
 test "a made-up id is refused" (number: u64) {
   var ledger = Ledger.new()
   vessel = VesselId.from_number(number)

@@ -1,6 +1,6 @@
 // A record is found to be missing, and is put in by README.md's steps.
 import cleanhold { Cleaning, Deviation, Ledger, Record, Refusal, VesselId }
-import ./plant { add_clean_vessel, hour, hours, run_batch, run_deviation, vessel_in }
+import ./plant { add_clean_vessel, hour, hours, listing, run_batch, run_deviation, vessel_in }
 
 const note = "found in the logbook"
 
@@ -38,6 +38,20 @@ test "a change that's found late goes in before one that was already waiting" {
   expect ledger.deviations_of(mixer)
     == [Deviation { batch, refusal: :clean_hold_expired(hour(24)) }]
   expect ledger.vessel(mixer)?.condition == :dirty(hour(99))
+}
+
+test "a deviation that's recorded again stays listed, once the opt-in after it is struck too" {
+  var ledger = Ledger.new()
+  mixer = add_clean_vessel(edit ledger, "mixer")
+  ledger.record_exit(ledger.record_entry(mixer, "aspirin", hour(0)), hour(0))
+  ledger.record_exit(ledger.record_deviation(mixer, "aspirin", hour(24), note), hour(24))
+  ledger.allow_campaign_reuse(mixer, "aspirin", 3, hour(24))
+
+  for position in [5, 4, 3] { ledger.strike_record(mixer, position, hour(24), note) }
+  ledger.record_exit(ledger.record_deviation(mixer, "aspirin", hour(24), note), hour(24))
+  ledger.allow_campaign_reuse(mixer, "aspirin", 3, hour(24))
+  expect ledger.deviations_of(mixer) == listing(ledger, mixer, [(2, :needs_cleaning)])
+  expect ledger.check_entry(mixer, "aspirin", hour(25)) == :no(:needs_cleaning)
 }
 
 // Times are in days, as if they were only dates, so that many records share one.

@@ -1,6 +1,6 @@
 // A wrong record is struck, and the vessel then goes by the records that stand.
 import cleanhold { Batch, HoldTimes, Ledger, Record, Refusal, Strike, VesselId }
-import ./plant { add_clean_vessel, hour, listing, run_batch, run_deviation, vessel_in }
+import ./plant { add_clean_vessel, hour, hours, listing, run_batch, run_deviation, vessel_in }
 
 const note = "booked by mistake"
 
@@ -195,6 +195,8 @@ test "a strike is refused for its note first, and for any position outside the h
   expect ledger.vessel(mixer)?.history.size == 1
 }
 
+// Strikes of opt-ins.
+
 test "striking an opt-in exposes the batches that it let in, and the one it replaced counts again" {
   var ledger = Ledger.new()
   mixer = add_clean_vessel(edit ledger, "mixer")
@@ -234,16 +236,89 @@ test "striking an opt-in brings back one that was dated ahead, which waits for i
     and found.campaign_limit("ibuprofen") == 4
 }
 
-test "a deviation that's recorded again stays listed, once the opt-in after it is struck too" {
+// Strikes of changes of hold times, and of the records around them.
+
+test "striking an old change exposes the batch that relied on it" {
   var ledger = Ledger.new()
   mixer = add_clean_vessel(edit ledger, "mixer")
-  ledger.record_exit(ledger.record_entry(mixer, "aspirin", hour(0)), hour(0))
-  ledger.record_exit(ledger.record_deviation(mixer, "aspirin", hour(24), note), hour(24))
-  ledger.allow_campaign_reuse(mixer, "aspirin", 3, hour(24))
+  ledger.change_hold_times(mixer, hours(720, 48), hour(1), note)
+  run_batch(edit ledger, mixer, "aspirin", 100)
+  ledger.strike_record(mixer, 1, hour(102), note)
+  expect ledger.deviations_of(mixer) == listing(ledger, mixer, [(0, :clean_hold_expired(hour(72)))])
+  expect ledger.vessel(mixer) is some(found)
+    and found.holds == hours(72, 24)
+    and found.condition == :dirty(hour(125))
+}
 
-  for position in [5, 4, 3] { ledger.strike_record(mixer, position, hour(24), note) }
-  ledger.record_exit(ledger.record_deviation(mixer, "aspirin", hour(24), note), hour(24))
-  ledger.allow_campaign_reuse(mixer, "aspirin", 3, hour(24))
-  expect ledger.deviations_of(mixer) == listing(ledger, mixer, [(2, :needs_cleaning)])
-  expect ledger.check_entry(mixer, "aspirin", hour(25)) == :no(:needs_cleaning)
+test "a record is judged again by the changes that were made before it, and by no later one" {
+  var ledger = Ledger.new()
+  mixer = add_clean_vessel(edit ledger, "mixer")
+  ledger.record_cleaning(mixer, :full, hour(1))
+  run_batch(edit ledger, mixer, "aspirin", 50)
+  ledger.record_cleaning(mixer, :full, hour(52))
+  ledger.change_hold_times(mixer, hours(24, 24), hour(53), note)
+  ledger.strike_record(mixer, 1, hour(54), note)
+  expect ledger.deviations_of(mixer).is_empty()
+  expect ledger.vessel(mixer)?.condition == :clean(hour(76))
+}
+
+test "striking a change brings back the latest one that stands" {
+  var ledger = Ledger.new()
+  mixer = add_clean_vessel(edit ledger, "mixer")
+  for clean in [80, 90, 100] {
+    ledger.change_hold_times(mixer, hours(clean, 24), hour(1), note)
+  }
+
+  for (position, clean) in [(2, 100), (3, 80), (1, 72)] {
+    ledger.strike_record(mixer, position, hour(2), note)
+    expect ledger.vessel(mixer) is some(found)
+      and found.holds == hours(clean, 24)
+      and found.condition == :clean(hour(clean))
+  }
+}
+
+test "only a strike brings back a hold that a mistaken change has ended" {
+  var ledger = Ledger.new()
+  mixer = add_clean_vessel(edit ledger, "mixer")
+  run_batch(edit ledger, mixer, "aspirin", 1)
+  for dirty in [4, 48] {
+    ledger.change_hold_times(mixer, hours(72, dirty), hour(20), note)
+  }
+
+  expect ledger.vessel(mixer)?.condition == :dirty(hour(6))
+  ledger.strike_record(mixer, 3, hour(60), note)
+  expect ledger.vessel(mixer)?.condition == :dirty(hour(50))
+}
+
+test "a strike that leaves the vessel overdue before a change leaves it overdue after it" {
+  var ledger = Ledger.new()
+  mixer = add_clean_vessel(edit ledger, "mixer")
+  run_batch(edit ledger, mixer, "aspirin", 1)
+  ledger.record_cleaning(mixer, :full, hour(3))
+  ledger.change_hold_times(mixer, hours(72, 48), hour(30), note)
+  ledger.record_cleaning(mixer, :full, hour(31))
+  ledger.strike_record(mixer, 3, hour(32), note)
+  expect ledger.check_entry(mixer, "aspirin", hour(32)) == :no(:needs_extended_cleaning(hour(26)))
+}
+
+test "a standing change holds back the strike of an earlier exit" {
+  var ledger = Ledger.new()
+  mixer = add_clean_vessel(edit ledger, "mixer")
+  run_batch(edit ledger, mixer, "aspirin", 1)
+  ledger.change_hold_times(mixer, hours(72, 24), hour(3), note)
+  expect ledger.strike_record(mixer, 2, hour(4), note) fails :not_latest
+  for position in [3, 2] { ledger.strike_record(mixer, position, hour(4), note) }
+  expect ledger.vessel(mixer) is some(found)
+    and found.condition == :in_use(ledger.batches_of(mixer)[0])
+    and found.history.size == 6
+}
+
+test "whether a change holds back a strike goes by its position, and not by its date" {
+  var ledger = Ledger.new()
+  mixer = add_clean_vessel(edit ledger, "mixer")
+  batch = ledger.record_entry(mixer, "aspirin", hour(2))
+  ledger.change_hold_times(mixer, hours(96, 24), hour(9), note)
+  ledger.record_exit(batch, hour(6))
+  ledger.strike_record(mixer, 3, hour(10), note)
+  expect ledger.strike_record(mixer, 1, hour(10), note) fails :not_latest
 }
