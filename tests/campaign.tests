@@ -1,4 +1,5 @@
-import cleanhold { BatchLimit, Ledger }
+// A vessel is reused for one product's batches, under an opt-in.
+import cleanhold { BatchLimit, Ledger, Record }
 import ./plant { add_clean_vessel, holds, hour, run_batch }
 
 test "reuse is off until it's allowed, and the batch that has already run counts" {
@@ -74,4 +75,53 @@ test "the dirty-hold time runs from each exit, and ends a campaign when it's mis
   expect ledger.record_entry(mixer, "aspirin", late) fails :needs_extended_cleaning(hour(100))
   expect ledger.record_cleaning(mixer, :full, late) fails :needs_extended_cleaning(hour(100))
   expect ledger.vessel(mixer)?.batch_count == 4
+}
+
+// Opt-ins that are dated ahead.
+
+test "an opt-in that's dated ahead waits for its time" {
+  var ledger = Ledger.new()
+  mixer = add_clean_vessel(edit ledger, "mixer")
+  ledger.allow_campaign_reuse(mixer, "aspirin", 3, hour(20))
+  run_batch(edit ledger, mixer, "aspirin", 1)
+  expect ledger.check_entry(mixer, "aspirin", hour(19)) == :no(:needs_cleaning)
+  expect ledger.check_entry(mixer, "aspirin", hour(20) - 1us) == :no(:needs_cleaning)
+  expect ledger.check_entry(mixer, "aspirin", hour(20)) == :yes
+  expect ledger.check_entry(mixer, "ibuprofen", hour(20)) == :no(:needs_cleaning)
+}
+
+test "a limit holds until the next one's date, and a later call can replace that one for good" {
+  var ledger = Ledger.new()
+  mixer = add_clean_vessel(edit ledger, "mixer")
+  ledger.allow_campaign_reuse(mixer, "aspirin", 2, hour(0))
+  ledger.allow_campaign_reuse(mixer, "aspirin", 5, hour(20))
+  for start in [1, 3] { run_batch(edit ledger, mixer, "aspirin", start) }
+  expect ledger.check_entry(mixer, "aspirin", hour(5)) == :no(:campaign_limit_reached(2))
+  expect ledger.check_entry(mixer, "aspirin", hour(20)) == :yes
+  expect ledger.vessel(mixer)?.campaign_limit("aspirin") == 5
+
+  ledger.allow_campaign_reuse(mixer, "aspirin", 1, hour(5))
+  expect ledger.check_entry(mixer, "aspirin", hour(4)) == :no(:campaign_limit_reached(2))
+  expect ledger.check_entry(mixer, "aspirin", hour(5)) == :no(:campaign_limit_reached(1))
+  expect ledger.check_entry(mixer, "aspirin", hour(20)) == :no(:campaign_limit_reached(1))
+  expect ledger.vessel(mixer)?.campaign_limit("aspirin") == 1
+  expect ledger.vessel(mixer) is some(found)
+    and found.history.filter(record => record.event is :reuse_allowed(_)) == [
+      Record { at: hour(0), vessel: mixer, product: "aspirin", event: :reuse_allowed(2) },
+      Record { at: hour(20), vessel: mixer, product: "aspirin", event: :reuse_allowed(5) },
+      Record { at: hour(5), vessel: mixer, product: "aspirin", event: :reuse_allowed(1) },
+    ]
+}
+
+test "an entry that's recorded late goes by the limit at its own time" {
+  var ledger = Ledger.new()
+  mixer = add_clean_vessel(edit ledger, "mixer")
+  ledger.allow_campaign_reuse(mixer, "aspirin", 3, hour(0))
+  run_batch(edit ledger, mixer, "aspirin", 1)
+  ledger.allow_campaign_reuse(mixer, "aspirin", 1, hour(9))
+  expect ledger.record_entry(mixer, "aspirin", hour(9)) fails :campaign_limit_reached(1)
+
+  batch = ledger.record_entry(mixer, "aspirin", hour(8))
+  ledger.record_exit(batch, hour(10))
+  expect ledger.check_entry(mixer, "aspirin", hour(11)) == :no(:campaign_limit_reached(1))
 }

@@ -1,3 +1,4 @@
+// The ledger keeps each vessel's and batch's records, and finds them by id.
 import cleanhold { Batch, BatchId, Ledger, Record, VesselId }
 import ./plant { holds, hour }
 
