@@ -1,5 +1,6 @@
 // A record is found to be missing, and is put in by README.md's steps.
-import cleanhold { Cleaning, Deviation, Ledger, Record, Refusal, VesselId }
+import cleanhold { Cleaning, Deviation, Ledger, Refusal, VesselId }
+import ./calls { Action, Call, Hours, Limit, Product, perform }
 import ./plant { add_clean_vessel, hour, hours, listing, run_batch, run_deviation, vessel_in }
 
 const note = "found in the logbook"
@@ -54,63 +55,51 @@ test "a deviation that's recorded again stays listed, once the opt-in after it i
   expect ledger.check_entry(mixer, "aspirin", hour(25)) == :no(:needs_cleaning)
 }
 
-// Times are in days, as if they were only dates, so that many records share one.
-type Days = Int where 0 <= it <= 2
-type Limit = Int where 1 <= it <= 4
-type Product = aspirin | penicillin
+// A story's times are whole hours, and few, so that many records share one.
+type Span = Int where 0 <= it <= 2
 
-type Action =
-  | clean(Cleaning)
-  | run(Product)
-  | allow(Limit, lead: Days)
-  | change(clean: Days, dirty: Days)
+// What a story may have in it, or be missing. A batch is one of these, though it takes two calls.
+type Episode =
+  | cleaning(Cleaning)
+  | batch(Product)
+  | opt_in(Limit, lead: Span)
+  | change(clean: Span, dirty: Span)
 
-// Each action comes with whether a day passed before it.
-type Story = List<(Bool, Action)> where it.size <= 12
+// Each episode comes with whether an hour passed before it.
+type Story = List<(Bool, Episode)> where it.size <= 12
 
-// Returns false for a full cleaning that came too late, which leaves no record.
-fn try_cleaning(edit ledger: Ledger, id: VesselId, kind: Cleaning, at: Moment) -> Bool {
-  ledger.record_cleaning(id, kind, at) catch :needs_extended_cleaning(_) { return false }
-  true
-}
-
-fn charge(edit ledger: Ledger, id: VesselId, product: Str, at: Moment) {
-  _ = if ledger.check_entry(id, product, at) is :yes {
-    ledger.record_entry(id, product, at)
-  } else {
-    ledger.record_deviation(id, product, at, note)
+fn calls_in(episode: Episode, vessel: VesselId, made_at: Int) -> List<Call> {
+  actions: List<Action> = match episode {
+    :cleaning(kind) => [:clean(kind)]
+    :batch(product) => [:enter(product), :exit]
+    :opt_in(limit, lead) => [:allow(:aspirin, limit, lead)]
+    :change(clean, dirty) => [:change(Hours { clean, dirty }, 0)]
   }
+
+  actions.map(action => Call { vessel, made_at, action })
 }
 
-fn empty(edit ledger: Ledger, id: VesselId, at: Moment) {
-  ledger.record_exit(ledger.batches_of(id).last() else panic("a batch has entered"), at)
-}
-
-// Returns whether the action was recorded.
-fn perform(edit ledger: Ledger, id: VesselId, action: Action, at: Moment) -> Bool {
-  match action {
-    :clean(kind) => return try_cleaning(edit ledger, id, kind, at)
-    :run(product) => {
-      charge(edit ledger, id, product.name, at)
-      empty(edit ledger, id, at)
+// Makes the calls as the steps say to, so an entry that's refused becomes a deviation. Returns
+// those that left a record, which a full cleaning that came too late doesn't.
+fn make_all(edit ledger: Ledger, calls: [Call]) -> List<Call> {
+  var recorded = List<Call>()
+  for call in calls {
+    action = match call.action {
+      :enter(product)
+        if ledger.check_entry(call.vessel, product.name, hour(call.date())) is :no(_) =>
+          Action.deviate(product)
+      else => call.action
     }
-    :allow(limit, lead) => ledger.allow_campaign_reuse(id, "aspirin", limit, at + lead * 24h)
-    :change(clean, dirty) => ledger.change_hold_times(id, hours(clean * 24, dirty * 24), at, note)
+
+    perform(edit ledger, Call { ..call, action }) catch reason {
+      expect action == :clean(:full) and reason is :needs_extended_cleaning(_)
+      continue
+    }
+
+    recorded.push(call)
   }
 
-  true
-}
-
-fn make_again(edit ledger: Ledger, record: Record) {
-  Record { at, vessel, product, event } = record
-  match event {
-    :cleaned(kind) => _ = try_cleaning(edit ledger, vessel, kind, at)
-    :entered(_) | :deviated(_) => charge(edit ledger, vessel, product else panic("it has one"), at)
-    :exited(_) => empty(edit ledger, vessel, at)
-    :reuse_allowed(limit) => ledger.allow_campaign_reuse(vessel, "aspirin", limit, at)
-    :holds_changed(change) => ledger.change_hold_times(vessel, change.holds, at, change.note)
-    :struck(_) => panic("the story has no strikes")
-  }
+  recorded
 }
 
 // A batch that's recorded again has a new id, so this goes by its product and time.
@@ -123,35 +112,40 @@ fn batches_to_hold(ledger: Ledger, id: VesselId) -> List<(Text, Moment, Refusal)
 
 test "the steps leave a vessel as if the missing record had been made on time" (
   before: Story,
-  missing: Action,
+  missing: Episode,
   after: Story,
 ) {
-  var on_time = Ledger.new(), late = Ledger.new(), at = hour(0)
-  id = add_clean_vessel(edit on_time, "mixer")
-  expect add_clean_vessel(edit late, "mixer") == id
+  var on_time = Ledger.new(), late = Ledger.new(), now = 0
+  id = on_time.add_vessel("mixer", hours(3, 1))
+  expect late.add_vessel("mixer", hours(3, 1)) == id
 
-  for (is_next_day, action) in before {
-    if is_next_day { at += 24h }
-    expect perform(edit late, id, action, at) == perform(edit on_time, id, action, at)
+  for (is_next_hour, episode) in [(false, Episode.cleaning(:full))] + before {
+    if is_next_hour { now += 1 }
+    calls = calls_in(episode, id, now)
+    expect make_all(edit late, calls) == make_all(edit on_time, calls)
   }
 
-  missed_at = at
+  missed = calls_in(missing, id, now)
+  _ = make_all(edit on_time, missed)
   place = vessel_in(late, id).history.size
-  _ = perform(edit on_time, id, missing, missed_at)
-  for (is_next_day, action) in after {
-    if is_next_day { at += 24h }
-    if perform(edit late, id, action, at) { _ = perform(edit on_time, id, action, at) }
+  var made_since = List<Call>()
+  for (is_next_hour, episode) in after {
+    if is_next_hour { now += 1 }
+    made_since.append(make_all(edit late, calls_in(episode, id, now)))
   }
 
-  history = vessel_in(late, id).history
-  for position in reverse place..history.size { late.strike_record(id, position, at, note) }
-  _ = perform(edit late, id, missing, missed_at)
-  for record in history[place..] { make_again(edit late, record) }
+  _ = make_all(edit on_time, made_since)
+
+  for position in reverse place..vessel_in(late, id).history.size {
+    late.strike_record(id, position, hour(now), note)
+  }
+
+  _ = make_all(edit late, missed + made_since)
 
   expect batches_to_hold(late, id) == batches_to_hold(on_time, id)
   expect late.vessel(id)?.condition == on_time.vessel(id)?.condition
-  for days in 0..=3 {
-    asked_at = at + days * 24h
-    expect late.check_entry(id, "aspirin", asked_at) == on_time.check_entry(id, "aspirin", asked_at)
+  for asked in now..=now + 3 {
+    at = hour(asked)
+    expect late.check_entry(id, "aspirin", at) == on_time.check_entry(id, "aspirin", at)
   }
 }

@@ -1,42 +1,16 @@
 // Compares the ledger with a slow model, which keeps one list of what it has accepted and searches
 // that for every decision.
-import cleanhold { Batch, BatchId, Cleaning, Deviation, HoldTimes, Ledger, Refusal, VesselId }
+import cleanhold { Batch, BatchId, Cleaning, Deviation, Ledger, Refusal, VesselId }
+import ./calls { Action, Back, Call, Hours, Lead, Limit, Product, hold_times, perform }
 import ./plant { hour, vessel_in }
 
-// There are few of each thing, and the hold times are short, so that random steps meet every rule.
 type Place = mixer | dryer
-type Product = aspirin | ibuprofen
-type Limit = Int where 1 <= it <= 4
 type Wait = Int where -1 <= it <= 4
-
-// How many hours ahead an opt-in or a change is dated.
-type Lead = Int where 0 <= it <= 8
-
-type Length = Int where 0 <= it <= 6
-data Hours { clean: Length, dirty: Length }
 
 table original_hours(place: Place) -> Hours {
   :mixer => Hours { clean: 3, dirty: 2 }
   :dryer => Hours { clean: 1, dirty: 3 }
 }
-
-fn hold_times(hours: Hours) -> HoldTimes {
-  HoldTimes { clean: hours.clean * 1h, dirty: hours.dirty * 1h }
-}
-
-// How many records before its vessel's last one a strike aims. It may miss at either end.
-type Back = Int where -1 <= it <= 11
-
-// `exit` is for the latest batch that stands, and `exit_newest` for the latest, struck or not.
-type Action =
-  | clean(Cleaning)
-  | enter(Product)
-  | exit
-  | allow(Product, Limit, Lead)
-  | deviate(Product)
-  | strike(Back)
-  | exit_newest
-  | change(Hours, Lead)
 
 data Step { place: Place, wait: Wait, action: Action }
 
@@ -199,30 +173,8 @@ fn last_limit(log: [Done]) -> Limit? {
   if log.last()?.action is some(:allow(_, limit, _)) { limit } else { none }
 }
 
-fn perform(edit ledger: Ledger, id: VesselId, next: Done) {
-  at = hour(next.at)
-  match next.action {
-    :clean(kind) => ledger.record_cleaning(id, kind, at)
-    :enter(product) => _ = ledger.record_entry(id, product.name, at)
-    :exit | :exit_newest => {
-      batch: BatchId? = ledger.batches_of(id).last_where(batch => {
-        next.action is :exit_newest or ledger.batch(batch)?.is_struck == false
-      })
-
-      ledger.record_exit(batch else fail Refusal.already_exited, at)
-    }
-    :allow(product, limit, _) => ledger.allow_campaign_reuse(id, product.name, limit, at)
-    :deviate(product) => _ = ledger.record_deviation(id, product.name, at, "why")
-    :change(hours, _) => ledger.change_hold_times(id, hold_times(hours), at, "why")
-    :strike(back) => {
-      size = vessel_in(ledger, id).history.size
-      ledger.strike_record(id, size - 1 - back, at, "why")
-    }
-  }
-}
-
-fn actual_refusal(edit ledger: Ledger, id: VesselId, next: Done) -> Refusal? {
-  perform(edit ledger, id, next) catch reason { return reason }
+fn actual_refusal(edit ledger: Ledger, call: Call) -> Refusal? {
+  perform(edit ledger, call) catch reason { return reason }
   none
 }
 
@@ -232,13 +184,11 @@ fn add_vessels(edit ledger: Ledger) -> List<VesselId> {
 
 // Repeats just the accepted calls on a new ledger, as README.md says to after a restart. Each id
 // that a caller has stored has to find what it did before.
-fn check_replay(original: Ledger, log: [Done]) {
+fn check_replay(original: Ledger, saved: [Call]) {
   var restored = Ledger.new()
   ids = add_vessels(edit restored)
   expect ids == original.vessel_ids()
-  for done in log {
-    expect actual_refusal(edit restored, ids[Int(done.place)], done) is none
-  }
+  for call in saved { expect actual_refusal(edit restored, call) is none }
 
   for id in ids {
     expect restored.vessel(id)?.history == original.vessel(id)?.history
@@ -304,7 +254,7 @@ fn check_vessel(ledger: Ledger, id: VesselId, place: Place, own: [Done]) {
 }
 
 fn compare(steps: [Step]) {
-  var ledger = Ledger.new(), log = List<Done>(), clocks = [0, 0]
+  var ledger = Ledger.new(), log = List<Done>(), saved = List<Call>(), clocks = [0, 0]
   ids = add_vessels(edit ledger)
 
   for Step { place, wait, action } in steps {
@@ -317,23 +267,24 @@ fn compare(steps: [Step]) {
       expect verdict == if refusal is some(reason) { :no(reason) } else { :yes }
     }
 
-    ahead = if action is :allow(_, _, lead) | :change(_, lead) { lead } else { 0 }
-    var next = Done { place, at: at + ahead, action }
+    call = Call { vessel: id, made_at: at, action }
+    var next = Done { place, at: call.date(), action }
     refusal = expected_refusal(own, next)
-    expect actual_refusal(edit ledger, id, next) == refusal
+    expect actual_refusal(edit ledger, call) == refusal
     if refusal is none {
       if action is :deviate(product) {
         next.refusal = entry_refusal(as_of(standing(own), at), next, product)
       }
 
       log.push(next)
+      saved.push(call)
       clocks[Int(place)] = at
     }
 
     check_vessel(ledger, id, place, log.filter(done => done.place == place))
   }
 
-  check_replay(ledger, log)
+  check_replay(ledger, saved)
 }
 
 test "the ledger agrees with the model" (steps: List<Step>) { compare(steps) }
