@@ -77,6 +77,18 @@ test "the dirty-hold time runs from each exit, and ends a campaign when it's mis
   expect ledger.vessel(mixer)?.batch_count == 4
 }
 
+test "neither a batch that stood for a year nor a misspelled opt-in ends a campaign" {
+  var ledger = Ledger.new()
+  mixer = add_clean_vessel(edit ledger, "mixer")
+  ledger.allow_campaign_reuse(mixer, "aspirin", 5, hour(0))
+  ledger.record_exit(ledger.record_entry(mixer, "aspirin", hour(1)), hour(8761))
+  ledger.allow_campaign_reuse(mixer, "Aspirin", 1, hour(8761))
+  expect ledger.vessel(mixer)?.campaign_limit("aspirin") == 5
+  expect ledger.check_entry(mixer, "aspirin", hour(8785)) == :yes
+  expect ledger.check_entry(mixer, "aspirin", hour(8786))
+    == :no(:needs_extended_cleaning(hour(8785)))
+}
+
 // Opt-ins that are dated ahead.
 
 test "an opt-in that's dated ahead waits for its time" {

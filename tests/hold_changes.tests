@@ -129,6 +129,28 @@ test "a hold is measured from its start, even after a time too long to add to it
   expect ledger.vessel(mixer)?.condition == :clean(hour(96))
 }
 
+test "a longer time that's backdated to a running hold spares the vessel its extended cleaning" {
+  var ledger = Ledger.new()
+  mixer = add_clean_vessel(edit ledger, "mixer")
+  run_batch(edit ledger, mixer, "aspirin", 1)
+  expect ledger.record_cleaning(mixer, :full, hour(40)) fails :needs_extended_cleaning(hour(26))
+  ledger.change_hold_times(mixer, hours(72, 48), hour(26), note)
+  ledger.record_cleaning(mixer, :full, hour(40))
+  expect ledger.vessel(mixer)?.condition == :clean(hour(112))
+  expect ledger.deviations_of(mixer).is_empty()
+}
+
+test "a hold time of zero leaves just the instant that the hold starts" {
+  var ledger = Ledger.new()
+  mixer = add_clean_vessel(edit ledger, "mixer")
+  ledger.change_hold_times(mixer, hours(0, 0), hour(0), note)
+  ledger.record_exit(ledger.record_entry(mixer, "aspirin", hour(0)), hour(0))
+  expect ledger.record_cleaning(mixer, :full, hour(1)) fails :needs_extended_cleaning(hour(0))
+  ledger.record_cleaning(mixer, :full, hour(0))
+  expect ledger.check_entry(mixer, "aspirin", hour(0)) == :yes
+  expect ledger.check_entry(mixer, "aspirin", hour(1)) == :no(:clean_hold_expired(hour(0)))
+}
+
 // Changes that are dated ahead.
 
 test "a cleaning that's dated before a change starts a hold that the change measures again" {

@@ -55,6 +55,20 @@ test "a deviation that's recorded again stays listed, once the opt-in after it i
   expect ledger.check_entry(mixer, "aspirin", hour(25)) == :no(:needs_cleaning)
 }
 
+test "a missing opt-in that was dated ahead goes in before the one that replaced it" {
+  var ledger = Ledger.new()
+  mixer = add_clean_vessel(edit ledger, "mixer")
+  ledger.allow_campaign_reuse(mixer, "aspirin", 1, hour(0))
+  ledger.record_exit(ledger.record_entry(mixer, "aspirin", hour(8)), hour(10))
+  expect ledger.allow_campaign_reuse(mixer, "aspirin", 4, hour(9)) fails :out_of_order(hour(10))
+
+  for position in [3, 2, 1] { ledger.strike_record(mixer, position, hour(11), note) }
+  ledger.allow_campaign_reuse(mixer, "aspirin", 4, hour(9))
+  ledger.allow_campaign_reuse(mixer, "aspirin", 1, hour(0))
+  ledger.record_exit(ledger.record_entry(mixer, "aspirin", hour(8)), hour(10))
+  expect ledger.check_entry(mixer, "aspirin", hour(11)) == :no(:campaign_limit_reached(1))
+}
+
 // A story's times are whole hours, and few, so that many records share one.
 type Span = Int where 0 <= it <= 2
 

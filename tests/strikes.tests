@@ -195,6 +195,22 @@ test "a strike is refused for its note first, and for any position outside the h
   expect ledger.vessel(mixer)?.history.size == 1
 }
 
+test "striking every record leaves the vessel as it was added" {
+  var ledger = Ledger.new()
+  mixer = add_clean_vessel(edit ledger, "mixer")
+  run_batch(edit ledger, mixer, "aspirin", 1)
+  ledger.strike_record(mixer, 0, hour(3), note)
+  expect ledger.deviations_of(mixer) == listing(ledger, mixer, [(0, :never_cleaned)])
+  expect ledger.vessel(mixer)?.condition == :dirty(hour(26))
+
+  for position in [2, 1] { ledger.strike_record(mixer, position, hour(3), note) }
+  expect ledger.deviations_of(mixer).is_empty()
+  expect ledger.vessel(mixer) is some(found)
+    and found.condition == :never_cleaned
+    and found.last_product is none
+    and found.batch_count == 0
+}
+
 // Strikes of opt-ins.
 
 test "striking an opt-in exposes the batches that it let in, and the one it replaced counts again" {
@@ -234,6 +250,19 @@ test "striking an opt-in brings back one that was dated ahead, which waits for i
   expect ledger.vessel(mixer) is some(found)
     and found.campaign_limit("aspirin") == 5
     and found.campaign_limit("ibuprofen") == 4
+}
+
+test "a recorded deviation still quotes the limit of an opt-in that has been struck" {
+  var ledger = Ledger.new()
+  mixer = add_clean_vessel(edit ledger, "mixer")
+  ledger.allow_campaign_reuse(mixer, "aspirin", 1, hour(0))
+  run_batch(edit ledger, mixer, "aspirin", 1)
+  _ = run_deviation(edit ledger, mixer, "aspirin", 3)
+
+  ledger.strike_record(mixer, 1, hour(4), note)
+  expect vessel_in(ledger, mixer).campaign_limit("aspirin") is none
+  expect ledger.check_entry(mixer, "aspirin", hour(5)) == :no(:needs_cleaning)
+  expect ledger.deviations_of(mixer) == listing(ledger, mixer, [(1, :campaign_limit_reached(1))])
 }
 
 // Strikes of changes of hold times, and of the records around them.
@@ -321,4 +350,33 @@ test "whether a change holds back a strike goes by its position, and not by its 
   ledger.record_exit(batch, hour(6))
   ledger.strike_record(mixer, 3, hour(10), note)
   expect ledger.strike_record(mixer, 1, hour(10), note) fails :not_latest
+}
+
+test "striking a change lifts the expiry that a deviation kept, but not its refusal" {
+  var ledger = Ledger.new()
+  mixer = add_clean_vessel(edit ledger, "mixer")
+  ledger.change_hold_times(mixer, hours(72, 4), hour(0), note)
+  run_batch(edit ledger, mixer, "aspirin", 1)
+  _ = run_deviation(edit ledger, mixer, "aspirin", 10)
+  expect ledger.vessel(mixer)?.condition == :dirty(hour(6))
+
+  ledger.strike_record(mixer, 1, hour(11), note)
+  expect ledger.vessel(mixer)?.condition == :dirty(hour(35))
+  expect ledger.deviations_of(mixer)
+    == listing(ledger, mixer, [(1, :needs_extended_cleaning(hour(6)))])
+  ledger.record_cleaning(mixer, :full, hour(12))
+}
+
+test "a change that's dated far ahead holds back other changes until it's struck" {
+  var ledger = Ledger.new()
+  mixer = add_clean_vessel(edit ledger, "mixer")
+  ledger.change_hold_times(mixer, hours(96, 48), hour(9000), note)
+  expect ledger.vessel(mixer)?.holds == hours(96, 48)
+  expect ledger.vessel(mixer)?.condition == :clean(hour(72))
+  shorter = hours(48, 24)
+  expect ledger.change_hold_times(mixer, shorter, hour(5), note) fails :out_of_order(hour(9000))
+
+  ledger.strike_record(mixer, 1, hour(5), note)
+  ledger.change_hold_times(mixer, shorter, hour(5), note)
+  expect ledger.vessel(mixer)?.condition == :clean(hour(48))
 }
