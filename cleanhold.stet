@@ -305,7 +305,7 @@ pub fn Ledger.record_exit(edit self, batch: BatchId, at: Moment) fails Refusal {
       some(found) if found.exited_at is not none => reason is :already_exited
       some(_) => (old self).vessel_of(batch) is some(owner)
         and (old self).vessel(owner) is some(was)
-        and rules.quotes_last_handling(standing(was), reason)
+        and rules.quotes_last_work(standing(was), reason)
     }
   }
 
@@ -343,7 +343,7 @@ pub restricted fn Ledger.allow_campaign_reuse(
   claim if fails reason {
     match (old self).vessel(id) {
       none => reason is :unknown_vessel
-      some(was) => rules.quotes_last_handling(standing(was), reason)
+      some(was) => rules.quotes_last_work(standing(was), reason)
     }
   }
 
@@ -368,7 +368,8 @@ pub restricted fn Ledger.change_hold_times(
     _ if note.is_blank() => fails :no_note
     none => fails :unknown_vessel
     some(was) if rules.may_change(standing(was), at) => succeeds
-    some(was) => fails :out_of_order(latest) and rules.last_work_at(standing(was)) == latest
+    some(was) =>
+      fails :out_of_order(latest) and rules.last_work_or_change_at(standing(was)) == latest
   }
 
   claim if fails { identical(self, old self) }
@@ -387,9 +388,9 @@ pub restricted fn Ledger.change_hold_times(
       and now.last_product == was.last_product
       and now.batch_count == was.batch_count
       and match was.condition {
-        :clean(until) if at <= until => rules.last_handling(standing(was)) is some(start)
+        :clean(until) if at <= until => rules.last_work(standing(was)) is some(start)
           and now.condition == :clean(start.at + holds.clean)
-        :dirty(until) if at <= until => rules.last_handling(standing(was)) is some(start)
+        :dirty(until) if at <= until => rules.last_work(standing(was)) is some(start)
           and now.condition == :dirty(start.at + holds.dirty)
         else => now.condition == was.condition
       }

@@ -5,9 +5,9 @@
 import ./cleanhold { BatchId, Cleaning, Deviation, HoldTimes, Record, Refusal, Vessel }
 import ./lemmas
 import ./rules {
-  Hold, allowed_limit, entries_since_cleaning, hold_end, holds_in_force, is_dirty, is_handling,
-  is_possible, is_tainted, last_contents, last_handling, last_work_at, missed_expiry, occupant,
-  standing, time_of,
+  Hold, allowed_limit, entries_since_cleaning, hold_end, holds_in_force, is_dirty, is_work,
+  is_possible, is_tainted, last_contents, last_work, last_work_or_change_at, missed_expiry,
+  occupant, standing, time_of,
 }
 import ./vessel { end_of_time }
 
@@ -213,7 +213,7 @@ pub proof fn change_waits_for_its_time(vessel: Vessel, change: Int, at: Moment, 
   require 0 <= change < records.size, is_change(records[change]), at < records[change].at
 
   claim rules.is_in_order(records, at) == rules.is_in_order(rest, at)
-  claim rules.quotes_last_handling(records, reason) == rules.quotes_last_handling(rest, reason)
+  claim rules.quotes_last_work(records, reason) == rules.quotes_last_work(rest, reason)
   claim every kind: Cleaning {
     rules.may_clean(original, records, kind, at) == rules.may_clean(original, rest, kind, at)
   }
@@ -240,7 +240,7 @@ pub proof fn nothing_is_backdated(vessel: Vessel, work: Int, later: Int) {
   spec records = standing(vessel.history)
 
   require 0 <= work < later < records.size
-  require is_handling(records[work]) or (is_change(records[work]) and is_change(records[later]))
+  require is_work(records[work]) or (is_change(records[work]) and is_change(records[later]))
 
   claim records[work].at <= records[later].at
 
@@ -288,16 +288,16 @@ pub proof fn running_hold_is_current(vessel: Vessel, at: Moment) {
   require rules.may_change(records, at)
 
   claim match vessel.condition {
-    :clean(until) if at <= until => last_handling(records) is some(start)
+    :clean(until) if at <= until => last_work(records) is some(start)
       and is_cleaning(start)
       and until == start.at + vessel.holds.clean
-    :dirty(until) if at <= until => last_handling(records) is some(start)
+    :dirty(until) if at <= until => last_work(records) is some(start)
       and start.event is :exited(_)
       and until == start.at + vessel.holds.dirty
     else => true
   }
 
-  if last_handling(records) is some(start) {
+  if last_work(records) is some(start) {
     hold_is_current(vessel.original_holds, records, :clean, start.at, end_of_time)
     hold_is_current(vessel.original_holds, records, :dirty, start.at, end_of_time)
   }
@@ -439,7 +439,7 @@ proof fn residue_stays(original: HoldTimes, records: [Record], entry: Int) {
 
 proof fn nothing_starts(original: HoldTimes, records: [Record]) {
   require is_possible(records), every record in records { not is_cleaning(record) }
-  claim last_handling(records) is none or is_tainted(original, records)
+  claim last_work(records) is none or is_tainted(original, records)
 
   if records.size > 0 { nothing_starts(original, records[..records.size - 1]) }
 }
@@ -450,7 +450,7 @@ proof fn stays_clean(records: [Record], cleaning: Int) {
     not is_cleaning(records[i]) and not is_entry(records[i])
   }
 
-  claim last_handling(records) == records[cleaning]
+  claim last_work(records) == records[cleaning]
 
   if cleaning < records.size - 1 { stays_clean(records[..records.size - 1], cleaning) }
 }
@@ -459,7 +459,7 @@ proof fn stays_occupied(records: [Record], entry: Int, batch: BatchId) {
   require is_possible(records), 0 <= entry < records.size
   require rules.entered_batch(records[entry]) == batch
   require every i in entry..records.size { records[i].event != :exited(batch) }
-  claim last_handling(records) == records[entry]
+  claim last_work(records) == records[entry]
 
   if entry < records.size - 1 { stays_occupied(records[..records.size - 1], entry, batch) }
 }
@@ -499,7 +499,7 @@ proof fn opt_in_leaves_the_rest(original: HoldTimes, records: [Record], opt_in: 
 
   require 0 <= opt_in < records.size, is_opt_in(records[opt_in])
 
-  claim last_handling(records) == last_handling(rest)
+  claim last_work(records) == last_work(rest)
   claim every at: Moment { has_same_holds(original, records, rest, at) }
   claim last_contents(records) == last_contents(rest)
   claim missed_expiry(original, records) == missed_expiry(original, rest)
@@ -526,7 +526,7 @@ proof fn change_leaves_the_rest(original: HoldTimes, records: [Record], change: 
 
   require is_possible(records), 0 <= change < records.size, is_change(records[change])
 
-  claim last_handling(records) == last_handling(rest)
+  claim last_work(records) == last_work(rest)
   claim last_contents(records) == last_contents(rest)
   claim every product: Text {
     every at: Moment {
@@ -538,7 +538,7 @@ proof fn change_leaves_the_rest(original: HoldTimes, records: [Record], change: 
     if at < records[change].at { has_same_holds(original, records, rest, at) }
   }
 
-  claim (last_handling(records) is some(last) and last.at >= records[change].at)
+  claim (last_work(records) is some(last) and last.at >= records[change].at)
     or (missed_expiry(original, records) == missed_expiry(original, rest)
       and entries_since_cleaning(original, records) == entries_since_cleaning(original, rest)
       and is_tainted(original, records) == is_tainted(original, rest))
@@ -562,10 +562,10 @@ spec fn has_same_holds(
 }
 
 proof fn time_moves_on(records: [Record], work: Int) {
-  require is_possible(records), 0 <= work < records.size, rules.is_work(records[work])
-  claim last_work_at(records) is some(latest) and records[work].at <= latest
-  claim if is_handling(records[work]) {
-    last_handling(records) is some(last) and records[work].at <= last.at
+  require is_possible(records), 0 <= work < records.size, rules.is_work_or_change(records[work])
+  claim last_work_or_change_at(records) is some(latest) and records[work].at <= latest
+  claim if is_work(records[work]) {
+    last_work(records) is some(last) and records[work].at <= last.at
   }
 
   if work < records.size - 1 { time_moves_on(records[..records.size - 1], work) }
@@ -586,7 +586,7 @@ proof fn stays_dirty(records: [Record], exit: Int) {
     not is_cleaning(records[i]) and not is_entry(records[i])
   }
 
-  claim last_handling(records) == records[exit]
+  claim last_work(records) == records[exit]
 
   if exit < records.size - 1 { stays_dirty(records[..records.size - 1], exit) }
 }
@@ -623,7 +623,7 @@ proof fn hold_is_current(
 proof fn missed_expiry_has_passed(original: HoldTimes, records: [Record]) {
   require is_possible(records)
   claim if missed_expiry(original, records) is some(until) {
-    last_handling(records) is some(last) and until < last.at
+    last_work(records) is some(last) and until < last.at
   }
 
   if records.size > 0 {

@@ -55,9 +55,9 @@ internal spec fn explains_refusal(
   at: Moment,
   reason: Refusal,
 ) -> Bool {
-  if not is_in_order(records, at) { return quotes_last_handling(records, reason) }
+  if not is_in_order(records, at) { return quotes_last_work(records, reason) }
 
-  if last_handling(records) is none { return reason is :never_cleaned }
+  if last_work(records) is none { return reason is :never_cleaned }
   if occupant(records) is not none { return reason is :in_use }
 
   is_freshly_dirty = is_dirty(original, records) and not is_overdue(original, records, at)
@@ -97,7 +97,7 @@ internal spec fn explains_refused_cleaning(
   at: Moment,
   reason: Refusal,
 ) -> Bool {
-  if not is_in_order(records, at) { return quotes_last_handling(records, reason) }
+  if not is_in_order(records, at) { return quotes_last_work(records, reason) }
   if occupant(records) is not none { return reason is :in_use }
 
   reason is :needs_extended_cleaning(until) and is_missed_expiry(original, records, at, until)
@@ -131,23 +131,23 @@ internal spec fn strike_refusal(history: [Record], position: Int) -> Refusal? {
 
 internal spec fn is_latest(history: [Record], struck: [Int], position: Int) -> Bool {
   every later in 0..history.size {
-    later <= position or not is_work(history[later]) or struck.has(later)
+    later <= position or not is_work_or_change(history[later]) or struck.has(later)
   }
 }
 
 // Whether a reason says that a call is out of order, and gives the time that it comes before.
-internal spec fn quotes_last_handling(records: [Record], reason: Refusal) -> Bool {
-  reason is :out_of_order(latest) and last_handling(records)?.at == latest
+internal spec fn quotes_last_work(records: [Record], reason: Refusal) -> Bool {
+  reason is :out_of_order(latest) and last_work(records)?.at == latest
 }
 
 internal spec fn is_in_order(records: [Record], at: Moment) -> Bool {
-  last = last_handling(records) else return true
+  last = last_work(records) else return true
   last.at <= at
 }
 
 // A change of hold times has to follow the other changes too.
 internal spec fn may_change(records: [Record], at: Moment) -> Bool {
-  latest = last_work_at(records) else return true
+  latest = last_work_or_change_at(records) else return true
   latest <= at
 }
 
@@ -255,12 +255,12 @@ internal spec fn holds_in_force(original: HoldTimes, records: [Record], at: Mome
 
 // When the clean-hold time of the latest cleaning ends, if no batch has entered since.
 internal spec fn clean_until(original: HoldTimes, records: [Record], at: Moment) -> Moment? {
-  last = try last_handling(records)
+  last = try last_work(records)
   if last.event is :cleaned(_) { hold_end(original, records, :clean, last.at, at) } else { none }
 }
 
 internal spec fn is_dirty(original: HoldTimes, records: [Record]) -> Bool {
-  missed_expiry(original, records) is not none or last_handling(records)?.event is some(:exited(_))
+  missed_expiry(original, records) is not none or last_work(records)?.event is some(:exited(_))
 }
 
 // When the dirty-hold time ends, if an exit has started it.
@@ -269,14 +269,14 @@ internal spec fn dirty_until(original: HoldTimes, records: [Record], at: Moment)
 }
 
 spec fn exit_hold_end(original: HoldTimes, records: [Record], at: Moment) -> Moment? {
-  last = try last_handling(records)
+  last = try last_work(records)
   if last.event is :exited(_) { hold_end(original, records, :dirty, last.at, at) } else { none }
 }
 
 // The end of a dirty-hold time that an entry or a full cleaning came too late for. It stays until
 // an extended cleaning.
 internal spec fn missed_expiry(original: HoldTimes, records: [Record]) -> Moment? {
-  claim if last_handling(records) is none { result is none }
+  claim if last_work(records) is none { result is none }
 
   last = try records.last()
   earlier = records[..records.size - 1]
@@ -314,9 +314,7 @@ internal spec fn time_of(holds: HoldTimes, hold: Hold) -> Duration {
 }
 
 // The batch that's in the vessel.
-internal spec fn occupant(records: [Record]) -> BatchId? {
-  entered_batch(try last_handling(records))
-}
+internal spec fn occupant(records: [Record]) -> BatchId? { entered_batch(try last_work(records)) }
 
 // The batch of an entry or a deviation.
 internal spec fn entered_batch(record: Record) -> BatchId? {
@@ -327,31 +325,30 @@ internal spec fn entered_batch(record: Record) -> BatchId? {
   }
 }
 
-internal spec fn is_handling(record: Record) -> Bool {
+// Work is what happens to the vessel itself, which an opt-in or a change of hold times doesn't.
+internal spec fn is_work(record: Record) -> Bool {
   record.event is :cleaned(_) | :entered(_) | :deviated(_) | :exited(_)
 }
 
 // The latest cleaning, entry, deviation or exit.
-internal spec fn last_handling(records: [Record]) -> Record? {
-  claim if result is some(found) { is_handling(found) }
+internal spec fn last_work(records: [Record]) -> Record? {
+  claim if result is some(found) { is_work(found) }
 
   last = try records.last()
-  if is_handling(last) { last } else { last_handling(records[..records.size - 1]) }
+  if is_work(last) { last } else { last_work(records[..records.size - 1]) }
 }
 
-internal spec fn is_work(record: Record) -> Bool {
-  is_handling(record) or record.event is :holds_changed(_)
+internal spec fn is_work_or_change(record: Record) -> Bool {
+  is_work(record) or record.event is :holds_changed(_)
 }
 
 // The latest date of any cleaning, entry, deviation, exit or change of hold times.
-internal spec fn last_work_at(records: [Record]) -> Moment? {
-  claim if last_handling(records) is some(handled) {
-    result is some(latest) and handled.at <= latest
-  }
+internal spec fn last_work_or_change_at(records: [Record]) -> Moment? {
+  claim if last_work(records) is some(work) { result is some(latest) and work.at <= latest }
 
   last = try records.last()
-  earlier = last_work_at(records[..records.size - 1])
-  if not is_work(last) or (earlier is some(latest) and latest > last.at) {
+  earlier = last_work_or_change_at(records[..records.size - 1])
+  if not is_work_or_change(last) or (earlier is some(latest) and latest > last.at) {
     earlier
   } else {
     last.at

@@ -136,9 +136,9 @@ pub type Vessel {
   internal readonly deviations: List<Deviation> = [],
   // The time of the latest cleaning, entry, deviation or exit. If a hold is running, that's when it
   // started.
-  last_handled_at: Moment? = none,
-  // The later of that and the date of the latest change of hold times.
   last_work_at: Moment? = none,
+  // The later of that and the date of the latest change of hold times.
+  last_work_or_change_at: Moment? = none,
   // Whether a deviation has entered since the latest cleaning.
   is_tainted: Bool = false,
   // The dirty-hold expiry that had already passed at the latest entry or full cleaning, if any.
@@ -156,7 +156,7 @@ pub type Vessel {
   claim @holds == rules.holds_in_force(@original_holds, rules.standing(@history), end_of_time)
   claim @last_product == rules.last_contents(rules.standing(@history))
   claim @batch_count == rules.entries_since_cleaning(@original_holds, rules.standing(@history))
-  claim @last_work_at == rules.last_work_at(rules.standing(@history))
+  claim @last_work_or_change_at == rules.last_work_or_change_at(rules.standing(@history))
   claim @is_tainted == rules.is_tainted(@original_holds, rules.standing(@history))
   claim rules.lists_deviations(@original_holds, rules.standing(@history), @deviations)
   claim every product: Text {
@@ -177,11 +177,12 @@ pub type Vessel {
           == rules.hold_end(@original_holds, rules.standing(@history), :dirty, start, at)
     }
   }
-  claim @clean_time.is_due_by(@last_work_at) and @dirty_time.is_due_by(@last_work_at)
+  claim @clean_time.is_due_by(@last_work_or_change_at)
+    and @dirty_time.is_due_by(@last_work_or_change_at)
   claim @condition == rules.condition(@original_holds, rules.standing(@history), end_of_time)
   claim @kept_expiry == rules.missed_expiry(@original_holds, rules.standing(@history))
-  claim if @kept_expiry is some(expiry) { @last_handled_at is some(latest) and expiry < latest }
-  claim @last_handled_at == rules.last_handling(rules.standing(@history))?.at
+  claim if @kept_expiry is some(expiry) { @last_work_at is some(latest) and expiry < latest }
+  claim @last_work_at == rules.last_work(rules.standing(@history))?.at
 
   // cleanhold.stet limits who may call `set_campaign_limit` and `strike`, so no other method may do
   // their job. `apply` is private, and this covers the methods that call it.
@@ -297,7 +298,7 @@ internal fn Vessel.set_campaign_limit(edit self, product: Str, limit: BatchLimit
 }
 
 internal fn Vessel.change_holds(edit self, holds: HoldTimes, at: Moment, note: Str) fails Refusal {
-  if @last_work_at is some(latest) and at < latest { fail :out_of_order(latest) }
+  if @last_work_or_change_at is some(latest) and at < latest { fail :out_of_order(latest) }
 
   change = HoldChange { holds, note }
   @apply(Record { at, vessel: @id, product: none, event: :holds_changed(Box.of(change)) })
@@ -356,7 +357,7 @@ internal fn Vessel.strike(edit self, position: Int, at: Moment, note: Str) -> Ev
   event = @history.get(position)?.event else fail :unknown_record
   if event is :struck(_) { fail :cannot_strike }
   if @is_struck(position) { fail :already_struck }
-  if event is :entered(_) | :deviated(_) | :exited(_) and @has_work_after(position) {
+  if event is :entered(_) | :deviated(_) | :exited(_) and @has_work_or_change_after(position) {
     fail :not_latest
   }
 
@@ -377,11 +378,11 @@ internal fn Vessel.strike(edit self, position: Int, at: Moment, note: Str) -> Ev
   event
 }
 
-fn Vessel.has_work_after(self, position: Size) -> Bool {
+fn Vessel.has_work_or_change_after(self, position: Size) -> Bool {
   claim result == not rules.is_latest(@history, rules.struck_positions(@history), position)
 
   for later in position + 1..@history.size {
-    if is_work(@history[later].event) and not @is_struck(later) { return true }
+    if is_work_or_change(@history[later].event) and not @is_struck(later) { return true }
   }
 
   false
@@ -438,7 +439,7 @@ fn Vessel.apply(edit self, take record: Record, exposed: Refusal? = none) {
   claim rules.struck_positions(@history) == rules.struck_positions(old @history)
   claim identical(@struck, old @struck) and not @struck.has(old @history.size)
 
-  spec start = @last_handled_at else record.at
+  spec start = @last_work_at else record.at
   proof lemmas.ended_hold_stays_ended(@original_holds, earlier, :dirty, start, record.at)
   match record.event {
     // A cleaning that a strike has made late cleans nothing.
@@ -474,15 +475,18 @@ fn Vessel.apply(edit self, take record: Record, exposed: Refusal? = none) {
     @is_tainted = true
   }
 
-  if is_handling(record.event) { @last_handled_at = record.at }
-  if is_work(record.event) { @last_work_at = max(@last_work_at else record.at, record.at) }
+  if is_work(record.event) { @last_work_at = record.at }
+  if is_work_or_change(record.event) {
+    @last_work_or_change_at = max(@last_work_or_change_at else record.at, record.at)
+  }
+
   @history.push(record)
 }
 
 // Returns the condition after the hold times are changed at this time. A hold that has already run
 // out keeps its expiry, or a longer time would spare an overdue vessel its extended cleaning.
 fn Vessel.condition_under(self, holds: HoldTimes, at: Moment) -> Condition {
-  start = @last_handled_at else return @condition
+  start = @last_work_at else return @condition
   match @condition {
     :clean(until) if at <= until => :clean(start + holds.clean)
     :dirty(until) if at <= until => :dirty(start + holds.dirty)
@@ -494,7 +498,7 @@ fn Vessel.condition_under(self, holds: HoldTimes, at: Moment) -> Condition {
 fn Vessel.condition_at(self, at: Moment) -> Condition {
   claim result == rules.condition(@original_holds, rules.standing(@history), at)
 
-  start = @last_handled_at else return @condition
+  start = @last_work_at else return @condition
   match @condition {
     :clean(_) => :clean(@clean_time.expiry(start, at))
     :dirty(_) => :dirty(@kept_expiry else @dirty_time.expiry(start, at))
@@ -510,16 +514,15 @@ fn deviation_in(event: Event, exposed: Refusal?) -> Deviation? {
   }
 }
 
-// Says whether this happened to the vessel itself, so that nothing can then be dated before it.
-fn is_handling(event: Event) -> Bool {
+// Work is what happens to the vessel itself, so nothing can then be dated before it.
+fn is_work(event: Event) -> Bool {
   match event {
     :cleaned(_) | :entered(_) | :deviated(_) | :exited(_) => true
     :reuse_allowed(_) | :struck(_) | :holds_changed(_) => false
   }
 }
 
-// Says whether this happened to the vessel, or to its hold times.
-fn is_work(event: Event) -> Bool { is_handling(event) or event is :holds_changed(_) }
+fn is_work_or_change(event: Event) -> Bool { is_work(event) or event is :holds_changed(_) }
 
 // Returns when the dirty-hold time ended, if the vessel is overdue at this time.
 fn Vessel.missed_expiry(self, at: Moment) -> Moment? {
@@ -529,6 +532,6 @@ fn Vessel.missed_expiry(self, at: Moment) -> Moment? {
 // The condition only describes the vessel from its latest cleaning, entry or exit on, so an earlier
 // time can't be judged by it.
 fn Vessel.order_refusal(self, at: Moment) -> Refusal? {
-  latest = try @last_handled_at
+  latest = try @last_work_at
   if at < latest { :out_of_order(latest) } else { none }
 }

@@ -23,7 +23,7 @@ pub fn product_of(done: Done) -> Product? {
 pub fn is_entry(done: Done) -> Bool { product_of(done) is not none }
 pub fn is_exit(done: Done) -> Bool { done.action is :exit | :exit_newest }
 fn is_change(done: Done) -> Bool { done.action is :change(_, _) }
-fn is_work(done: Done) -> Bool { done.action is not :allow(_, _, _) | :strike(_) }
+fn is_work_or_change(done: Done) -> Bool { done.action is not :allow(_, _, _) | :strike(_) }
 
 pub fn is_struck(own: [Done], position: Int) -> Bool {
   for later, done in own {
@@ -102,7 +102,9 @@ fn strike_refusal(own: [Done], position: Int) -> Refusal? {
   if is_struck(own, position) { return :already_struck }
   if target.action is :clean(_) | :change(_, _) | :allow(_, _, _) { return none }
   for later, done in own {
-    if later > position and is_work(done) and not is_struck(own, later) { return :not_latest }
+    if later > position and is_work_or_change(done) and not is_struck(own, later) {
+      return :not_latest
+    }
   }
 
   none
@@ -110,10 +112,10 @@ fn strike_refusal(own: [Done], position: Int) -> Refusal? {
 
 fn rule_refusal(all: [Done], next: Done) -> Refusal? {
   records = if is_change(next) { copy all } else { as_of(all, next.at) }
-  work = records.filter(is_work)
-  is_occupied = work.last_where(done => not is_change(done)) is some(last) and is_entry(last)
+  dated = records.filter(is_work_or_change)
+  is_occupied = dated.last_where(done => not is_change(done)) is some(last) and is_entry(last)
   if is_exit(next) and not is_occupied { return :already_exited }
-  if work.last() is some(latest) and next.at < latest.at { return :out_of_order(hour(latest.at)) }
+  if dated.last() is some(latest) and next.at < latest.at { return :out_of_order(hour(latest.at)) }
 
   match next.action {
     :exit | :exit_newest | :allow(_, _, _) | :strike(_) | :change(_, _) => none
