@@ -212,7 +212,7 @@ All the records, struck or not:
 - A name keeps finding its vessel, and can't be used again. `vessel_ids` lists every vessel, and `batches_of` each of a vessel's batches, oldest first.
 - No call panics.
 
-The claims are in cleanhold.stet, vessel.stet, schedule.stet and hold_schedule.stet. rules.stet states the rules that they use, and proved.stet the harms that those prevent. lemmas.stet has steps of the proofs.
+The claims are in cleanhold.stet, vessel.stet, limit_schedule.stet and hold_schedule.stet. rules.stet states the rules that they use, and proved.stet the harms that those prevent. lemmas.stet has steps of the proofs.
 
 ### Where the proofs stop
 - They go by the times, products and hold times that you pass in, and can't tell whether those are true.

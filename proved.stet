@@ -6,8 +6,8 @@ import ./cleanhold { BatchId, Cleaning, Deviation, HoldTimes, Record, Refusal, V
 import ./lemmas
 import ./rules {
   Hold, allowed_limit, entries_since_cleaning, hold_end, holds_in_force, is_dirty, is_work,
-  is_possible, is_tainted, last_contents, last_work, last_work_or_change_at, missed_expiry,
-  occupant, standing, time_of,
+  is_possible, is_tainted, last_contents, last_work, last_work_or_change_at, kept_expiry, occupant,
+  standing, time_of,
 }
 import ./vessel { end_of_time }
 
@@ -106,7 +106,7 @@ pub proof fn cleaning_is_fresh(vessel: Vessel, cleaning: Int, entry: Int) {
 
   had_a_yes(vessel, entry)
   stays_clean(records[..entry], cleaning)
-  missed_expiry_has_passed(vessel.original_holds, records[..entry])
+  kept_expiry_has_passed(vessel.original_holds, records[..entry])
   hold_is_current(
     vessel.original_holds,
     records[..entry],
@@ -236,7 +236,7 @@ pub proof fn change_waits_for_its_time(vessel: Vessel, change: Int, at: Moment, 
 // No record is dated before a cleaning, entry or exit that the vessel already had, and no change
 // before a change. So no late record, opt-in or change can slip in before a batch that has been
 // judged.
-pub proof fn nothing_is_backdated(vessel: Vessel, work: Int, later: Int) {
+pub proof fn records_keep_time_order(vessel: Vessel, work: Int, later: Int) {
   spec records = standing(vessel.history)
 
   require 0 <= work < later < records.size
@@ -268,8 +268,8 @@ pub proof fn dried_residue_is_removed(vessel: Vessel, exit: Int, late: Int, next
   had_a_yes(vessel, entry)
   prefix_is_possible(records, next + 1)
   stays_dirty(records[..next], exit)
-  missed_expiry_has_passed(vessel.original_holds, records[..next])
-  missed_expiry_has_passed(vessel.original_holds, records[..entry])
+  kept_expiry_has_passed(vessel.original_holds, records[..next])
+  kept_expiry_has_passed(vessel.original_holds, records[..entry])
   hold_is_current(
     vessel.original_holds,
     records[..next],
@@ -347,7 +347,7 @@ pub proof fn deviation_is_cleaned_away(vessel: Vessel, deviation: Int, entry: In
   deviations_are_listed(vessel, deviation)  // So the rules count it as a deviation too.
   taint_stays(vessel.original_holds, records[..entry], deviation)
   expiry_stays(vessel.original_holds, records[..entry], deviation)
-  missed_expiry_has_passed(vessel.original_holds, records[..entry])
+  kept_expiry_has_passed(vessel.original_holds, records[..entry])
 }
 
 // A record is struck exactly if a strike names it, and then it could say anything at all, and the
@@ -502,7 +502,7 @@ proof fn opt_in_leaves_the_rest(original: HoldTimes, records: [Record], opt_in: 
   claim last_work(records) == last_work(rest)
   claim every at: Moment { has_same_holds(original, records, rest, at) }
   claim last_contents(records) == last_contents(rest)
-  claim missed_expiry(original, records) == missed_expiry(original, rest)
+  claim kept_expiry(original, records) == kept_expiry(original, rest)
   claim entries_since_cleaning(original, records) == entries_since_cleaning(original, rest)
   claim every product: Text {
     every at: Moment {
@@ -539,7 +539,7 @@ proof fn change_leaves_the_rest(original: HoldTimes, records: [Record], change: 
   }
 
   claim (last_work(records) is some(last) and last.at >= records[change].at)
-    or (missed_expiry(original, records) == missed_expiry(original, rest)
+    or (kept_expiry(original, records) == kept_expiry(original, rest)
       and entries_since_cleaning(original, records) == entries_since_cleaning(original, rest)
       and is_tainted(original, records) == is_tainted(original, rest))
 
@@ -620,14 +620,14 @@ proof fn hold_is_current(
   }
 }
 
-proof fn missed_expiry_has_passed(original: HoldTimes, records: [Record]) {
+proof fn kept_expiry_has_passed(original: HoldTimes, records: [Record]) {
   require is_possible(records)
-  claim if missed_expiry(original, records) is some(until) {
+  claim if kept_expiry(original, records) is some(until) {
     last_work(records) is some(last) and until < last.at
   }
 
   if records.size > 0 {
-    missed_expiry_has_passed(original, records[..records.size - 1])
+    kept_expiry_has_passed(original, records[..records.size - 1])
   }
 }
 
@@ -656,11 +656,11 @@ proof fn expiry_stays(original: HoldTimes, records: [Record], late: Int) {
   require is_possible(records), 0 <= late < records.size
   require is_cleaning(records[late]) or is_entry(records[late])
   claim if rules.is_overdue(original, records[..late], records[late].at) {
-    missed_expiry(original, records) is not none
+    kept_expiry(original, records) is not none
       or any i in late..records.size { records[i].event == :cleaned(:extended) }
   }
 
-  missed_expiry_has_passed(original, records[..records.size - 1])
+  kept_expiry_has_passed(original, records[..records.size - 1])
   if late < records.size - 1 { expiry_stays(original, records[..records.size - 1], late) }
 }
 

@@ -260,12 +260,12 @@ internal spec fn clean_until(original: HoldTimes, records: [Record], at: Moment)
 }
 
 internal spec fn is_dirty(original: HoldTimes, records: [Record]) -> Bool {
-  missed_expiry(original, records) is not none or last_work(records)?.event is some(:exited(_))
+  kept_expiry(original, records) is not none or last_work(records)?.event is some(:exited(_))
 }
 
 // When the dirty-hold time ends, if an exit has started it.
 internal spec fn dirty_until(original: HoldTimes, records: [Record], at: Moment) -> Moment? {
-  missed_expiry(original, records) else exit_hold_end(original, records, at)
+  kept_expiry(original, records) else exit_hold_end(original, records, at)
 }
 
 spec fn exit_hold_end(original: HoldTimes, records: [Record], at: Moment) -> Moment? {
@@ -275,19 +275,19 @@ spec fn exit_hold_end(original: HoldTimes, records: [Record], at: Moment) -> Mom
 
 // The end of a dirty-hold time that an entry or a full cleaning came too late for. It stays until
 // an extended cleaning.
-internal spec fn missed_expiry(original: HoldTimes, records: [Record]) -> Moment? {
+internal spec fn kept_expiry(original: HoldTimes, records: [Record]) -> Moment? {
   claim if last_work(records) is none { result is none }
 
   last = try records.last()
   earlier = records[..records.size - 1]
-  missed = missed_expiry(original, earlier)
+  kept = kept_expiry(original, earlier)
   match last.event {
     :cleaned(:extended) => none
     :cleaned(:full) | :entered(_) | :deviated(_) => {
-      until = try (missed else exit_hold_end(original, earlier, last.at))
+      until = try (kept else exit_hold_end(original, earlier, last.at))
       if last.at > until { until } else { none }
     }
-    :exited(_) | :reuse_allowed(_) | :struck(_) | :holds_changed(_) => missed
+    :exited(_) | :reuse_allowed(_) | :struck(_) | :holds_changed(_) => kept
   }
 }
 

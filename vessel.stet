@@ -4,7 +4,7 @@ import idmap { Id }
 import ./hold_schedule { HoldSchedule }
 import ./lemmas
 import ./rules
-import ./schedule { Schedule }
+import ./limit_schedule { LimitSchedule }
 
 // An id stays valid for as long as its ledger does. Use it only with that ledger, since in another
 // it may find an unrelated vessel or batch.
@@ -143,7 +143,7 @@ pub type Vessel {
   is_tainted: Bool = false,
   // The dirty-hold expiry that had already passed at the latest entry or full cleaning, if any.
   kept_expiry: Moment? = none,
-  campaign_limits: Map<Text, Schedule> = Map(),
+  campaign_limits: Map<Text, LimitSchedule> = Map(),
   clean_time: HoldSchedule,
   dirty_time: HoldSchedule,
 }
@@ -180,7 +180,7 @@ pub type Vessel {
   claim @clean_time.is_due_by(@last_work_or_change_at)
     and @dirty_time.is_due_by(@last_work_or_change_at)
   claim @condition == rules.condition(@original_holds, rules.standing(@history), end_of_time)
-  claim @kept_expiry == rules.missed_expiry(@original_holds, rules.standing(@history))
+  claim @kept_expiry == rules.kept_expiry(@original_holds, rules.standing(@history))
   claim if @kept_expiry is some(expiry) { @last_work_at is some(latest) and expiry < latest }
   claim @last_work_at == rules.last_work(rules.standing(@history))?.at
 
@@ -459,7 +459,7 @@ fn Vessel.apply(edit self, take record: Record, exposed: Refusal? = none) {
     }
     :exited(_) => @condition = :dirty(@kept_expiry else @dirty_time.expiry(record.at, end_of_time))
     :reuse_allowed(limit) => if record.product is some(product) {
-      @campaign_limits.get_or_insert(product, Schedule.new()).set(limit, record.at)
+      @campaign_limits.get_or_insert(product, LimitSchedule.new()).set(limit, record.at)
     }
     :struck(_) => {}
     :holds_changed(change) => {

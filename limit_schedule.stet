@@ -6,23 +6,23 @@ data Step { from: Moment, limit: BatchLimit }
 
 // Each step holds until the next one. An opt-in that has been wholly replaced isn't kept, which
 // leaves the steps in order of both their dates and their calls. A strike builds them afresh.
-internal type Schedule { steps: List<Step> = [] }
+internal type LimitSchedule { steps: List<Step> = [] }
   claim every later in 0..@steps.size {
     every earlier in 0..later { @steps[earlier].from < @steps[later].from }
   }
 
-internal fn Schedule.new() -> Schedule { Schedule {} }
+internal fn LimitSchedule.new() -> LimitSchedule { LimitSchedule {} }
 
 // Returns none before the first step.
-internal fn Schedule.limit_at(self, at: Moment) -> BatchLimit? {
+internal fn LimitSchedule.limit_at(self, at: Moment) -> BatchLimit? {
   started = @steps.partition_point(step => step.from <= at)
   @steps[..started].last()?.limit
 }
 
-internal fn Schedule.final_limit(self) -> BatchLimit? { @steps.last()?.limit }
+internal fn LimitSchedule.final_limit(self) -> BatchLimit? { @steps.last()?.limit }
 
 // Sets the limit from this time on, in place of any step that starts then or later.
-internal fn Schedule.set(edit self, limit: BatchLimit, from: Moment) {
+internal fn LimitSchedule.set(edit self, limit: BatchLimit, from: Moment) {
   claim @final_limit() == limit
   claim every at: Moment {
     @limit_at(at) == if from <= at { limit } else { (old self).limit_at(at) }
