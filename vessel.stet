@@ -1,114 +1,12 @@
 // One vessel, and the rules for what may happen to it next.
 
+part vessel/records, vessel/refusals, vessel/striking
+
 import idmap { Id }
 import ./hold_schedule { HoldSchedule }
 import ./lemmas
 import ./rules
 import ./limit_schedule { LimitSchedule }
-
-// An id stays valid for as long as its ledger does. Use it only with that ledger, since in another
-// it may find an unrelated vessel or batch.
-pub type VesselId = Id<Vessel>
-pub type BatchId = Id<Batch>
-
-// One batch's stay in one vessel. If its entry is struck, the stay never happened.
-pub data Batch {
-  product: Text,
-  entered_at: Moment,
-  exited_at: Moment? = none,
-  is_struck: Bool = false,
-}
-
-// A validated hold time. For a Duration that comes from outside, use `HoldTime.of`.
-pub type HoldTime = Duration where it >= 0s
-
-pub data HoldTimes { clean: HoldTime, dirty: HoldTime }
-
-// The most batches that may enter between two cleanings, including the first.
-pub type BatchLimit = Int where it >= 1
-
-// An extended cleaning does all that a full one does, and also recovers a vessel that was left
-// dirty past its dirty-hold time.
-pub type Cleaning = full | extended
-
-// A batch that entered without a yes, and the reason that it shouldn't have.
-pub data Deviation { batch: BatchId, refusal: Refusal }
-
-// A deviation as it was recorded.
-pub data Report { batch: BatchId, refusal: Refusal, note: Text }
-
-// Says that the record at this position in the vessel's history is wrong.
-pub data Strike { position: Size, note: Text }
-
-// A vessel's new hold times, and why they were changed.
-pub data HoldChange { holds: HoldTimes, note: Text }
-
-// The rare, large cases are boxed, or they would make every record larger and every call slower.
-pub type Event =
-  | cleaned(Cleaning)
-  | entered(BatchId)
-  | exited(BatchId)
-  | reuse_allowed(BatchLimit)
-  | deviated(Box<Report>)
-  | struck(Box<Strike>)
-  | holds_changed(Box<HoldChange>)
-
-// One line of a vessel's history. A cleaning's product is the vessel's last contents, which is none
-// before its first batch. A strike or a change of hold times has no product, and every other record
-// has one.
-pub data Record { at: Moment, vessel: VesselId, product: Text?, event: Event }
-
-// What the latest cleaning, entry or exit left behind. `until` is the last instant of the
-// clean-hold or dirty-hold time, and may have passed. A change of hold times moves it, unless the
-// change is dated after it.
-pub type Condition = never_cleaned | clean(until: Moment) | in_use(BatchId) | dirty(until: Moment)
-
-pub type Refusal =
-  | out_of_order(latest: Moment)
-  | never_cleaned
-  | in_use
-  | clean_hold_expired(until: Moment)
-  | needs_cleaning
-  | campaign_limit_reached(limit: BatchLimit)
-  | needs_extended_cleaning(until: Moment)
-  | already_exited
-  | unknown_vessel
-  | unknown_batch
-  | name_taken
-  | no_note
-  | not_a_deviation
-  | unknown_record
-  | cannot_strike
-  | already_struck
-  | not_latest
-
-Refusal is Shown {
-  fn text(self) -> Text {
-    match self {
-      :out_of_order(latest) => "the vessel already has a later record, at {latest}"
-      :never_cleaned => "no cleaning of the vessel has been recorded"
-      :in_use => "a batch is still in the vessel"
-      :clean_hold_expired(until) =>
-        "the clean-hold time ended at {until}, so clean the vessel again"
-      :needs_cleaning => "the vessel hasn't been cleaned since its last batch"
-      :campaign_limit_reached(limit) => "the campaign has reached its limit of {limit.with_noun("batch", "batches")}, so clean the vessel"
-      :needs_extended_cleaning(until) =>
-        "the dirty-hold time ended at {until}, so the vessel needs an extended cleaning"
-      :already_exited => "the batch has already left its vessel"
-      :unknown_vessel => "the ledger has no such vessel"
-      :unknown_batch => "the ledger has no such batch"
-      :name_taken => "the ledger already has a vessel of that name"
-      :no_note => "the record needs a note that says why it's being made"
-      :not_a_deviation => "the entry is allowed, so record it as an ordinary one"
-      :unknown_record => "the vessel's history has no such record"
-      :cannot_strike => "a strike can't be struck"
-      :already_struck => "the record, or the batch's entry, has been struck"
-      :not_latest => "a later cleaning, entry, deviation, exit or change of hold times still stands"
-    }
-  }
-}
-
-pub type Verdict = yes | no(Refusal)
 
 // Every change of hold times is due by then, since a sum of times is clamped to its range.
 internal const end_of_time = Moment.epoch() + Duration.from_ms(Int.max_value())
@@ -302,124 +200,6 @@ internal fn Vessel.change_holds(edit self, holds: HoldTimes, at: Moment, note: S
 
   change = HoldChange { holds, note }
   @apply(Record { at, vessel: @id, product: none, event: :holds_changed(Box.of(change)) })
-}
-
-// Returns what the struck record said.
-internal fn Vessel.strike(edit self, position: Int, at: Moment, note: Str) -> Event fails Refusal {
-  claim match rules.strike_refusal(old @history, position) {
-    none => succeeds
-    some(reason) => fails reason
-  }
-
-  claim if fails { identical(self, old self) }
-  claim @id == old @id and @name == old @name and @original_holds == old @original_holds
-  claim every product: Text {
-    rules.is_opt_in_for(old @history, position, product)
-      or rules.has_same_limits(rules.standing(@history), rules.standing(old @history), product)
-  }
-
-  claim if succeeds {
-    @history.last() is some(added)
-      and @history == old @history + [added]
-      and added.at == at
-      and added.event is :struck(details)
-      and details.position == position
-      and details.note == note
-      and every other: Int {
-        @is_struck(other) == (other == position or (old self).is_struck(other))
-      }
-      and not @is_struck(old @history.size)
-      and not (old self).is_struck(position)
-  }
-
-  claim if succeeds {
-    result == (old @history)[position].event and match result {
-      :entered(batch) | :deviated(Report { batch, .. }) =>
-        old @condition == :in_use(batch) and @condition is not :in_use(_)
-      :exited(batch) => old @condition is not :in_use(_) and @condition == :in_use(batch)
-      else => every batch: BatchId {
-        (@condition == :in_use(batch)) == (old @condition == :in_use(batch))
-      }
-    }
-  }
-
-  // No other standing record says the same of that batch.
-  claim if succeeds {
-    every other, record in old @history {
-      other == position or (old self).is_struck(other) or match result {
-        :entered(batch) | :deviated(Report { batch, .. }) => rules.entered_batch(record) != batch
-        :exited(batch) => record.event != :exited(batch)
-        else => true
-      }
-    }
-  }
-
-  event = @history.get(position)?.event else fail :unknown_record
-  if event is :struck(_) { fail :cannot_strike }
-  if @is_struck(position) { fail :already_struck }
-  if event is :entered(_) | :deviated(_) | :exited(_) and @has_work_or_change_after(position) {
-    fail :not_latest
-  }
-
-  proof lemmas.strike_leaves_the_rest(@history, rules.struck_positions(@history), position)
-  spec struck = rules.struck_positions(@history) + [position]
-  proof lemmas.what_is_left(@history, struck)
-  proof lemmas.occupant_has_not_left(rules.leaving_out(@history, struck))
-  replayed = @replay_without(position)
-  @struck.add(position)
-  strike = Strike { position, note }
-  @history.push(Record { at, vessel: @id, product: none, event: :struck(Box.of(strike)) })
-  self = Vessel {
-    ..replayed,
-    history: replace(edit @history, []),
-    struck: replace(edit @struck, Set()),
-  }
-
-  event
-}
-
-fn Vessel.has_work_or_change_after(self, position: Size) -> Bool {
-  claim result == not rules.is_latest(@history, rules.struck_positions(@history), position)
-
-  for later in position + 1..@history.size {
-    if is_work_or_change(@history[later].event) and not @is_struck(later) { return true }
-  }
-
-  false
-}
-
-// Returns the vessel as it would be if it had only ever had its other standing records. They're
-// judged in the order they were made, so each only sees the opt-ins and the changes of hold times
-// that were made before it, and were due by its time.
-fn Vessel.replay_without(self, left_out: Size) -> Vessel {
-  spec struck = rules.struck_positions(@history) + [Int(left_out)]
-
-  proved require rules.is_possible(rules.leaving_out(@history, struck))
-  claim result.id == @id and result.name == @name and result.original_holds == @original_holds
-  claim rules.standing(result.history) == rules.leaving_out(@history, struck)
-
-  var replayed = Vessel {
-    id: @id,
-    name: @name,
-    original_holds: @original_holds,
-    holds: @original_holds,
-    clean_time: HoldSchedule.new(@original_holds.clean),
-    dirty_time: HoldSchedule.new(@original_holds.dirty),
-  }
-
-  for position, record in @history {
-    invariant replayed.id == @id
-      and replayed.name == @name
-      and replayed.original_holds == @original_holds
-    invariant rules.standing(replayed.history) == rules.leaving_out(@history[..position], struck)
-
-    proof lemmas.start_is_possible(@history, struck, position + 1)
-
-    if position == left_out or @is_struck(position) or record.event is :struck(_) { continue }
-    replayed.apply(record, replayed.exposed_refusal(record))
-  }
-
-  replayed
 }
 
 // Returns why this record would be refused, if it's an ordinary entry that the rules don't allow.

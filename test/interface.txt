@@ -35,6 +35,20 @@ pub fn Ledger.vessel_of(self, batch: BatchId) -> VesselId?
 pub fn Ledger.batches_of(self, id: VesselId) -> [BatchId]
 pub fn Ledger.deviations_of(self, id: VesselId) -> [Deviation] fails Refusal
 vessel.stet
+pub type Vessel {
+  pub readonly id: VesselId,
+  pub readonly name: Text,
+  pub readonly original_holds: HoldTimes,
+  pub readonly history: List<Record> = [],
+  pub readonly condition: Condition = :never_cleaned,
+  pub readonly holds: HoldTimes,
+  pub readonly last_product: Text? = none,
+  pub readonly batch_count: Size = 0,
+  …
+}
+pub fn Vessel.campaign_limit(self, product: Str) -> BatchLimit?
+pub fn Vessel.is_struck(self, position: Int) -> Bool
+vessel/records.stet (part of vessel)
 pub type VesselId = Id<Vessel>
 pub type BatchId = Id<Batch>
 pub data Batch { product: Text, entered_at: Moment, exited_at: Moment? = none, is_struck: Bool = false }
@@ -49,19 +63,7 @@ pub data HoldChange { holds: HoldTimes, note: Text }
 pub type Event = | cleaned(Cleaning) | entered(BatchId) | exited(BatchId) | reuse_allowed(BatchLimit) | deviated(Box<Report>) | struck(Box<Strike>) | holds_changed(Box<HoldChange>)
 pub data Record { at: Moment, vessel: VesselId, product: Text?, event: Event }
 pub type Condition = never_cleaned | clean(until: Moment) | in_use(BatchId) | dirty(until: Moment)
+vessel/refusals.stet (part of vessel)
 pub type Refusal = | out_of_order(latest: Moment) | never_cleaned | in_use | clean_hold_expired(until: Moment) | needs_cleaning | campaign_limit_reached(limit: BatchLimit) | needs_extended_cleaning(until: Moment) | already_exited | unknown_vessel | unknown_batch | name_taken | no_note | not_a_deviation | unknown_record | cannot_strike | already_struck | not_latest
 Refusal is Shown
 pub type Verdict = yes | no(Refusal)
-pub type Vessel {
-  pub readonly id: VesselId,
-  pub readonly name: Text,
-  pub readonly original_holds: HoldTimes,
-  pub readonly history: List<Record> = [],
-  pub readonly condition: Condition = :never_cleaned,
-  pub readonly holds: HoldTimes,
-  pub readonly last_product: Text? = none,
-  pub readonly batch_count: Size = 0,
-  …
-}
-pub fn Vessel.campaign_limit(self, product: Str) -> BatchLimit?
-pub fn Vessel.is_struck(self, position: Int) -> Bool

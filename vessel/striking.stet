@@ -1,0 +1,121 @@
+// Striking a wrong record, after which the vessel goes by the records that still stand.
+
+part of vessel
+
+// Returns what the struck record said.
+internal fn Vessel.strike(edit self, position: Int, at: Moment, note: Str) -> Event fails Refusal {
+  claim match rules.strike_refusal(old @history, position) {
+    none => succeeds
+    some(reason) => fails reason
+  }
+
+  claim if fails { identical(self, old self) }
+  claim @id == old @id and @name == old @name and @original_holds == old @original_holds
+  claim every product: Text {
+    rules.is_opt_in_for(old @history, position, product)
+      or rules.has_same_limits(rules.standing(@history), rules.standing(old @history), product)
+  }
+
+  claim if succeeds {
+    @history.last() is some(added)
+      and @history == old @history + [added]
+      and added.at == at
+      and added.event is :struck(details)
+      and details.position == position
+      and details.note == note
+      and every other: Int {
+        @is_struck(other) == (other == position or (old self).is_struck(other))
+      }
+      and not @is_struck(old @history.size)
+      and not (old self).is_struck(position)
+  }
+
+  claim if succeeds {
+    result == (old @history)[position].event and match result {
+      :entered(batch) | :deviated(Report { batch, .. }) =>
+        old @condition == :in_use(batch) and @condition is not :in_use(_)
+      :exited(batch) => old @condition is not :in_use(_) and @condition == :in_use(batch)
+      else => every batch: BatchId {
+        (@condition == :in_use(batch)) == (old @condition == :in_use(batch))
+      }
+    }
+  }
+
+  // No other standing record says the same of that batch.
+  claim if succeeds {
+    every other, record in old @history {
+      other == position or (old self).is_struck(other) or match result {
+        :entered(batch) | :deviated(Report { batch, .. }) => rules.entered_batch(record) != batch
+        :exited(batch) => record.event != :exited(batch)
+        else => true
+      }
+    }
+  }
+
+  event = @history.get(position)?.event else fail :unknown_record
+  if event is :struck(_) { fail :cannot_strike }
+  if @is_struck(position) { fail :already_struck }
+  if event is :entered(_) | :deviated(_) | :exited(_) and @has_work_or_change_after(position) {
+    fail :not_latest
+  }
+
+  proof lemmas.strike_leaves_the_rest(@history, rules.struck_positions(@history), position)
+  spec struck = rules.struck_positions(@history) + [position]
+  proof lemmas.what_is_left(@history, struck)
+  proof lemmas.occupant_has_not_left(rules.leaving_out(@history, struck))
+  replayed = @replay_without(position)
+  @struck.add(position)
+  strike = Strike { position, note }
+  @history.push(Record { at, vessel: @id, product: none, event: :struck(Box.of(strike)) })
+  self = Vessel {
+    ..replayed,
+    history: replace(edit @history, []),
+    struck: replace(edit @struck, Set()),
+  }
+
+  event
+}
+
+fn Vessel.has_work_or_change_after(self, position: Size) -> Bool {
+  claim result == not rules.is_latest(@history, rules.struck_positions(@history), position)
+
+  for later in position + 1..@history.size {
+    if is_work_or_change(@history[later].event) and not @is_struck(later) { return true }
+  }
+
+  false
+}
+
+// Returns the vessel as it would be if it had only ever had its other standing records. They're
+// judged in the order they were made, so each only sees the opt-ins and the changes of hold times
+// that were made before it, and were due by its time.
+fn Vessel.replay_without(self, left_out: Size) -> Vessel {
+  spec struck = rules.struck_positions(@history) + [Int(left_out)]
+
+  proved require rules.is_possible(rules.leaving_out(@history, struck))
+  claim result.id == @id and result.name == @name and result.original_holds == @original_holds
+  claim rules.standing(result.history) == rules.leaving_out(@history, struck)
+
+  var replayed = Vessel {
+    id: @id,
+    name: @name,
+    original_holds: @original_holds,
+    holds: @original_holds,
+    clean_time: HoldSchedule.new(@original_holds.clean),
+    dirty_time: HoldSchedule.new(@original_holds.dirty),
+  }
+
+  for position, record in @history {
+    invariant replayed.id == @id
+      and replayed.name == @name
+      and replayed.original_holds == @original_holds
+    invariant rules.standing(replayed.history) == rules.leaving_out(@history[..position], struck)
+
+    proof lemmas.start_is_possible(@history, struck, position + 1)
+
+    if position == left_out or @is_struck(position) or record.event is :struck(_) { continue }
+    replayed.apply(record, replayed.exposed_refusal(record))
+  }
+
+  replayed
+}
