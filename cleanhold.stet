@@ -204,16 +204,7 @@ pub fn Ledger.record_entry(edit self, id: VesselId, product: Str, at: Moment) ->
   claim if succeeds { @adds_record(old self, id, at, :entered(result)) }
   claim if succeeds { @adds_batch(old self, id, result, product, at) }
 
-  if not @vessels.has(id) { fail :unknown_vessel }
-
-  // If the vessel refuses it, the batch isn't added.
-  batch = @batches.add_by(new_batch => {
-    @vessels.at(id).enter(new_batch, product, at)
-    Batch { product, entered_at: at }
-  })
-
-  add_stay(edit @stays, id, batch, proof_only(@vessels.by_id), proof_only(@batches))
-  batch
+  @add_batch(id, product, at, (edit found, batch) => found.enter(batch, product, at))
 }
 
 // Records an entry that the rules forbid, but that happened anyway. The batch is then like any
@@ -250,11 +241,21 @@ pub restricted fn Ledger.record_deviation(
   claim if succeeds { @adds_batch(old self, id, result, product, at) }
 
   if note.is_blank() { fail :no_note }
+  @add_batch(id, product, at, (edit found, batch) => found.deviate(batch, product, at, note))
+}
+
+// Adds a batch, once `admit` has recorded it in its vessel. If that fails, no id is used up.
+inline fn Ledger.add_batch(
+  edit self,
+  id: VesselId,
+  product: Str,
+  at: Moment,
+  admit: fn(edit Vessel, BatchId) fails Refusal,
+) -> BatchId fails Refusal {
   if not @vessels.has(id) { fail :unknown_vessel }
 
-  // If the vessel refuses it, the batch isn't added.
   batch = @batches.add_by(new_batch => {
-    @vessels.at(id).deviate(new_batch, product, at, note)
+    admit(edit @vessels.at(id), new_batch)
     Batch { product, entered_at: at }
   })
 
