@@ -44,7 +44,8 @@ internal fn HoldSchedule.expiry(self, start: Moment, at: Moment) -> Moment {
   start + (@steps[..count].last()?.time else @original)
 }
 
-// From this date on, the new time measures each hold that's still running then.
+// From this date on, the new time measures each hold that's still running then. One that has run
+// out keeps its expiry, or a longer time would spare an overdue vessel its extended cleaning.
 internal fn HoldSchedule.set(edit self, time: HoldTime, from: Moment) {
   proved require @is_due_by(from)
   claim @is_due_by(from)

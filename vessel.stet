@@ -3,10 +3,10 @@
 part vessel/records, vessel/refusals, vessel/striking
 
 import idmap { Id }
-import ./hold_schedule { HoldSchedule }
+import ./cycle { Cycle }
 import ./lemmas
-import ./rules
 import ./limit_schedule { LimitSchedule }
+import ./rules
 
 // Every change of hold times is due by then, since a sum of times is clamped to its range.
 internal const end_of_time = Moment.epoch() + Duration.from_ms(Int.max_value())
@@ -22,7 +22,9 @@ pub type Vessel {
   // The positions in the history that have been struck.
   struck: Set<Int> = Set(),
   // The fields from here on sum up the standing records, so that no decision has to search them.
-  // The condition is the one after all the changes of hold times, even those that are dated ahead.
+  cycle: Cycle,
+  // What `cycle` gives after all the changes of hold times, even those that are dated ahead. It's
+  // only stored so that callers can read it as a field.
   pub readonly condition: Condition = :never_cleaned,
   // The hold times of the latest change, whatever its date, or else the original ones.
   pub readonly holds: HoldTimes,
@@ -32,18 +34,9 @@ pub type Vessel {
   pub readonly batch_count: Size = 0,
   // Those that were recorded as deviations and those that a strike exposed, oldest first.
   internal readonly deviations: List<Deviation> = [],
-  // The time of the latest cleaning, entry, deviation or exit. If a hold is running, that's when it
-  // started.
-  last_work_at: Moment? = none,
-  // The later of that and the date of the latest change of hold times.
-  last_work_or_change_at: Moment? = none,
   // Whether a deviation has entered since the latest cleaning.
   is_tainted: Bool = false,
-  // The dirty-hold expiry that had already passed at the latest entry or full cleaning, if any.
-  kept_expiry: Moment? = none,
   campaign_limits: Map<Text, LimitSchedule> = Map(),
-  clean_time: HoldSchedule,
-  dirty_time: HoldSchedule,
 }
   claim rules.is_possible(rules.standing(@history))
   claim every record in @history { record.vessel == @id }
@@ -54,7 +47,7 @@ pub type Vessel {
   claim @holds == rules.holds_in_force(@original_holds, rules.standing(@history), end_of_time)
   claim @last_product == rules.last_contents(rules.standing(@history))
   claim @batch_count == rules.entries_since_cleaning(@original_holds, rules.standing(@history))
-  claim @last_work_or_change_at == rules.last_work_or_change_at(rules.standing(@history))
+  claim @cycle.last_work_or_change_at() == rules.last_work_or_change_at(rules.standing(@history))
   claim @is_tainted == rules.is_tainted(@original_holds, rules.standing(@history))
   claim rules.lists_deviations(@original_holds, rules.standing(@history), @deviations)
   claim every product: Text {
@@ -69,18 +62,23 @@ pub type Vessel {
   }
   claim every start: Moment {
     every at: Moment {
-      @clean_time.expiry(start, at)
+      @cycle.clean_time.expiry(start, at)
           == rules.hold_end(@original_holds, rules.standing(@history), :clean, start, at)
-        and @dirty_time.expiry(start, at)
+        and @cycle.dirty_time.expiry(start, at)
           == rules.hold_end(@original_holds, rules.standing(@history), :dirty, start, at)
     }
   }
-  claim @clean_time.is_due_by(@last_work_or_change_at)
-    and @dirty_time.is_due_by(@last_work_or_change_at)
+  claim @cycle.clean_time.is_due_by(@cycle.last_work_or_change_at())
+    and @cycle.dirty_time.is_due_by(@cycle.last_work_or_change_at())
+  claim every at: Moment {
+    @cycle.condition_at(at) == rules.condition(@original_holds, rules.standing(@history), at)
+  }
   claim @condition == rules.condition(@original_holds, rules.standing(@history), end_of_time)
-  claim @kept_expiry == rules.kept_expiry(@original_holds, rules.standing(@history))
-  claim if @kept_expiry is some(expiry) { @last_work_at is some(latest) and expiry < latest }
-  claim @last_work_at == rules.last_work(rules.standing(@history))?.at
+  claim @cycle.kept_expiry == rules.kept_expiry(@original_holds, rules.standing(@history))
+  claim if @cycle.kept_expiry is some(expiry) {
+    @cycle.last_work_at is some(latest) and expiry < latest
+  }
+  claim @cycle.last_work_at == rules.last_work(rules.standing(@history))?.at
 
   // cleanhold.stet limits who may call `set_campaign_limit` and `strike`, so no other method may do
   // their job. `apply` is private, and this covers the methods that call it.
@@ -95,14 +93,7 @@ pub type Vessel {
   }
 
 internal fn Vessel.new(id: VesselId, name: Str, holds: HoldTimes) -> Vessel {
-  Vessel {
-    id,
-    name,
-    original_holds: holds,
-    holds,
-    clean_time: HoldSchedule.new(holds.clean),
-    dirty_time: HoldSchedule.new(holds.dirty),
-  }
+  Vessel { id, name, original_holds: holds, holds, cycle: Cycle.new(holds) }
 }
 
 // Returns the limit of this product's standing opt-in that was made last, even if its date is still
@@ -128,7 +119,7 @@ internal fn Vessel.check_entry(self, product: Str, at: Moment) -> Verdict {
 
   if @order_refusal(at) is some(reason) { return :no(reason) }
 
-  match @condition_at(at) {
+  match @cycle.condition_at(at) {
     :never_cleaned => :no(:never_cleaned)
     :in_use(_) => :no(:in_use)
     :clean(until) if at > until => :no(:clean_hold_expired(until))
@@ -148,7 +139,9 @@ fn Vessel.check_reuse(self, product: Str, at: Moment) -> Verdict {
 internal fn Vessel.clean(edit self, kind: Cleaning, at: Moment) fails Refusal {
   if @order_refusal(at) is some(reason) { fail reason }
   if @condition is :in_use(_) { fail :in_use }
-  if kind is :full and @missed_expiry(at) is some(until) { fail :needs_extended_cleaning(until) }
+  if kind is :full and @cycle.missed_expiry(at) is some(until) {
+    fail :needs_extended_cleaning(until)
+  }
 
   @apply(Record { at, vessel: @id, product: @last_product, event: :cleaned(kind) })
 }
@@ -196,7 +189,7 @@ internal fn Vessel.set_campaign_limit(edit self, product: Str, limit: BatchLimit
 }
 
 internal fn Vessel.change_holds(edit self, holds: HoldTimes, at: Moment, note: Str) fails Refusal {
-  if @last_work_or_change_at is some(latest) and at < latest { fail :out_of_order(latest) }
+  if @cycle.last_work_or_change_at() is some(latest) and at < latest { fail :out_of_order(latest) }
 
   change = HoldChange { holds, note }
   @apply(Record { at, vessel: @id, product: none, event: :holds_changed(Box.of(change)) })
@@ -219,34 +212,24 @@ fn Vessel.apply(edit self, take record: Record, exposed: Refusal? = none) {
   claim rules.struck_positions(@history) == rules.struck_positions(old @history)
   claim identical(@struck, old @struck) and not @struck.has(old @history.size)
 
-  spec start = @last_work_at else record.at
-  proof lemmas.ended_hold_stays_ended(@original_holds, earlier, :dirty, start, record.at)
   match record.event {
-    // A cleaning that a strike has made late cleans nothing.
-    :cleaned(kind) => if kind is :full and @missed_expiry(record.at) is some(until) {
-      @kept_expiry = until
-    } else {
-      @kept_expiry = none
-      @condition = :clean(@clean_time.expiry(record.at, end_of_time))
+    :cleaned(kind) => if @cycle.clean(kind, record.at) {
       @batch_count = 0
       @is_tainted = false
     }
     :entered(batch) | :deviated(Report { batch, .. }) => {
-      @kept_expiry = @missed_expiry(record.at)
-      @condition = :in_use(batch)
+      @cycle.enter(batch, record.at)
       @last_product = record.product
       @batch_count += 1
     }
-    :exited(_) => @condition = :dirty(@kept_expiry else @dirty_time.expiry(record.at, end_of_time))
+    :exited(_) => @cycle.exit(record.at)
     :reuse_allowed(limit) => if record.product is some(product) {
       @campaign_limits.get_or_insert(product, LimitSchedule.new()).set(limit, record.at)
     }
     :struck(_) => {}
     :holds_changed(change) => {
-      @condition = @condition_under(change.holds, record.at)
+      @cycle.change_holds(change.holds, record.at)
       @holds = change.holds
-      @clean_time.set(change.holds.clean, record.at)
-      @dirty_time.set(change.holds.dirty, record.at)
     }
   }
 
@@ -255,35 +238,8 @@ fn Vessel.apply(edit self, take record: Record, exposed: Refusal? = none) {
     @is_tainted = true
   }
 
-  if is_work(record.event) { @last_work_at = record.at }
-  if is_work_or_change(record.event) {
-    @last_work_or_change_at = max(@last_work_or_change_at else record.at, record.at)
-  }
-
+  @condition = @cycle.condition_at(end_of_time)
   @history.push(record)
-}
-
-// Returns the condition after the hold times are changed at this time. A hold that has already run
-// out keeps its expiry, or a longer time would spare an overdue vessel its extended cleaning.
-fn Vessel.condition_under(self, holds: HoldTimes, at: Moment) -> Condition {
-  start = @last_work_at else return @condition
-  match @condition {
-    :clean(until) if at <= until => :clean(start + holds.clean)
-    :dirty(until) if at <= until => :dirty(start + holds.dirty)
-    else => @condition
-  }
-}
-
-// Returns the condition without the changes of hold times that are dated after this time.
-fn Vessel.condition_at(self, at: Moment) -> Condition {
-  claim result == rules.condition(@original_holds, rules.standing(@history), at)
-
-  start = @last_work_at else return @condition
-  match @condition {
-    :clean(_) => :clean(@clean_time.expiry(start, at))
-    :dirty(_) => :dirty(@kept_expiry else @dirty_time.expiry(start, at))
-    :never_cleaned | :in_use(_) => @condition
-  }
 }
 
 fn deviation_in(event: Event, exposed: Refusal?) -> Deviation? {
@@ -294,24 +250,8 @@ fn deviation_in(event: Event, exposed: Refusal?) -> Deviation? {
   }
 }
 
-// Work is what happens to the vessel itself, so nothing can then be dated before it.
-fn is_work(event: Event) -> Bool {
-  match event {
-    :cleaned(_) | :entered(_) | :deviated(_) | :exited(_) => true
-    :reuse_allowed(_) | :struck(_) | :holds_changed(_) => false
-  }
-}
-
-fn is_work_or_change(event: Event) -> Bool { is_work(event) or event is :holds_changed(_) }
-
-// Returns when the dirty-hold time ended, if the vessel is overdue at this time.
-fn Vessel.missed_expiry(self, at: Moment) -> Moment? {
-  if @condition_at(at) is :dirty(until) and at > until { until } else { none }
-}
-
-// The condition only describes the vessel from its latest cleaning, entry or exit on, so an earlier
-// time can't be judged by it.
+// The summary only describes the vessel from its latest work on, so it can't judge an earlier time.
 fn Vessel.order_refusal(self, at: Moment) -> Refusal? {
-  latest = try @last_work_at
+  latest = try @cycle.last_work_at
   if at < latest { :out_of_order(latest) } else { none }
 }

@@ -86,6 +86,13 @@ fn Vessel.has_work_or_change_after(self, position: Size) -> Bool {
   false
 }
 
+fn is_work_or_change(event: Event) -> Bool {
+  match event {
+    :cleaned(_) | :entered(_) | :deviated(_) | :exited(_) | :holds_changed(_) => true
+    :reuse_allowed(_) | :struck(_) => false
+  }
+}
+
 // Returns the vessel as it would be if it had only ever had its other standing records. They're
 // judged in the order they were made, so each only sees the opt-ins and the changes of hold times
 // that were made before it, and were due by its time.
@@ -101,8 +108,7 @@ fn Vessel.replay_without(self, left_out: Size) -> Vessel {
     name: @name,
     original_holds: @original_holds,
     holds: @original_holds,
-    clean_time: HoldSchedule.new(@original_holds.clean),
-    dirty_time: HoldSchedule.new(@original_holds.dirty),
+    cycle: Cycle.new(@original_holds),
   }
 
   for position, record in @history {
