@@ -3,6 +3,9 @@
 import ./hold_schedule { HoldSchedule }
 import ./vessel { BatchId, Cleaning, Condition, HoldTimes }
 
+// Every change of hold times is due by then, since a sum of times is clamped to its range.
+internal const end_of_time = Moment.epoch() + Duration.from_ms(Int.max_value())
+
 type Stage = never_cleaned | clean | in_use(BatchId) | dirty
 
 // The end of a running hold isn't stored, since it depends on which changes of hold times are due.
@@ -34,6 +37,9 @@ internal fn Cycle.condition_at(self, at: Moment) -> Condition {
     :dirty => :dirty(@kept_expiry else @dirty_time.expiry(start, at))
   }
 }
+
+// Returns the condition after all the changes of hold times, even those that are dated ahead.
+internal fn Cycle.final_condition(self) -> Condition { @condition_at(end_of_time) }
 
 // Returns when the dirty-hold time ended, if the vessel is overdue at this time.
 internal fn Cycle.missed_expiry(self, at: Moment) -> Moment? {

@@ -1,11 +1,12 @@
 // What a strike does to the standing records, and a change to a hold. The proofs in vessel.stet
 // need these.
 
+import ./cycle { end_of_time }
 import ./rules {
   Hold, entered_batch, has_same_limits, hold_end, holds_in_force, is_in_order, is_latest, is_new,
   is_opt_in_for, is_possible, last_contents, leaving_out, may_change, occupant,
 }
-import ./vessel { BatchId, HoldTimes, Record, end_of_time }
+import ./vessel { BatchId, HoldTimes, Record }
 
 // The records that are left could still have happened, and have the same opt-ins, but for one
 // that's struck.
@@ -84,28 +85,6 @@ internal proof fn start_is_possible(history: [Record], struck: [Int], size: Int)
   claim is_possible(leaving_out(history[..size], struck))
 
   if size < history.size { start_is_possible(history[..history.size - 1], struck, size) }
-}
-
-// No change that's still waiting can move a hold that has run out.
-internal proof fn ended_hold_stays_ended(
-  original: HoldTimes,
-  records: [Record],
-  hold: Hold,
-  start: Moment,
-  at: Moment,
-) {
-  spec until = hold_end(original, records, hold, start, at)
-
-  require is_possible(records)
-
-  claim if until < at {
-    hold_end(original, records, hold, start, end_of_time) == until
-  }
-
-  if records.size > 0 {
-    nothing_waits(original, records[..records.size - 1], hold, start, at)
-    ended_hold_stays_ended(original, records[..records.size - 1], hold, start, at)
-  }
 }
 
 internal proof fn nothing_waits(

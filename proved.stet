@@ -3,13 +3,13 @@
 // rule. `records` are a vessel's standing records.
 
 import ./cleanhold { BatchId, Cleaning, Deviation, HoldTimes, Record, Refusal, Vessel }
+import ./cycle { end_of_time }
 import ./lemmas
 import ./rules {
   Hold, allowed_limit, entries_since_cleaning, hold_end, holds_in_force, is_dirty, is_work,
   is_possible, is_tainted, last_contents, last_work, last_work_or_change_at, kept_expiry, occupant,
   standing, time_of,
 }
-import ./vessel { end_of_time }
 
 spec fn is_entry(record: Record) -> Bool { record.event is :entered(_) | :deviated(_) }
 spec fn is_cleaning(record: Record) -> Bool { record.event is :cleaned(_) }

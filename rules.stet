@@ -165,7 +165,7 @@ internal spec fn can_follow(earlier: [Record], record: Record) -> Bool {
     :entered(batch) | :deviated(Report { batch, .. }) =>
       occupant(earlier) is none and record.product is not none and is_new(earlier, batch)
     :exited(batch) => occupant(earlier) == batch and record.product == last_contents(earlier)
-    :reuse_allowed(_) => true
+    :reuse_allowed(_) => record.product is not none
     :holds_changed(_) => may_change(earlier, record.at) and record.product is none
     :struck(_) => false
   }

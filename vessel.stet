@@ -1,15 +1,12 @@
 // One vessel, and the rules for what may happen to it next.
 
-part vessel/records, vessel/refusals, vessel/striking
+part vessel/bookkeeping, vessel/records, vessel/refusals, vessel/striking
 
 import idmap { Id }
-import ./cycle { Cycle }
+import ./cycle { Cycle, end_of_time }
 import ./lemmas
 import ./limit_schedule { LimitSchedule }
 import ./rules
-
-// Every change of hold times is due by then, since a sum of times is clamped to its range.
-internal const end_of_time = Moment.epoch() + Duration.from_ms(Int.max_value())
 
 pub type Vessel {
   pub readonly id: VesselId,
@@ -23,8 +20,8 @@ pub type Vessel {
   struck: Set<Int> = Set(),
   // The fields from here on sum up the standing records, so that no decision has to search them.
   cycle: Cycle,
-  // What `cycle` gives after all the changes of hold times, even those that are dated ahead. It's
-  // only stored so that callers can read it as a field.
+  // The condition after all the changes of hold times, even those that are dated ahead. It's a copy
+  // of `cycle.final_condition()` for callers to read, and no hold is judged by it.
   pub readonly condition: Condition = :never_cleaned,
   // The hold times of the latest change, whatever its date, or else the original ones.
   pub readonly holds: HoldTimes,
@@ -81,8 +78,8 @@ pub type Vessel {
   claim @cycle.last_work_at == rules.last_work(rules.standing(@history))?.at
 
   // cleanhold.stet limits who may call `set_campaign_limit` and `strike`, so no other method may do
-  // their job. `apply` is private, and this covers the methods that call it.
-  claim every method except [set_campaign_limit, strike, apply] {
+  // their job. The other two are private, and this covers the methods that call them.
+  claim every method except [set_campaign_limit, strike, apply_opt_in, replay] {
     @campaign_limits == old @campaign_limits
   }
 
@@ -143,16 +140,23 @@ internal fn Vessel.clean(edit self, kind: Cleaning, at: Moment) fails Refusal {
     fail :needs_extended_cleaning(until)
   }
 
-  @apply(Record { at, vessel: @id, product: @last_product, event: :cleaned(kind) })
+  @apply_cleaning(kind, at)
 }
 
 internal fn Vessel.enter(edit self, batch: BatchId, product: Str, at: Moment) fails Refusal {
   proved require rules.is_new(@history, batch)
+  claim match (old self).check_entry(product, at) {
+    :yes => succeeds
+      and @has_admitted(old self, batch, product, at)
+      and @history.last()?.event == :entered(batch)
+      and @deviations == old @deviations
+    :no(reason) => fails reason and identical(self, old self)
+  }
 
   if @check_entry(product, at) is :no(reason) { fail reason }
 
   proof lemmas.what_is_left(@history, rules.struck_positions(@history))
-  @apply(Record { at, vessel: @id, product, event: :entered(batch) })
+  @apply_entry(batch, product, at)
 }
 
 internal fn Vessel.deviate(edit self, batch: BatchId, product: Str, at: Moment, note: Str)
@@ -160,10 +164,12 @@ internal fn Vessel.deviate(edit self, batch: BatchId, product: Str, at: Moment, 
   proved require rules.is_new(@history, batch)
   claim if succeeds {
     (old self).check_entry(product, at) is :no(refusal)
+      and @has_admitted(old self, batch, product, at)
+      and @history.last()?.event is some(:deviated(added))
+      and added.batch == batch
+      and added.refusal == refusal
+      and added.note == note
       and @deviations == old @deviations + [Deviation { batch, refusal }]
-      and @batch_count == old @batch_count + 1
-      and every position: Int { @is_struck(position) == (old self).is_struck(position) }
-      and not @is_struck(old @history.size)
   }
 
   :no(refusal) = @check_entry(product, at) else fail :not_a_deviation
@@ -171,83 +177,50 @@ internal fn Vessel.deviate(edit self, batch: BatchId, product: Str, at: Moment, 
 
   proof lemmas.what_is_left(@history, rules.struck_positions(@history))
   report = Report { batch, refusal, note }
-  @apply(Record { at, vessel: @id, product, event: :deviated(Box.of(report)) })
+  record = Record { at, vessel: @id, product, event: :deviated(Box.of(report)) }
+  @apply_deviation(record, Deviation { batch, refusal })
+}
+
+// What an entry and a deviation both do. The Ledger's proofs are too slow if they have to work it
+// out from the code.
+spec fn Vessel.has_admitted(
+  self,
+  before: Vessel,
+  batch: BatchId,
+  product: Str,
+  at: Moment,
+) -> Bool {
+  added = @history.last() else return false
+  @history == before.history + [added]
+    and added.at == at
+    and added.product == product
+    and rules.entered_batch(added) == batch
+    and before.condition is not :in_use(_)
+    and @condition == :in_use(batch)
+    and @last_product == product
+    and @batch_count == before.batch_count + 1
+    and every position: Int { @is_struck(position) == before.is_struck(position) }
+    and not @is_struck(before.history.size)
 }
 
 internal fn Vessel.exit(edit self, batch: BatchId, at: Moment) fails Refusal {
   if @condition != :in_use(batch) { fail :already_exited }
   if @order_refusal(at) is some(reason) { fail reason }
 
-  @apply(Record { at, vessel: @id, product: @last_product, event: :exited(batch) })
+  @apply_exit(batch, at)
 }
 
 internal fn Vessel.set_campaign_limit(edit self, product: Str, limit: BatchLimit, at: Moment)
     fails Refusal {
   if @order_refusal(at) is some(reason) { fail reason }
 
-  @apply(Record { at, vessel: @id, product, event: :reuse_allowed(limit) })
+  @apply_opt_in(product, limit, at)
 }
 
 internal fn Vessel.change_holds(edit self, holds: HoldTimes, at: Moment, note: Str) fails Refusal {
   if @cycle.last_work_or_change_at() is some(latest) and at < latest { fail :out_of_order(latest) }
 
-  change = HoldChange { holds, note }
-  @apply(Record { at, vessel: @id, product: none, event: :holds_changed(Box.of(change)) })
-}
-
-// Returns why this record would be refused, if it's an ordinary entry that the rules don't allow.
-fn Vessel.exposed_refusal(self, record: Record) -> Refusal? {
-  if record.event is not :entered(_) { return none }
-  if @check_entry(try record.product, record.at) is :no(reason) { reason } else { none }
-}
-
-// Adds a record to the history, and brings the summary up to date. `exposed` is only for an entry
-// that has lost its yes to a strike.
-fn Vessel.apply(edit self, take record: Record, exposed: Refusal? = none) {
-  spec earlier = rules.standing(old @history)
-
-  proved require record.vessel == @id and rules.can_follow(rules.standing(@history), record)
-  proved require exposed == @exposed_refusal(record)
-  claim @history == old @history + [record] and rules.standing(@history) == earlier + [record]
-  claim rules.struck_positions(@history) == rules.struck_positions(old @history)
-  claim identical(@struck, old @struck) and not @struck.has(old @history.size)
-
-  match record.event {
-    :cleaned(kind) => if @cycle.clean(kind, record.at) {
-      @batch_count = 0
-      @is_tainted = false
-    }
-    :entered(batch) | :deviated(Report { batch, .. }) => {
-      @cycle.enter(batch, record.at)
-      @last_product = record.product
-      @batch_count += 1
-    }
-    :exited(_) => @cycle.exit(record.at)
-    :reuse_allowed(limit) => if record.product is some(product) {
-      @campaign_limits.get_or_insert(product, LimitSchedule.new()).set(limit, record.at)
-    }
-    :struck(_) => {}
-    :holds_changed(change) => {
-      @cycle.change_holds(change.holds, record.at)
-      @holds = change.holds
-    }
-  }
-
-  if deviation_in(record.event, exposed) is some(deviation) {
-    @deviations.push(deviation)
-    @is_tainted = true
-  }
-
-  @condition = @cycle.condition_at(end_of_time)
-  @history.push(record)
-}
-
-fn deviation_in(event: Event, exposed: Refusal?) -> Deviation? {
-  match event {
-    :deviated(report) => Deviation { batch: report.batch, refusal: report.refusal }
-    :entered(batch) => Deviation { batch, refusal: try exposed }
-    :cleaned(_) | :exited(_) | :reuse_allowed(_) | :struck(_) | :holds_changed(_) => none
-  }
+  @apply_change(HoldChange { holds, note }, at)
 }
 
 // The summary only describes the vessel from its latest work on, so it can't judge an earlier time.

@@ -120,8 +120,35 @@ fn Vessel.replay_without(self, left_out: Size) -> Vessel {
     proof lemmas.start_is_possible(@history, struck, position + 1)
 
     if position == left_out or @is_struck(position) or record.event is :struck(_) { continue }
-    replayed.apply(record, replayed.exposed_refusal(record))
+    replayed.replay(record)
   }
 
   replayed
+}
+
+// Adds a record that has already been accepted once, and judges it again if it's an entry.
+fn Vessel.replay(edit self, record: Record) {
+  proved require record.vessel == @id and rules.can_follow(rules.standing(@history), record)
+  claim rules.standing(@history) == rules.standing(old @history) + [record]
+
+  at = record.at
+  match record.event {
+    :cleaned(kind) => @apply_cleaning(kind, at)
+    :entered(batch) => {
+      product = record.product else panic("an entry has a product")
+      match @check_entry(product, at) {
+        :yes => @apply_entry(batch, product, at)
+        :no(refusal) => @apply_deviation(record, Deviation { batch, refusal })
+      }
+    }
+    :deviated(Report { batch, refusal, .. }) =>
+      @apply_deviation(record, Deviation { batch, refusal })
+    :exited(batch) => @apply_exit(batch, at)
+    :reuse_allowed(limit) => {
+      product = record.product else panic("an opt-in has a product")
+      @apply_opt_in(product, limit, at)
+    }
+    :holds_changed(HoldChange { holds, note }) => @apply_change(HoldChange { holds, note }, at)
+    :struck(_) => panic("a strike isn't replayed")
+  }
 }
