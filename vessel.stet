@@ -89,7 +89,14 @@ pub type Vessel {
     @history.size >= old @history.size and @history[..old @history.size] == old @history
   }
 
+// A blank vessel could be used to lose a history, so cleanhold.stet lets only `add_vessel` call
+// this. A strike's replay needs one too, and gets it from `blank_vessel`, which no other module can
+// call.
 internal fn Vessel.new(id: VesselId, name: Str, holds: HoldTimes) -> Vessel {
+  blank_vessel(id, name, holds)
+}
+
+fn blank_vessel(id: VesselId, name: Str, holds: HoldTimes) -> Vessel {
   Vessel { id, name, original_holds: holds, holds, cycle: Cycle.new(holds) }
 }
 

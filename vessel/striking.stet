@@ -63,16 +63,16 @@ internal fn Vessel.strike(edit self, position: Int, at: Moment, note: Str) -> Ev
   spec struck = rules.struck_positions(@history) + [position]
   proof lemmas.what_is_left(@history, struck)
   proof lemmas.occupant_has_not_left(rules.leaving_out(@history, struck))
-  replayed = @replay_without(position)
-  @struck.add(position)
-  strike = Strike { position, note }
-  @history.push(Record { at, vessel: @id, product: none, event: :struck(Box.of(strike)) })
-  self = Vessel {
-    ..replayed,
-    history: replace(edit @history, []),
-    struck: replace(edit @struck, Set()),
-  }
 
+  // The replay has the right summary, but only the standing records. So it's given the whole
+  // history, which is swapped in so as not to copy it.
+  var replayed = @replay_without(position)
+  swap(edit replayed.history, edit @history)
+  swap(edit replayed.struck, edit @struck)
+  strike = Strike { position, note }
+  replayed.history.push(Record { at, vessel: @id, product: none, event: :struck(Box.of(strike)) })
+  replayed.struck.add(position)
+  self = replayed
   event
 }
 
@@ -103,14 +103,7 @@ fn Vessel.replay_without(self, left_out: Size) -> Vessel {
   claim result.id == @id and result.name == @name and result.original_holds == @original_holds
   claim rules.standing(result.history) == rules.leaving_out(@history, struck)
 
-  var replayed = Vessel {
-    id: @id,
-    name: @name,
-    original_holds: @original_holds,
-    holds: @original_holds,
-    cycle: Cycle.new(@original_holds),
-  }
-
+  var replayed = blank_vessel(@id, @name, @original_holds)
   for position, record in @history {
     invariant replayed.id == @id
       and replayed.name == @name
