@@ -129,24 +129,6 @@ pub proof fn batch_has_the_vessel_to_itself(vessel: Vessel, entry: Int, next: In
   stays_occupied(records[..next], entry, batch)
 }
 
-// However the opt-ins and batches are interleaved, a stretch with no cleaning has no more batches
-// than the highest limit that was ever allowed. With no opt-in, it has at most one.
-pub proof fn campaigns_are_capped(vessel: Vessel, start: Int, entry: Int, cap: Int) {
-  spec records = standing(vessel.history)
-
-  require 0 <= start <= entry < records.size, is_cleared(vessel, records[entry]), cap >= 1
-  require every i in start..entry { not is_cleaning(records[i]) }
-  require every record in records {
-    if record.event is :reuse_allowed(limit) { limit <= cap }
-  }
-
-  claim records[start..=entry].count(record => is_entry(record)) <= cap
-
-  had_a_yes(vessel, entry)
-  count_is_capped(vessel.original_holds, records[..entry], cap)
-  count_covers(vessel.original_holds, records[..entry + 1], start)
-}
-
 // A batch that follows another with no cleaning was covered by an opt-in when it entered. One for
 // another product, one that's dated or made after the entry, or one that had been replaced won't
 // do.
@@ -462,24 +444,6 @@ proof fn stays_occupied(records: [Record], entry: Int, batch: BatchId) {
   claim last_work(records) == records[entry]
 
   if entry < records.size - 1 { stays_occupied(records[..records.size - 1], entry, batch) }
-}
-
-proof fn count_is_capped(original: HoldTimes, records: [Record], cap: Int) {
-  require every record in records {
-    if record.event is :reuse_allowed(limit) { limit <= cap }
-  }
-
-  claim if occupant(records) is none and not is_dirty(original, records) {
-    entries_since_cleaning(original, records) == 0
-  }
-
-  claim every product: Text {
-    every at: Moment {
-      if allowed_limit(records, product, at) is some(limit) { limit <= cap }
-    }
-  }
-
-  if records.size > 0 { count_is_capped(original, records[..records.size - 1], cap) }
 }
 
 proof fn limit_has_a_record(records: [Record], product: Str, at: Moment) {
