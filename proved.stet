@@ -105,7 +105,7 @@ pub proof fn cleaning_is_fresh(vessel: Vessel, cleaning: Int, entry: Int) {
   }
 
   had_a_yes(vessel, entry)
-  stays_clean(records[..entry], cleaning)
+  work_stays_latest(records[..entry], cleaning)
   kept_expiry_has_passed(vessel.original_holds, records[..entry])
   hold_is_current(
     vessel.original_holds,
@@ -126,7 +126,7 @@ pub proof fn batch_has_the_vessel_to_itself(vessel: Vessel, entry: Int, next: In
   claim not is_entry(records[next]) and not is_cleaning(records[next])
 
   prefix_is_possible(records, next + 1)
-  stays_occupied(records[..next], entry, batch)
+  work_stays_latest(records[..next], entry)
 }
 
 // A batch that follows another with no cleaning was covered by an opt-in when it entered. One for
@@ -249,7 +249,7 @@ pub proof fn dried_residue_is_removed(vessel: Vessel, exit: Int, late: Int, next
 
   had_a_yes(vessel, entry)
   prefix_is_possible(records, next + 1)
-  stays_dirty(records[..next], exit)
+  work_stays_latest(records[..next], exit)
   kept_expiry_has_passed(vessel.original_holds, records[..next])
   kept_expiry_has_passed(vessel.original_holds, records[..entry])
   hold_is_current(
@@ -426,24 +426,20 @@ proof fn nothing_starts(original: HoldTimes, records: [Record]) {
   if records.size > 0 { nothing_starts(original, records[..records.size - 1]) }
 }
 
-proof fn stays_clean(records: [Record], cleaning: Int) {
-  require is_possible(records), 0 <= cleaning < records.size, is_cleaning(records[cleaning])
-  require every i in cleaning + 1..records.size {
-    not is_cleaning(records[i]) and not is_entry(records[i])
+// An entry is the latest work until its batch's exit, and a cleaning or an exit is until the next
+// cleaning or entry.
+proof fn work_stays_latest(records: [Record], work: Int) {
+  require is_possible(records), 0 <= work < records.size, is_work(records[work])
+  require every i in work + 1..records.size {
+    match rules.entered_batch(records[work]) {
+      some(batch) => records[i].event != :exited(batch)
+      none => not is_cleaning(records[i]) and not is_entry(records[i])
+    }
   }
 
-  claim last_work(records) == records[cleaning]
+  claim last_work(records) == records[work]
 
-  if cleaning < records.size - 1 { stays_clean(records[..records.size - 1], cleaning) }
-}
-
-proof fn stays_occupied(records: [Record], entry: Int, batch: BatchId) {
-  require is_possible(records), 0 <= entry < records.size
-  require rules.entered_batch(records[entry]) == batch
-  require every i in entry..records.size { records[i].event != :exited(batch) }
-  claim last_work(records) == records[entry]
-
-  if entry < records.size - 1 { stays_occupied(records[..records.size - 1], entry, batch) }
+  if work < records.size - 1 { work_stays_latest(records[..records.size - 1], work) }
 }
 
 proof fn limit_has_a_record(records: [Record], product: Str, at: Moment) {
@@ -542,17 +538,6 @@ proof fn count_covers(original: HoldTimes, records: [Record], start: Int) {
     <= entries_since_cleaning(original, records)
 
   if start < records.size { count_covers(original, records[..records.size - 1], start) }
-}
-
-proof fn stays_dirty(records: [Record], exit: Int) {
-  require is_possible(records), 0 <= exit < records.size, records[exit].event is :exited(_)
-  require every i in exit + 1..records.size {
-    not is_cleaning(records[i]) and not is_entry(records[i])
-  }
-
-  claim last_work(records) == records[exit]
-
-  if exit < records.size - 1 { stays_dirty(records[..records.size - 1], exit) }
 }
 
 // A change that's due found that the hold had run out, or else none did, and it goes by the times
