@@ -3,7 +3,7 @@ A Stet package that keeps a ledger of a plant's vessels, and decides whether a b
 
 Add it to your project with `stet add PATH_TO_THIS_FOLDER plant/cleanhold`. It needs no grants.
 
-```stet
+```stet example=main
 import plant/cleanhold { HoldTimes, Ledger }
 
 fn main() {
@@ -19,10 +19,11 @@ fn main() {
     :yes => Console.print("Go ahead.")
     :no(reason) => Console.print("Stop: {reason}.")
   }
+  // Prints: Stop: the vessel hasn't been cleaned since its last batch.
 }
 ```
 
-This prints `Stop: the vessel hasn't been cleaned since its last batch.` demo/main.stet goes on to a campaign and a missed cleaning. Build it with `stet build demo/main.stet -o tmp/demo`, and run `tmp/demo`.
+demo/main.stet goes on to a campaign and a missed cleaning. Build it with `stet build demo/main.stet -o tmp/demo`, and run `tmp/demo`.
 
 | Call on a `Ledger` | What it does |
 |-|-|
@@ -52,10 +53,11 @@ The package reads no clock and saves nothing. Keep each accepted call in your ow
 **If a call is accepted but can't be saved, rebuild the ledger from the saved calls,** as you would after a restart, and put the new ledger in the old one's place before you make another call. A strike won't do instead, since the old ledger would still have a record that your database lacks. Drop any id that the unsaved call returned, since it will be given out again. If what the call recorded really happened, make the call again and save it before you ask about that vessel. tests/keeping.tests has an example.
 
 ## Campaigns
-If your plant has validated a campaign, say so for that vessel and product. With this line before the `match`, the example prints `Go ahead.`
+If your plant has validated a campaign, say so for that vessel and product. Put this line before the example's `match`.
 
-```stet
+```stet example=campaign
   ledger.allow_campaign_reuse(mixer, "aspirin", 3, start + 6h)
+  // Prints: Go ahead.
 ```
 
 Up to three aspirin batches can then run on one cleaning, as long as each enters within the dirty-hold time of the last one's exit. A later call replaces the limit, and a limit of 1 turns reuse off.
@@ -68,7 +70,7 @@ An entry or a question goes by one opt-in: of the standing ones for its vessel a
 
 The function is `restricted`, and has a `weakens` clause, so it shows up as an opt-out in a review of your program. To ban it, along with any opt-out that you haven't allowed by name, add this line to your program's `limits` block in package.stet:
 
-```
+```text example=ban
   nobody may use other opt-outs
 ```
 
@@ -77,10 +79,11 @@ The function is `restricted`, and has a `weakens` clause, so it shows up as an o
 
 **If a batch went in despite a refusal,** call `record_deviation`. It's refused as an entry is for an unknown vessel, a time out of order or an occupied vessel, and with `:not_a_deviation` if the entry is allowed. The batch is then like any other, but no entry is allowed after it until a cleaning, whatever the opt-ins. The dirty-hold time runs from its exit, unless the vessel was already overdue when it entered. Then the old expiry stays, and the cleaning has to be an extended one.
 
-**If a record is wrong,** strike it by its position in the vessel's `history`, counting from 0. This strikes the exit in the first example, and with it before the `match`, that prints `Stop: a batch is still in the vessel.`
+**If a record is wrong,** strike it by its position in the vessel's `history`, counting from 0. This strikes the exit in the first example, and goes before its `match`.
 
-```stet
+```stet example=strike
   ledger.strike_record(mixer, 2, start + 7h, "It was Mixer 2 that was emptied.")
+  // Prints: Stop: a batch is still in the vessel.
 ```
 
 The record stays in the history, and the strike is added after it, with a time that's only noted. The vessel's hold times, condition, last contents, campaign count, campaign limits and time order then go by the records that *stand*, which are those that aren't struck. If you read `history` yourself, check `is_struck(position)`.
@@ -116,9 +119,9 @@ The history gains a `:holds_changed(change)` record, with the new `holds`, the `
 
 The same steps correct an old record that's wrong. Strike it too, and make the right one in step 3.
 
-Here a campaign goes on after the first example's batch, and it turns out that penicillin ran in the middle of it. In place of the `match`, this prints `Hold penicillin, aspirin.`
+Here a campaign goes on after the first example's batch, and it turns out that penicillin ran in the middle of it. It goes in place of the `match`.
 
-```stet
+```stet example=missing-batch
   ledger.allow_campaign_reuse(mixer, "aspirin", 5, start + 6h)
   second = ledger.record_entry(mixer, "aspirin", start + 9h)  // Position 4
   ledger.record_exit(second, start + 10h)
@@ -140,11 +143,12 @@ Here a campaign goes on after the first example's batch, and it turns out that p
 
   held = ledger.deviations_of(mixer).filter_map(listed => ledger.batch(listed.batch)?.product)
   Console.print("Hold {held.join(", ")}.")
+  // Prints: Hold penicillin, aspirin.
 ```
 
-Here it's a change that's missing: the clean-hold time had been cut to one hour before the first example's batch entered. In place of the `match`, this prints `Batches to hold: 1.`
+Here it's a change that's missing: the clean-hold time had been cut to one hour before the first example's batch entered. It goes in place of the `match`.
 
-```stet
+```stet example=missing-change
   for position in [2, 1] {
     ledger.strike_record(mixer, position, start + 7h, "To be made again after a missing change.")
   }
@@ -153,6 +157,7 @@ Here it's a change that's missing: the clean-hold time had been cut to one hour 
   again = ledger.record_deviation(mixer, "aspirin", start + 2h, "The clean hold had ended.")
   ledger.record_exit(again, start + 6h)
   Console.print("Batches to hold: {ledger.deviations_of(mixer).size}.")
+  // Prints: Batches to hold: 1.
 ```
 
 ## Rules
