@@ -109,10 +109,10 @@ The history gains a `:holds_changed(change)` record, with the new `holds`, the `
 - **If a change is wrong, strike it.** A second change won't bring back a hold that the first one ended, or expose a batch that it let in.
 
 ## Putting in a missing record
-**Never alter a time to get a record accepted.** A deviation that's moved later leaves the batches that it contaminated off the list, and an exit or a cleaning that's moved later makes its hold end too late. If a true record gets `:out_of_order`, or shares its time with records that should have followed it, take these steps. The missing record may be of any kind, including a change of hold times.
+**Never alter a time to get a record accepted.** A deviation that's moved later leaves the batches that it contaminated off the list, and an exit or a cleaning that's moved later makes its hold end too late. Take these steps if a true record gets `:out_of_order`, or shares its time with records that should have followed it. Take them for any missing opt-in too, since it could override one that was made since.
 
-1. Work backward from the end of the vessel's `history`, and strike each standing record that was made since the missing one happened. Stop early if you reach one that's dated before it. **Strike the opt-ins and the changes of hold times too.** An opt-in that's left standing can clear a real deviation that shares its time.
-2. If the missing record is a change of hold times, also strike each change that still stands and is dated after it.
+1. Work backward from the end of the vessel's `history`, and strike each record that was made since the missing one should have been. **Strike the opt-ins and the changes too,** since an opt-in that's left can clear a real deviation. Stop early if you reach a record that's dated before the missing one, **unless the missing one is an opt-in.**
+2. If the missing record is a change, also strike each change that's dated after it. But **if a change with an earlier date has since replaced the missing one, leave the missing one out** and skip these steps, since it would override its replacement.
 3. Make the missing record, with its true time. For a batch, that's both its entry or deviation and its exit.
 4. Make everything that you struck again, **in its first order** and with its first times. The batches get new ids. If an entry is now refused, record it as a deviation, and if a deviation gets `:not_a_deviation`, record it as an entry. A full cleaning that's now refused came too late and cleaned nothing, so log it yourself.
 5. Ask `deviations_of`. Don't act on the vessel's answers before this step, since they go by an unfinished history.

@@ -69,6 +69,18 @@ test "a missing opt-in that was dated ahead goes in before the one that replaced
   expect ledger.check_entry(mixer, "aspirin", hour(11)) == :no(:campaign_limit_reached(1))
 }
 
+test "a missing change that was dated ahead overrides one that replaced it, so it's left out" {
+  var ledger = Ledger.new()
+  mixer = add_clean_vessel(edit ledger, "mixer")
+  ledger.change_hold_times(mixer, hours(24, 24), hour(10), note)
+  ledger.record_cleaning(mixer, :full, hour(50))
+
+  ledger.change_hold_times(mixer, hours(96, 24), hour(60), note)
+  expect ledger.check_entry(mixer, "aspirin", hour(80)) == :yes
+  ledger.strike_record(mixer, 3, hour(60), note)
+  expect ledger.check_entry(mixer, "aspirin", hour(80)) == :no(:clean_hold_expired(hour(74)))
+}
+
 // A story's times are whole hours, and few, so that many records share one.
 type Span = Int where 0 <= it <= 2
 
