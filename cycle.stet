@@ -73,10 +73,18 @@ internal fn Cycle.exit(edit self, at: Moment) {
   @stage = :dirty
 }
 
-internal fn Cycle.change_holds(edit self, holds: HoldTimes, at: Moment) {
+// Returns false if the change can't have moved the end of the vessel's hold.
+internal fn Cycle.change_holds(edit self, holds: HoldTimes, at: Moment) -> Bool {
   proved require @clean_time.is_due_by(at) and @dirty_time.is_due_by(at)
 
   @last_change_at = at
   @clean_time.set(holds.clean, at)
   @dirty_time.set(holds.dirty, at)
+
+  start = @last_work_at else return false
+  match @stage {
+    :clean => @clean_time.last_step_reaches(start)
+    :dirty => @dirty_time.last_step_reaches(start)
+    :never_cleaned | :in_use(_) => false
+  }
 }

@@ -44,6 +44,11 @@ internal fn HoldSchedule.expiry(self, start: Moment, at: Moment) -> Moment {
   start + (@steps[..count].last()?.time else @original)
 }
 
+// Says whether the latest step finds a hold that began at `start` still running.
+internal fn HoldSchedule.last_step_reaches(self, start: Moment) -> Bool {
+  @steps.last() is some(last) and last.earliest_start <= start
+}
+
 // From this date on, the new time measures each hold that's still running then. One that has run
 // out keeps its expiry, or a longer time would spare an overdue vessel its extended cleaning.
 internal fn HoldSchedule.set(edit self, time: HoldTime, from: Moment) {
@@ -57,6 +62,12 @@ internal fn HoldSchedule.set(edit self, time: HoldTime, from: Moment) {
         } else {
           (old self).expiry(start, at)
         }
+    }
+  }
+
+  claim every start: Moment {
+    every at: Moment {
+      @last_step_reaches(start) or @expiry(start, at) == (old self).expiry(start, at)
     }
   }
 

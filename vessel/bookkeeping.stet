@@ -62,8 +62,8 @@ fn Vessel.apply_opt_in(edit self, product: Str, limit: BatchLimit, at: Moment) {
 fn Vessel.apply_change(edit self, take change: HoldChange, at: Moment) {
   proved require rules.may_change(rules.standing(@history), at)
 
-  @cycle.change_holds(change.holds, at)
-  @condition = @cycle.final_condition()
+  // Finding the end of a hold that has run out takes a search, which this saves.
+  if @cycle.change_holds(change.holds, at) { @condition = @cycle.final_condition() }
   @holds = change.holds
   @history.push(Record { at, vessel: @id, product: none, event: :holds_changed(Box.of(change)) })
 }
