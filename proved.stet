@@ -91,7 +91,6 @@ pub proof fn dried_residue_is_removed(vessel: Vessel, exit: Int, late: Int, next
   claim any i in next..entry { records[i].event == :cleaned(:extended) }
 
   lemmas.had_a_yes(vessel, entry)
-  lemmas.prefix_is_possible(records, next + 1)
   lemmas.work_stays_latest(records[..next], exit)
   lemmas.kept_expiry_has_passed(vessel.original_holds, records[..next])
   lemmas.kept_expiry_has_passed(vessel.original_holds, records[..entry])
